@@ -1,0 +1,14 @@
+# Notes
+
+## Open questions
+- **How far does an escaping function get?** SPEC.md only says that it outlives its creator. It's taken to outlive every function around it, which is safe, but may box a variable that could have stayed in an outer frame.
+- **Should functions be able to name each other?** SPEC.md lists no such input, so they can't. A function that calls another reads a variable that holds it. `escapes` is trusted, so the description has to mark a function that an escaping one keeps.
+- **May a function that doesn't escape reach variables that it doesn't need,** since their frame is alive anyway? The strict reading is used: it may not.
+
+## Rules that always hold
+1. Every variable that a function needs has an access path, which leads to that variable.
+2. Functions that capture the same changing variable reach the same storage, and so does the function that declares it.
+3. No escaping function refers to a finished stack frame, and nor does a function inside one.
+4. An environment keeps no variable alive that its user cannot need. A function needs the outside variables that it, or a function inside it, reads or assigns.
+5. The slots of a record are aligned, lie inside it and never overlap.
+6. The estimate is exactly what the printed layouts and the call counts add up to.
