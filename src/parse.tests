@@ -1,0 +1,92 @@
+const nested = """
+  # A comment, and then a blank line.
+
+  fn outer \{
+    var x 8  # another comment
+    var y 0
+    fn inner calls 7 escapes \{
+      reads x y
+      assigns y
+    }
+  }
+  """
+
+test "a description becomes functions and variables" {
+  (outer, inner) = (FunctionId(0), FunctionId(1))
+  expect parse(nested).functions == [
+    Function { name: "outer", parent: none, calls: 1, escapes: false },
+    Function { name: "inner", parent: outer, calls: 7, escapes: true },
+  ]
+  expect parse(nested).variables == [
+    Variable { name: "x", size: 8, owner: outer, users: [inner] },
+    Variable { name: "y", size: 0, owner: outer, users: [inner, inner], changes: true },
+  ]
+}
+
+test "a file from Windows reads the same" {
+  expect parse("\u{feff}" + nested.replace("\n", "\r\n")) == parse(nested)
+}
+
+fn parse_lines(lines: Str) -> Program { parse(lines.replace(";", "\n")) }
+
+test "a variable hides an outer one, from its line to the end of its function" {
+  program = parse_lines(`fn f {; var x 8; fn g {; reads x; var x 4; assigns x; }; reads x; }`)
+  expect program.variables.map(x => x.users.map(user => Int(user))) == [[1, 0], [1]]
+  expect program.variables.map(x => x.changes) == [false, true]
+}
+
+fn expect_mistake(lines: Str, line: Int, problem: Problem) {
+  _ = parse_lines(lines) catch mistake {
+    expect mistake == Mistake { line, problem }
+    return
+  }
+
+  panic("the description was accepted")
+}
+
+test "a statement of the wrong shape is refused" {
+  expect_mistake("let x", 1, :unknown_statement("let"))
+  for header in [`fn`, `fn {`, `fn f`, `fn f calls {`, `fn f escape {`, `fn f escapes calls 1 {`] {
+    expect_mistake(header, 1, :expected(function_form))
+  }
+
+  expect_mistake(`fn f {; var x`, 2, :expected("var NAME BYTES"))
+  expect_mistake(`fn f {; reads`, 2, :expected("reads NAME..."))
+  expect_mistake(`fn f {; assigns`, 2, :expected("assigns NAME..."))
+  expect_mistake(`fn f {; } }`, 2, :expected("}"))
+}
+
+test "braces have to match, and hold every other statement" {
+  for line in ["}", "var x 8", "reads x"] { expect_mistake(line, 1, :outside_function) }
+  expect_mistake(`; fn f {; fn g {; }`, 2, :unclosed("f"))
+}
+
+test "names are checked" {
+  expect_mistake(`fn 1f {`, 1, :bad_name("1f"))
+  expect_mistake(`fn f {; var a.b 8`, 2, :bad_name("a.b"))
+  expect_mistake(`fn f {; }; fn g {; fn f {`, 4, :repeated_function("f"))
+  expect_mistake(`fn f {; var x 8; fn g {; var x 8; }; var x 8`, 6, :repeated_variable("x"))
+  expect_mistake(`fn f {; fn g {; var x 8; }; reads x`, 5, :unknown_variable("x"))
+}
+
+test "numbers are checked at both ends" {
+  program = parse_lines(`fn f calls 18446744073709551615 {; var x 4294967295; }`)
+  expect program.functions[0].calls == u64.max_value()
+  expect program.variables[0].size == u32.max_value()
+  for count in ["-1", "18446744073709551616", "many"] {
+    expect_mistake("fn f calls {count} \{", 1, :bad_count(count))
+  }
+
+  for size in ["-1", "4294967296", "1.5"] {
+    expect_mistake("fn f \{; var x {size}", 2, :bad_size(size))
+  }
+}
+
+test "damaged input is read or refused, with a line that exists" (position: u16, new_byte: u8?) {
+  var input = copy nested.bytes
+  index = Int(position) % input.size
+  if new_byte is some(byte) { input[index] = byte } else { input.truncate(index) }
+  _ = parse(input) catch mistake {
+    expect 1 <= mistake.line <= input.count(each => each == '\n') + 1
+  }
+}
