@@ -49,11 +49,11 @@ pub fn parse(input: [u8]) -> Program fails Mistake {
   }
 
   if parser.open.last() is some(scope) {
-    name = parser.program.functions[scope.function].name
+    name = parser.functions[Int(scope.function)].name
     fail Mistake { line: scope.line, problem: :unclosed(name) }
   }
 
-  take parser.program
+  Program { functions: take parser.functions, variables: take parser.variables }
 }
 
 const byte_order_mark = "\u{feff}"
@@ -64,7 +64,8 @@ const name_bytes = ascii_set_where(c => c is 'a'..='z' | 'A'..='Z' | '0'..='9' |
 type Scope { function: FunctionId, line: Int, declared: List<VariableId> = [] }
 
 type Parser {
-  program: Program = Program {},
+  functions: List<Function> = [],
+  variables: List<Variable> = [],
   line: Int = 0,
   open: List<Scope> = [],
   function_names: Set<Text> = Set(),
@@ -96,15 +97,15 @@ fn Parser.open_function(edit self, words: [[u8]]) fails Problem {
   if not @function_names.add(name) { fail :repeated_function(name) }
 
   parent = @open.last()?.function
-  @open.push(Scope { function: FunctionId(@program.functions.size), line: @line })
-  @program.functions.push(Function { name, parent, calls, escapes })
+  @open.push(Scope { function: FunctionId(@functions.size), line: @line })
+  @functions.push(Function { name, parent, calls, escapes })
 }
 
 fn Parser.close_function(edit self, words: [[u8]]) fails Problem {
   if not words.is_empty() { fail :expected("}") }
   scope = @open.pop() else fail :outside_function
   for id in scope.declared {
-    name = @program.variables[id].name
+    name = @variables[Int(id)].name
     edit namesakes = @in_scope.get(name.bytes) else panic("a declared variable is in scope")
     _ = namesakes.pop()
   }
@@ -116,14 +117,14 @@ fn Parser.declare(edit self, words: [[u8]]) fails Problem {
   name = parse_name(word)
   size = parse_size(digits) else fail :bad_size(digits.utf8_lossy())
   edit namesakes = @in_scope.get_or_insert(word, [])
-  if namesakes.last() is some(hidden) and @program.variables[hidden].owner == scope.function {
+  if namesakes.last() is some(hidden) and @variables[Int(hidden)].owner == scope.function {
     fail :repeated_variable(name)
   }
 
-  id = VariableId(@program.variables.size)
+  id = VariableId(@variables.size)
   namesakes.push(id)
   scope.declared.push(id)
-  @program.variables.push(Variable { name, size, owner: scope.function })
+  @variables.push(Variable { name, size, owner: scope.function })
 }
 
 fn Parser.mention(edit self, names: [[u8]], is_assignment: Bool) fails Problem {
@@ -134,7 +135,7 @@ fn Parser.mention(edit self, names: [[u8]], is_assignment: Bool) fails Problem {
 
   for name in names {
     id = @in_scope.get(name)?.last() else fail :unknown_variable(name.utf8_lossy())
-    edit variable = @program.variables[id]
+    edit variable = @variables[Int(id)]
     variable.users.push(user)
     if is_assignment { variable.changes = true }
   }

@@ -5,7 +5,7 @@ pub type VariableId = index of Program.variables
 
 pub data Function {
   name: Text,
-  parent: FunctionId?,  // The function that creates this one, which is earlier in the list.
+  parent: FunctionId?,  // The function that creates this one.
   calls: u64,           // How often it's called in a whole run.
   escapes: Bool,        // Whether it may outlive the call that created it.
 }
@@ -18,4 +18,35 @@ pub data Variable {
   changes: Bool = false,         // Whether anything assigns it after it has its first value.
 }
 
-pub data Program { functions: List<Function> = [], variables: List<Variable> = [] }
+pub data Program { functions: List<Function>, variables: List<Variable> }
+  where every at, function in functions {
+    if function.parent is some(parent) { Int(parent) < at }
+  }
+
+// A function needs the outside variables that it, or a function inside it, reads or assigns.
+pub spec fn needs(program: Program, function: FunctionId, id: VariableId) -> Bool {
+  variable = program.variables.get(Int(id)) else return false
+  any user in variable.users { is_between(program, user, function, variable.owner) }
+}
+
+// Whether going outward from `inner`, and counting it, meets `function` before it meets `outer`.
+pub spec fn is_between(
+  program: Program,
+  inner: FunctionId,
+  function: FunctionId,
+  outer: FunctionId,
+) -> Bool {
+  decreases Int(inner)
+  claim if result { function <= inner }
+
+  if inner == outer { return false }
+  if inner == function { return true }
+  parent = parent_of(program, inner) else return false
+  is_between(program, parent, function, outer)
+}
+
+pub spec fn parent_of(program: Program, function: FunctionId) -> FunctionId? {
+  claim if result is some(parent) { parent < function }
+
+  (try program.functions.get(Int(function))).parent
+}
