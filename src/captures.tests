@@ -1,7 +1,7 @@
-import ./parse { parse }
+import ./samples { parse_lines }
 
 fn captured_names(lines: Str) -> List<Text> {
-  program = parse(lines.replace(";", "\n"))
+  program = parse_lines(lines)
   find_captures(program).items.map(ids => ids.map(id => program.variables[id].name).join(" "))
 }
 

@@ -1,3 +1,5 @@
+import ./samples { parse_lines }
+
 const nested = """
   # A comment, and then a blank line.
 
@@ -26,8 +28,6 @@ test "a description becomes functions and variables" {
 test "a file from Windows reads the same" {
   expect parse("\u{feff}" + nested.replace("\n", "\r\n")) == parse(nested)
 }
-
-fn parse_lines(lines: Str) -> Program { parse(lines.replace(";", "\n")) }
 
 test "a variable hides an outer one, from its line to the end of its function" {
   program = parse_lines(`fn f {; var x 8; fn g {; reads x; var x 4; assigns x; }; reads x; }`)
