@@ -1,6 +1,7 @@
 // Packs the slots of one record, for a 64-bit machine.
 
 pub const word_size = 8
+pub const heap_header_size = 8  // This comes before offset 0, and only counts in estimates.
 
 pub data Slot<T> { offset: Int, size: u32, content: T }
 

@@ -1,0 +1,44 @@
+import ./captures
+import ./samples { parse_lines }
+
+fn first_placement(lines: Str, load_cost: u32 = 0) -> Placement {
+  program = parse_lines(lines)
+  captured = captures.find_captures(program)
+  shared = sharing.share_environments(program, captured)
+  place_bundles(
+    program,
+    shared,
+    bundles.find_bundles(program, captured, shared),
+    load_cost,
+  ).items[0]
+}
+
+// Two functions that each have a variable of their own, and x in common.
+fn two_users(size: Int, attributes: Str, verb: Str = "reads") -> Text {
+  "fn top \{; var x {size}; var a 8; var b 8;"
+    + "fn f {attributes} \{; reads x a; }; fn g {attributes} \{; {verb} x; reads b; }; }"
+}
+
+test "a constant is boxed once two copies take more than a cell, its header and two pointers" {
+  expect first_placement(two_users(24, "escapes")) == :in_environments
+  expect first_placement(two_users(25, "escapes")) == :in_cell
+}
+
+test "a constant stays in its frame once it's larger than a pointer, if nothing escapes" {
+  expect first_placement(two_users(8, "")) == :in_environments
+  expect first_placement(two_users(9, "")) == :in_cell
+}
+
+test "a constant is copied for functions that are called often" {
+  // The cell saves 40 bytes.
+  expect first_placement(two_users(64, "calls 4 escapes"), load_cost: 4) == :in_cell
+  expect first_placement(two_users(64, "calls 5 escapes"), load_cost: 4) == :in_environments
+}
+
+test "a changing variable gets a cell at any cost, if two environments need it" {
+  expect first_placement(two_users(1, "calls 999 escapes", "assigns"), load_cost: 999) == :in_cell
+}
+
+test "a changing variable that only one environment needs can live there" {
+  expect first_placement(`fn top {; var x 8; fn f escapes {; assigns x; }; }`) == :in_environments
+}
