@@ -1,0 +1,31 @@
+// What the planner hands to a compiler: the records to build, and how to reach each variable.
+import ./layout { Layout }
+import ./program { FunctionId, VariableId }
+
+pub type RecordId = index of Plan.records
+
+pub type Content =
+  | storage(VariableId)  // The variable itself.
+  | copy_of(VariableId)  // Its value at the time when the record is built.
+  | pointer(RecordId)
+
+pub type Kind = environment | cell
+pub type Region = stack | heap
+
+// Each call of the maker builds one. If it's on the stack, it ends with that call.
+pub data Record { kind: Kind, maker: FunctionId, region: Region, layout: Layout<Content> }
+
+pub data Location { record: RecordId, slot: u32 }
+
+// The variable is in `slot` of the environment, or of the record that the slot `via` points to.
+pub data Access { variable: VariableId, via: u32?, slot: u32 }
+
+// There's an access for each captured variable, in the order of their declarations.
+pub data Closure { environment: RecordId?, accesses: List<Access> }
+
+pub data Plan {
+  records: List<Record>,  // A record comes after those that it points to.
+  // Where its owner finds it. It's none for a plain local.
+  homes: SideTable<VariableId, Location?>,
+  closures: SideTable<FunctionId, Closure>,
+}
