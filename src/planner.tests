@@ -1,4 +1,5 @@
-import ./samples { parse_lines }
+import ./estimate { bytes_each, estimate }
+import ./samples { parse_lines, random_program }
 
 fn contents_of(record: Record) -> List<Content> { record.layout.slots.map(slot => slot.content) }
 
@@ -31,4 +32,54 @@ test "a variable is boxed if it reaches an escaping function through one that do
   program = parse_lines(`fn f {; var x 8; fn g {; var y 8; fn h escapes {; assigns x y; }; }; }`)
   made = make_plan(program, 0)
   expect made.homes.items[0] is some(home) and made.records[home.record].region == :heap
+}
+
+// Measures the finished plan, and so shares no formula with the choice. Padding is left out.
+fn cost_of(program: Program, made: Plan, load_cost: u32) -> i128 {
+  totals = estimate(program, made)
+  padding = made.records.filter(record => bytes_each(record) > 0).sum(record => {
+    unused = record.layout.size - record.layout.slots.sum(slot => Int(slot.size))
+    i128(unused) * record.maker.calls
+  })
+
+  totals.heap_bytes + totals.stack_bytes - padding + totals.extra_loads * load_cost
+}
+
+// Tries every combination of placements that doesn't duplicate a changing variable.
+fn least_cost(program: Program, shared: Sharing, found: Bundles, load_cost: u32) -> i128 {
+  var least = i128.max_value()
+  for mask in 0..1 << found.all.size {
+    placements = Placements {
+      items: List.filled_by(found.all.size, at => if (mask >> at) & 1 == 1 {
+        :in_cell
+      } else {
+        :in_environments
+      }),
+    }
+
+    made = assemble(program, shared, found, placements)
+    stored = made.records.flat_map(contents_of).count(content => content is :storage(_))
+    if stored == made.homes.items.count(home => home is not none) {
+      least = min(least, cost_of(program, made, load_cost))
+    }
+  }
+
+  least
+}
+
+test "no other combination of copies and cells is cheaper" {
+  var searched = 0
+  for seed in 0..300 {
+    program = random_program(u32(seed))
+    captured = find_captures(program)
+    shared = share_environments(program, captured)
+    found = find_bundles(program, captured, shared)
+    if found.all.size > 7 { continue }  // The search doubles with each bundle.
+    load_cost = u32([0, 1, 4, 100][seed % 4])
+    expect cost_of(program, make_plan(program, load_cost), load_cost)
+      == least_cost(program, shared, found, load_cost)
+    searched += 1
+  }
+
+  expect searched >= 200
 }

@@ -1,0 +1,20 @@
+import ./planner { make_plan }
+import ./samples { parse_lines }
+
+fn estimate_of(lines: Str) -> Estimate {
+  program = parse_lines(lines)
+  estimate(program, make_plan(program, 0))
+}
+
+test "an estimate worked by hand" {
+  // x and y share a cell of 16 bytes and a header. g has a pointer to it and a copy of z.
+  lines = `fn top calls 10 {; var x 8; var y 1; var z 2;`
+    + `fn f calls 500 escapes {; assigns x y; }; fn g calls 70 {; reads x y z x; }; }`
+  expect estimate_of(lines)
+    == Estimate { heap_bytes: 240, heap_allocations: 10, stack_bytes: 160, extra_loads: 70 }
+}
+
+test "the largest size and count are added up exactly" {
+  lines = `fn top calls 18446744073709551615 {; var x 4294967295; fn f escapes {; reads x; }; }`
+  expect estimate_of(lines).heap_bytes == i128(u64.max_value()) * (4294967296 + 8)
+}
