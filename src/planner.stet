@@ -1,18 +1,24 @@
 // Runs each decision in turn, and builds the records and access paths that follow from them.
 import ./bundles { Bundle, BundleId, Bundles, find_bundles }
 import ./captures { find_captures }
+import ./guarantees { is_safe }
 import ./layout { Layout, pack, word_size }
 import ./placement { Placements, place_bundles }
 import ./plan { Access, Closure, Content, Location, Plan, Record, RecordId, Region }
 import ./program { FunctionId, Program, VariableId }
+import ./safety { passes_check }
 import ./sharing { EnvironmentId, Sharing, share_environments }
 
 // `load_cost` is how many allocated bytes are as bad as one extra load.
 pub fn make_plan(program: Program, load_cost: u32) -> Plan {
+  claim is_safe(program, result)
+
   captures = find_captures(program)
   sharing = share_environments(program, captures)
   bundles = find_bundles(program, captures, sharing)
-  assemble(program, sharing, bundles, place_bundles(program, sharing, bundles, load_cost))
+  plan = assemble(program, sharing, bundles, place_bundles(program, sharing, bundles, load_cost))
+  if not passes_check(program, plan) { panic("the planner made an unsafe plan") }
+  plan
 }
 
 type Cells = SideTable<BundleId, RecordId?>

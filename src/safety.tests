@@ -1,0 +1,53 @@
+import ./layout { pack }
+import ./plan { Closure, Content, Record, RecordId }
+import ./planner { make_plan }
+import ./samples { parse_lines, random_program }
+
+test "the planner's plans pass" (seed: u32, load_cost: u32) {
+  program = random_program(seed)
+  expect passes_check(program, make_plan(program, load_cost))
+}
+
+// The plan for this has a cell for count, and an environment that points to it and copies step.
+const counter = `fn top {; var count 8; var step 8;`
+  + `fn next escapes {; reads step; assigns count; }; fn peek escapes {; reads count; }; }`
+
+const count = VariableId(0)
+const step = VariableId(1)
+const next = FunctionId(1)
+const cell = RecordId(0)
+const environment = RecordId(1)
+
+fn is_caught(damage: fn(edit Plan)) -> Bool {
+  program = parse_lines(counter)
+  var made = make_plan(program, 0)
+  damage(edit made)
+  not passes_check(program, made)
+}
+
+fn Record.fill_with(edit self, take contents: List<Content>) { @layout = pack(contents, _ => 8) }
+
+test "a missing path is caught" {
+  expect is_caught(made => made.closures[next].accesses.truncate(1))
+}
+
+test "a path to another variable is caught" {
+  expect is_caught(made => made.closures[next].accesses[1] = Access {
+    variable: step,
+    via: 0,
+    slot: 0,
+  })
+}
+
+test "a second place for a changing variable is caught" {
+  for second in [Content.copy_of(count), Content.storage(count)] {
+    expect is_caught(made => {
+      made.records[environment].fill_with([second, :copy_of(step)])
+      made.closures[next].accesses[0].via = none
+    })
+  }
+}
+
+test "an owner that keeps its own copy is caught" {
+  expect is_caught(made => made.homes[count] = none)
+}
