@@ -4,15 +4,20 @@ import ./program { FunctionId, Program, VariableId, is_between, needs, parent_of
 // Each function's variables, in the order of their declarations.
 pub type Captures = SideTable<FunctionId, List<VariableId>>
 
-// This takes time in proportion to the program and the result, however deep the nesting is.
-pub fn find_captures(program: Program) -> Captures {
-  // A function captures all that it needs, and nothing else.
-  claim result.items.size == program.functions.size
-  claim every function: FunctionId {
+// A function captures all that it needs, and nothing else.
+pub spec fn are_exact(program: Program, captures: Captures) -> Bool {
+  captures.items.size == program.functions.size and every function: FunctionId {
     every id: VariableId {
-      if result.get(function) is some(captured) { captured.has(id) == needs(program, function, id) }
+      if captures.get(function) is some(captured) {
+        captured.has(id) == needs(program, function, id)
+      }
     }
   }
+}
+
+// This takes time in proportion to the program and the result, however deep the nesting is.
+pub fn find_captures(program: Program) -> Captures {
+  claim are_exact(program, result)
 
   var lists = List.filled(program.functions.size, List<VariableId>())
   for done in 0..program.variables.size {

@@ -1,15 +1,19 @@
 // What every plan has to guarantee. These are only definitions, for claims to use. They say nothing
 // of how a plan is made or checked, and call none of the code that does.
 import ./plan { Access, Content, Plan, RecordId }
-import ./program { FunctionId, Program, VariableId, needs }
+import ./program { FunctionId, Program, VariableId, needs, parent_of }
 
 pub spec fn is_safe(program: Program, plan: Plan) -> Bool {
   every function: FunctionId {
-    if Int(function) < program.functions.size { is_safe_for(program, plan, function) }
+    if Int(function) < program.functions.size {
+      has_right_paths(program, plan, function)
+        and avoids_finished_frames(program, plan, function)
+        and keeps_only_what_it_needs(program, plan, function)
+    }
   }
 }
 
-pub spec fn is_safe_for(program: Program, plan: Plan, function: FunctionId) -> Bool {
+pub spec fn has_right_paths(program: Program, plan: Plan, function: FunctionId) -> Bool {
   has_every_path(program, plan, function) and every access in accesses_of(plan, function) {
     leads_to_its_variable(plan, function, access)
       and shares_changing_storage(program, plan, function, access)
@@ -42,6 +46,62 @@ pub spec fn shares_changing_storage(
   destination(plan, function, access) == home.record
     and access.slot == home.slot
     and plan.records.get(Int(home.record))?.maker == variable.owner
+}
+
+// A function can only reach a record on the stack if it never outlives the call that made that.
+pub spec fn avoids_finished_frames(program: Program, plan: Plan, function: FunctionId) -> Bool {
+  every record: RecordId {
+    every hops: u32 {
+      if reaches(plan, function, record, hops) { outlasts(program, plan, record, function) }
+    }
+  }
+}
+
+pub spec fn keeps_only_what_it_needs(program: Program, plan: Plan, function: FunctionId) -> Bool {
+  every record: RecordId {
+    every hops: u32 {
+      if reaches(plan, function, record, hops) { needs_all_of(program, plan, function, record) }
+    }
+  }
+}
+
+// Whether following this many pointers from a function's environment can lead to the record.
+pub spec fn reaches(plan: Plan, function: FunctionId, record: RecordId, hops: Int) -> Bool {
+  decreases hops
+
+  if hops <= 0 { return environment_of(plan, function) == record }
+  any before: RecordId {
+    reaches(plan, function, before, hops - 1) and points_to(plan, before, record)
+  }
+}
+
+pub spec fn points_to(plan: Plan, source: RecordId, target: RecordId) -> Bool {
+  record = plan.records.get(Int(source)) else return false
+  any slot in record.layout.slots { slot.content == :pointer(target) }
+}
+
+pub spec fn outlasts(program: Program, plan: Plan, id: RecordId, function: FunctionId) -> Bool {
+  record = plan.records.get(Int(id)) else return false
+  record.region is :heap or ends_within(program, function, record.maker)
+}
+
+// Whether a function is inside `outer`, and neither it nor any function between them escapes.
+spec fn ends_within(program: Program, function: FunctionId, outer: FunctionId) -> Bool {
+  decreases Int(function)
+
+  parent = parent_of(program, function) else return false
+  program.functions.get(Int(function))?.escapes == false
+    and (parent == outer or ends_within(program, parent, outer))
+}
+
+pub spec fn needs_all_of(program: Program, plan: Plan, function: FunctionId, id: RecordId) -> Bool {
+  record = plan.records.get(Int(id)) else return false
+  every slot in record.layout.slots {
+    match slot.content {
+      :storage(variable) | :copy_of(variable) => needs(program, function, variable)
+      :pointer(_) => true
+    }
+  }
 }
 
 // The record in which an access ends.

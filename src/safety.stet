@@ -1,18 +1,36 @@
 // Checks a finished plan. The check is proved to pass only safe plans, so the planner's choices can
 // change without any new proof.
-import ./captures { Captures, find_captures }
-import ./guarantees { is_safe, is_safe_for, leads_to_its_variable, shares_changing_storage }
-import ./plan { Access, Location, Plan }
+import ./captures { Captures, are_exact, find_captures }
+import ./guarantees {
+  avoids_finished_frames, has_right_paths, is_safe, keeps_only_what_it_needs, leads_to_its_variable,
+  needs_all_of, outlasts, points_to, reaches, shares_changing_storage,
+}
+import ./plan { Access, Location, Plan, RecordId }
 import ./program { FunctionId, Program, VariableId }
 
 pub fn passes_check(program: Program, plan: Plan) -> Bool {
   claim if result { is_safe(program, plan) }
 
-  captures = find_captures(program)
   if plan.closures.items.size != program.functions.size { return false }
+  captures = find_captures(program)
+  reached = plan.closures.items.map(closure => list_reached(plan, closure.environment))
+  check_paths(program, plan, captures)
+    and check_reached(plan, reached)
+    and check_frames(program, plan, reached)
+    and check_needs(program, plan, captures, reached)
+}
+
+fn check_paths(program: Program, plan: Plan, captures: Captures) -> Bool {
+  proved require are_exact(program, captures)
+  claim if result {
+    every function: FunctionId {
+      if Int(function) < plan.closures.items.size { has_right_paths(program, plan, function) }
+    }
+  }
+
   for at, closure in plan.closures.items {
     invariant every function: FunctionId {
-      if Int(function) < at { is_safe_for(program, plan, function) }
+      if Int(function) < at { has_right_paths(program, plan, function) }
     }
 
     function = FunctionId(at)
@@ -45,4 +63,162 @@ fn check_access(program: Program, plan: Plan, function: FunctionId, access: Acce
     :copy_of(copied) => copied == id and not id.changes
     :pointer(_) => false
   }
+}
+
+// Returns an environment and the records that it points to, in order.
+fn list_reached(plan: Plan, environment: RecordId?) -> List<RecordId> {
+  start = environment else return []
+  var reached: List<RecordId> = [start]
+  for slot in start.layout.slots {
+    if slot.content is :pointer(target) { reached.push(target) }
+  }
+
+  reached.sort()
+  reached
+}
+
+// Checks that no chain of pointers, however long, leads out of a function's list.
+fn check_reached(plan: Plan, reached: [List<RecordId>]) -> Bool {
+  claim if result {
+    every function: FunctionId {
+      if Int(function) < reached.size { lists_all_reached(plan, function, reached[Int(function)]) }
+    }
+  }
+
+  for at, records in reached {
+    if not is_closed(plan, FunctionId(at), records) { return false }
+  }
+
+  true
+}
+
+fn is_closed(plan: Plan, function: FunctionId, records: [RecordId]) -> Bool {
+  claim if result { lists_all_reached(plan, function, records) }
+
+  environment = plan.closures[function].environment
+  if environment is some(start) and not has_sorted(records, start) { return false }
+  if not records.all(record => points_only_to(plan, record, records)) { return false }
+
+  prove every hops: u32 {
+    every record: RecordId {
+      if reaches(plan, function, record, hops) { records.has(record) }
+    }
+  } by {
+    chains_stay_inside(plan, function, records, hops)
+  }
+
+  true
+}
+
+fn points_only_to(plan: Plan, source: RecordId, records: [RecordId]) -> Bool {
+  claim every target: RecordId {
+    if result and points_to(plan, source, target) { records.has(target) }
+  }
+
+  source.layout.slots.all(slot => match slot.content {
+    :storage(_) | :copy_of(_) => true
+    :pointer(target) => has_sorted(records, target)
+  })
+}
+
+// A function's records have to be made by its parent, or be handed down through the parent's own
+// environment. So a record on the stack is safe if it's never handed to a function that escapes.
+fn check_frames(program: Program, plan: Plan, reached: [List<RecordId>]) -> Bool {
+  claim if result {
+    every function: FunctionId {
+      if Int(function) < reached.size {
+        every record in reached[Int(function)] { outlasts(program, plan, record, function) }
+      }
+    }
+  }
+
+  for at, records in reached {
+    invariant every function: FunctionId {
+      if Int(function) < at {
+        every record in reached[Int(function)] { outlasts(program, plan, record, function) }
+      }
+    }
+
+    id = FunctionId(at)
+    for done, record in records {
+      invariant every each in records[..done] { outlasts(program, plan, each, id) }
+
+      parent = id.parent else return false
+      if record.maker != parent and not has_sorted(reached[Int(parent)], record) { return false }
+      if record.region is :stack and id.escapes { return false }
+    }
+  }
+
+  true
+}
+
+fn check_needs(
+  program: Program,
+  plan: Plan,
+  captures: Captures,
+  reached: [List<RecordId>],
+) -> Bool {
+  proved require are_exact(program, captures)
+  claim if result {
+    every function: FunctionId {
+      if Int(function) < reached.size {
+        every record in reached[Int(function)] { needs_all_of(program, plan, function, record) }
+      }
+    }
+  }
+
+  for at, records in reached {
+    invariant every function: FunctionId {
+      if Int(function) < at {
+        every record in reached[Int(function)] { needs_all_of(program, plan, function, record) }
+      }
+    }
+
+    captured = captures[FunctionId(at)]
+    if not records.all(record => holds_only(plan, record, captured)) { return false }
+  }
+
+  true
+}
+
+fn holds_only(plan: Plan, record: RecordId, variables: [VariableId]) -> Bool {
+  record.layout.slots.all(slot => match slot.content {
+    :storage(variable) | :copy_of(variable) => has_sorted(variables, variable)
+    :pointer(_) => true
+  })
+}
+
+// If the items aren't sorted it may miss one, which can only make the check refuse a plan.
+fn has_sorted<T: Ordered + Equal + Copy>(items: [T], wanted: T) -> Bool {
+  claim if result { items.has(wanted) }
+
+  at = items.partition_point(item => item < wanted)
+  at < items.size and items[at] == wanted
+}
+
+spec fn lists_all_reached(plan: Plan, function: FunctionId, records: [RecordId]) -> Bool {
+  every record: RecordId {
+    every hops: u32 {
+      if reaches(plan, function, record, hops) { records.has(record) }
+    }
+  }
+}
+
+proof fn chains_stay_inside(plan: Plan, function: FunctionId, records: [RecordId], hops: Int) {
+  require every start: RecordId {
+    if reaches(plan, function, start, 0) { records.has(start) }
+  }
+
+  require every source in records {
+    every target: RecordId {
+      if points_to(plan, source, target) { records.has(target) }
+    }
+  }
+
+  decreases hops
+  claim every record: RecordId {
+    if reaches(plan, function, record, hops) { records.has(record) }
+  }
+
+  if hops > 0 { chains_stay_inside(plan, function, records, hops - 1) }
 }

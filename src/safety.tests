@@ -1,5 +1,5 @@
 import ./layout { pack }
-import ./plan { Closure, Content, Record, RecordId }
+import ./plan { Closure, Content, Record }
 import ./planner { make_plan }
 import ./samples { parse_lines, random_program }
 
@@ -15,6 +15,7 @@ const counter = `fn top {; var count 8; var step 8;`
 const count = VariableId(0)
 const step = VariableId(1)
 const next = FunctionId(1)
+const peek = FunctionId(2)
 const cell = RecordId(0)
 const environment = RecordId(1)
 
@@ -50,4 +51,39 @@ test "a second place for a changing variable is caught" {
 
 test "an owner that keeps its own copy is caught" {
   expect is_caught(made => made.homes[count] = none)
+}
+
+test "a frame that an escaping function can reach is caught, even behind a pointer" {
+  expect is_caught(made => made.records[environment].region = :stack)
+
+  program = parse_lines(counter.replace("peek escapes", "peek"))
+  var made = make_plan(program, 0)
+  made.records[cell].region = :stack
+  expect not passes_check(program, made)
+}
+
+test "a record that the parent has no way to hand down is caught" {
+  expect is_caught(made => made.records[environment].maker = peek)
+}
+
+test "sharing that keeps an unneeded variable alive is caught" {
+  expect is_caught(made => {
+    made.closures[peek] = Closure {
+      environment,
+      accesses: [Access { variable: count, via: 0, slot: 0 }],
+    }
+  })
+
+  expect is_caught(made => made.records[cell].fill_with([:storage(count), :pointer(environment)]))
+}
+
+test "a record at the end of a longer chain isn't overlooked" {
+  expect is_caught(made => {
+    (link, last) = (RecordId(2), RecordId(3))
+    for content in [Content.pointer(last), Content.copy_of(step)] {
+      made.records.push(Record { ..made.records[cell], layout: pack([content], _ => 8) })
+    }
+
+    made.records[cell].fill_with([:storage(count), :pointer(link)])
+  })
 }
