@@ -1,0 +1,24 @@
+import ./machine
+import ./planner { make_plan }
+import ./samples { random_program }
+
+fn run_random_program(seed: u32, load_cost: u32) -> Text {
+  program = random_program(seed)
+  var printed = List<u8>()
+  write_report(program, make_plan(program, load_cost), piece => printed.extend(piece))
+  report = printed.utf8_lossy()
+  machine.run(program, report, seed)
+  expect report.ends_with(machine.expected_totals(program, report))
+  report
+}
+
+test "a program that follows the printed plan does what it means" (seed: u32, load_cost: u32) {
+  _ = run_random_program(seed, load_cost)
+}
+
+test "the programs that are run meet every kind of decision" {
+  reports = List.filled_by(300, seed => run_random_program(u32(seed), u32(seed % 3)))
+  for phrase in ["not captured", "copied", "boxed in", "lent from", "moved into", "at [env"] {
+    expect reports.count(report => report.contains(phrase)) >= 20
+  }
+}
