@@ -1,0 +1,46 @@
+#!/bin/sh
+# Runs descriptions that are large in each direction, and checks totals that were worked out by hand.
+set -eu
+
+# Plans the file `in`, and checks the heap bytes in its estimate.
+expect_heap_bytes() {
+  "$PROGRAM" in > out
+  tail -n 4 out | grep -qx "  heap bytes: $2" || { echo "$1: expected $2"; tail -n 4 out; exit 1; }
+}
+
+# Each counter has a cell of 8 bytes and an environment of 16, with a header on each.
+awk 'BEGIN {
+  for (i = 0; i < 100000; i++) {
+    print "fn make" i " {\nvar count 8\nvar step 8"
+    print "fn next" i " escapes {\nreads step\nassigns count\n}"
+    print "fn peek" i " escapes {\nreads count\n}\n}"
+  }
+}' > in
+expect_heap_bytes many 4000000
+
+# Every level shares the one environment.
+awk 'BEGIN {
+  print "fn top {\nvar x 8"
+  for (i = 0; i < 300000; i++) print "fn f" i " escapes {\nassigns x"
+  for (i = 0; i <= 300000; i++) print "}"
+}' > in
+expect_heap_bytes deep 16
+
+# Each variable has its own cell, and one function points to them all.
+awk 'BEGIN {
+  print "fn top {"
+  for (i = 0; i < 200000; i++) print "var v" i " 8\nfn f" i " escapes {\nassigns v" i "\n}"
+  print "fn all escapes {"
+  for (i = 0; i < 200000; i++) print "reads v" i
+  print "}\n}"
+}' > in
+expect_heap_bytes wide 4800008
+
+# The innermost function reads a variable of every level, so level n copies n words, after a header.
+awk 'BEGIN {
+  for (i = 0; i < 1000; i++) print "fn f" i " escapes {\nvar v" i " 8"
+  print "fn last escapes {"
+  for (i = 0; i < 1000; i++) print "reads v" i
+  for (i = 0; i <= 1000; i++) print "}"
+}' > in
+expect_heap_bytes triangle 4012000
