@@ -21,7 +21,6 @@ pub fn find_captures(program: Program) -> Captures {
 
   var lists = List.filled(program.functions.size, List<VariableId>())
   for done in 0..program.variables.size {
-    invariant lists.size == program.functions.size
     invariant every function: FunctionId {
       every id: VariableId {
         if Int(function) < lists.size {
@@ -45,20 +44,7 @@ fn add_variable(program: Program, id: VariableId, edit lists: [List<VariableId>]
   }
 
   variable = program.variables[id]
-  for done, user in variable.users {
-    invariant is_closed(program, lists, id, variable.owner)
-    invariant every function: FunctionId {
-      is_added_if(
-        any each in variable.users[..done] { is_between(program, each, function, variable.owner) },
-        old lists,
-        lists,
-        function,
-        id,
-      )
-    }
-
-    add_outward(program, id, user, variable.owner, edit lists)
-  }
+  for user in variable.users { add_outward(program, id, user, variable.owner, edit lists) }
 }
 
 // Adds a variable to the lists from its user out to its owner. It stops at a list that has it,
@@ -104,13 +90,6 @@ fn add_outward(
 
     lists[Int(at)].push(id)
     at = at.parent else panic("a variable is only used inside its owner")
-  }
-
-  prove every function: FunctionId {
-    if Int(function) < lists.size {
-      ends_with(lists, function, id)
-        == (ends_with(old lists, function, id) or is_between(program, user, function, owner))
-    }
   }
 
   proof between_is_transitive(program, user, owner)

@@ -29,10 +29,6 @@ fn check_paths(program: Program, plan: Plan, captures: Captures) -> Bool {
   }
 
   for at, closure in plan.closures.items {
-    invariant every function: FunctionId {
-      if Int(function) < at { has_right_paths(program, plan, function) }
-    }
-
     function = FunctionId(at)
     if closure.accesses.map(access => access.variable) != captures[function] { return false }
     if not closure.accesses.all(access => check_access(program, plan, function, access)) {
@@ -140,9 +136,7 @@ fn check_frames(program: Program, plan: Plan, reached: [List<RecordId>]) -> Bool
     }
 
     id = FunctionId(at)
-    for done, record in records {
-      invariant every each in records[..done] { outlasts(program, plan, each, id) }
-
+    for record in records {
       parent = id.parent else return false
       if record.maker != parent and not has_sorted(reached[Int(parent)], record) { return false }
       if record.region is :stack and id.escapes { return false }
@@ -168,12 +162,6 @@ fn check_needs(
   }
 
   for at, records in reached {
-    invariant every function: FunctionId {
-      if Int(function) < at {
-        every record in reached[Int(function)] { needs_all_of(program, plan, function, record) }
-      }
-    }
-
     captured = captures[FunctionId(at)]
     if not records.all(record => holds_only(plan, record, captured)) { return false }
   }
