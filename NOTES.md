@@ -12,3 +12,11 @@
 4. An environment keeps no variable alive that its user cannot need. A function needs the outside variables that it, or a function inside it, reads or assigns.
 5. The slots of a record are aligned, lie inside it and never overlap.
 6. The estimate is exactly what the printed layouts and the call counts add up to.
+
+## Other rules
+- A size is from 0 to 2^32 - 1, as is `--load-cost`, and a count is from 0 to 2^64 - 1, so that totals are exact. Nothing limits the depth of nesting.
+- A name has ASCII letters, digits, `_` and `$`, with no digit first.
+- There may be any number of functions at the top, but no variables there: globals need no capturing, so they're left out.
+- Call counts aren't checked against each other. A loop body that has new variables on each pass is described as a function.
+- If copies and a cell cost the same, the copies win.
+- Only the first mistake in a description is reported, with its line, and then no plan is printed.
