@@ -1,8 +1,8 @@
 // Runs a program on a toy machine that knows nothing of the plan but its printed text. Beside it
 // runs the meaning of nested functions: each call has new variables, and each closure sees those of
-// the calls around it. The two have to agree at every step.
+// the calls around it. The two have to agree at every step. Neither uses the parser's result.
 import random
-import ./program { Program }
+import ./model { Model, number }
 
 data PrintedSlot { offset: Int, name: Text, is_pointer: Bool }
 data PrintedRecord { size: Int, is_on_heap: Bool, maker: Text, slots: List<PrintedSlot> = [] }
@@ -12,8 +12,6 @@ type Printed {
   records: Map<Text, PrintedRecord> = Map(),
   functions: Map<Text, PrintedFunction> = Map(),
 }
-
-fn number(text: Str) -> Int { text.to_int() else panic("expected a number") }
 
 fn read_report(report: Str) -> Printed {
   var printed = Printed {}, current = ""
@@ -53,11 +51,11 @@ type Byte = unset | part_of_value(Int) | part_of_pointer(Int)
 data Block { record: Text, bytes: List<Byte>, is_alive: Bool = true }
 
 // `scope` says which of the machine's values each visible variable should have.
-data Closure { function: Int, environment: Int?, scope: Map<Text, Int> }
+data Closure { function: Text, environment: Int?, scope: Map<Text, Int> }
 data Call { name: Text, environment: Int?, scope: Map<Text, Int>, blocks: Map<Text, Int> = Map() }
 
 type Machine {
-  program: Program,
+  model: Model,
   printed: Printed,
   rng: random.Rng,
   blocks: List<Block> = [],
@@ -66,11 +64,14 @@ type Machine {
   escaped: List<Closure> = [],
 }
 
-// Calls the first function twice, and then calls escaped closures, whose creators have returned.
-pub fn run(program: Program, report: Str, seed: u32) {
-  var machine = Machine { program, printed: read_report(report), rng: random.new(seed) }
-  for _ in 0..2 {
-    machine.call(Closure { function: 0, environment: none, scope: Map() })
+// Calls each function at the top twice, and then calls escaped closures, whose creators have
+// returned.
+pub fn run(model: Model, report: Str, seed: u32) {
+  var machine = Machine { model, printed: read_report(report), rng: random.new(seed) }
+  for function in model.children(none) {
+    for _ in 0..2 {
+      machine.call(Closure { function, environment: none, scope: Map() })
+    }
   }
 
   for _ in 0..12 {
@@ -79,19 +80,16 @@ pub fn run(program: Program, report: Str, seed: u32) {
 }
 
 fn Machine.call(edit self, closure: Closure) {
-  name = @program.functions[closure.function].name
-  var call = Call { name, environment: closure.environment, scope: closure.scope }
-  expect @kept_alive(call.environment) == free_variables(@program, closure.function)
-  @enter(edit call, closure.function)
-  @use_variables(call, closure.function)
-  for at in 0..@program.functions.size {
-    child = @program.functions[at]
-    if child.parent.map(parent => Int(parent)) != closure.function { continue }
-    environment = @printed.functions[child.name].environment.map(record => @find(call, record))
-    made = Closure { function: at, environment, scope: call.scope }
-    if child.escapes { @escaped.push(made) }
+  var call = Call { name: closure.function, environment: closure.environment, scope: closure.scope }
+  expect @kept_alive(call.environment) == @model.free_variables(call.name)
+  @enter(edit call)
+  @use_variables(call)
+  for child in @model.children(call.name) {
+    environment = @printed.functions[child].environment.map(record => @find(call, record))
+    made = Closure { function: child, environment, scope: call.scope }
+    if @model.functions[child].escapes { @escaped.push(made) }
     @call(made)
-    @use_variables(call, closure.function)
+    @use_variables(call)
   }
 
   for record, block in call.blocks {
@@ -100,7 +98,7 @@ fn Machine.call(edit self, closure: Closure) {
 }
 
 // Makes the call's records, gives its variables their first values, and then makes the copies.
-fn Machine.enter(edit self, edit call: Call, function: Int) {
+fn Machine.enter(edit self, edit call: Call) {
   made = @printed.records.filter((_, record) => record.maker == call.name)
   for name, record in made {
     @allocate(edit call, name, record.size)
@@ -109,9 +107,7 @@ fn Machine.enter(edit self, edit call: Call, function: Int) {
     }
   }
 
-  for at in 0..@program.variables.size {
-    if Int(@program.variables[at].owner) != function { continue }
-    name = full_name(@program, at)
+  for name in @model.declared_by(call.name) {
     if @printed.functions[call.name].paths[name] == "local" {
       @allocate(edit call, name, @size_of(name))
     }
@@ -130,11 +126,9 @@ fn Machine.enter(edit self, edit call: Call, function: Int) {
   }
 }
 
-fn Machine.use_variables(edit self, call: Call, function: Int) {
-  for at in 0..@program.variables.size {
-    variable = @program.variables[at]
-    if not variable.users.any(user => Int(user) == function) { continue }
-    name = full_name(@program, at)
+fn Machine.use_variables(edit self, call: Call) {
+  for name in @model.functions[call.name].uses.keys() {
+    variable = @model.variables[name]
     if @load(@address(call, name), variable.size) is some(value) {
       expect value == :part_of_value(@values[call.scope[name]])
     }
@@ -207,39 +201,15 @@ fn Machine.follow(self, block: Int, offset: Int) -> Int {
   target
 }
 
-fn Machine.size_of(self, name: Str) -> Int {
-  variable = @program.variables.first_where(each => each.name == name.cut('.').1)
-  variable?.size else panic("the report names an unknown variable")
-}
-
-fn full_name(program: Program, at: Int) -> Text {
-  "{program.variables[at].owner.name}.{program.variables[at].name}"
-}
-
-// The textbook definition: what it uses and what its children need, less what it declares.
-fn free_variables(program: Program, function: Int) -> Set<Text> {
-  var names = Set<Text>()
-  for at, child in program.functions {
-    if child.parent.map(parent => Int(parent)) == function {
-      names.add_all(free_variables(program, at))
-    }
-  }
-
-  for at, variable in program.variables {
-    if variable.users.any(user => Int(user) == function) { names.add(full_name(program, at)) }
-    if Int(variable.owner) == function { names.swap_remove(full_name(program, at)) }
-  }
-
-  names
-}
+fn Machine.size_of(self, name: Str) -> Int { @model.variables[name].size }
 
 // Works out the report's last four lines from its layouts and paths.
-pub fn expected_totals(program: Program, report: Str) -> Text {
+pub fn expected_totals(model: Model, report: Str) -> Text {
   printed = read_report(report)
   var heap = 0, allocations = 0, stack = 0, loads = 0
-  for id, function in program.functions {
+  for maker, function in model.functions {
     calls = Int(function.calls)
-    for name, record in printed.records.filter((_, each) => each.maker == function.name) {
+    for name, record in printed.records.filter((_, each) => each.maker == maker) {
       if record.is_on_heap {
         heap += calls * (8 + record.size)
         allocations += calls
@@ -249,9 +219,8 @@ pub fn expected_totals(program: Program, report: Str) -> Text {
     }
 
     var pointers = Set<Text>()
-    for at, variable in program.variables {
-      if not variable.users.any(user => Int(user) == id) { continue }
-      path = printed.functions[function.name].paths[full_name(program, at)]
+    for variable in function.uses {
+      path = printed.functions[maker].paths[variable]
       if path.starts_with("[") { pointers.add(path.cut(']').0) }
     }
 

@@ -1,4 +1,5 @@
-import ./samples { parse_lines }
+import ./model { read_model }
+import ./samples { parse_lines, random_description }
 
 const nested = """
   # A comment, and then a blank line.
@@ -33,6 +34,41 @@ test "a variable hides an outer one, from its line to the end of its function" {
   program = parse_lines(`fn f {; var x 8; fn g {; reads x; var x 4; assigns x; }; reads x; }`)
   expect program.variables.map(x => x.users.map(user => Int(user))) == [[1, 0], [1]]
   expect program.variables.map(x => x.changes) == [false, true]
+}
+
+test "names mean what a slow reading of the text says" (seed: u32) {
+  description = random_description(seed)
+  (parsed, meant) = (parse(description), read_model(description))
+  names = meant.functions.keys()
+  expect parsed.functions.map(function => function.name) == names
+  for function in parsed.functions {
+    expected = meant.functions[function.name]
+    expect function.parent.map(parent => names[Int(parent)]) == expected.parent
+    expect function.calls == expected.calls and function.escapes == expected.escapes
+  }
+
+  full_names = parsed.variables.map(variable => "{names[Int(variable.owner)]}.{variable.name}")
+  expect full_names == meant.variables.keys()
+  for at, variable in parsed.variables {
+    expected = meant.variables[full_names[at]]
+    expect variable.size == expected.size and variable.changes == expected.changes
+    expect Set.of(variable.users.map(user => names[Int(user)]))
+      == Set.of(names.filter(name => meant.functions[name].uses.has(full_names[at])))
+  }
+}
+
+// Whether one function uses two variables of the same name.
+fn uses_namesakes(description: Str) -> Bool {
+  read_model(description).functions.any((_, function) => {
+    Set.of(function.uses.map(name => "{name.cut('.').1 else name}")).size < function.uses.size
+  })
+}
+
+test "the random descriptions hide names, declare late and have several functions at the top" {
+  descriptions = List.filled_by(100, seed => random_description(u32(seed)))
+  expect descriptions.count(uses_namesakes) >= 5
+  expect descriptions.count(text => text.contains("}\nvar ")) >= 10
+  expect descriptions.count(text => read_model(text).children(none).size > 1) >= 10
 }
 
 fn expect_mistake(lines: Str, line: Int, problem: Problem) {

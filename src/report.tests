@@ -1,14 +1,17 @@
 import ./machine
+import ./model { read_model }
+import ./parse { parse }
 import ./planner { make_plan }
-import ./samples { random_program }
+import ./samples { random_description }
 
 fn run_random_program(seed: u32, load_cost: u32) -> Text {
-  program = random_program(seed)
+  description = random_description(seed)
+  (program, meant) = (parse(description), read_model(description))
   var printed = List<u8>()
   write_report(program, make_plan(program, load_cost), piece => printed.extend(piece))
   report = printed.utf8_lossy()
-  machine.run(program, report, seed)
-  expect report.ends_with(machine.expected_totals(program, report))
+  machine.run(meant, report, seed)
+  expect report.ends_with(machine.expected_totals(meant, report))
   report
 }
 

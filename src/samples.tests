@@ -6,47 +6,77 @@ import ./program { Program }
 // Reads a description that has a semicolon for each line break.
 pub fn parse_lines(lines: Str) -> Program { parse(lines.replace(";", "\n")) }
 
-// Makes up a program of about a dozen functions. Variables are declared in groups, which are
-// usually used whole, so that there's plenty to share.
-pub fn random_program(seed: u32) -> Program {
+pub fn random_program(seed: u32) -> Program { parse(random_description(seed)) }
+
+// Makes up about a dozen functions. Variables are declared in groups, which are usually used whole,
+// so that there's plenty to share.
+pub fn random_description(seed: u32) -> Text {
   var writer = Writer { rng: random.new(seed) }
   writer.function(depth: 0, groups: [])
-  parse(writer.text)
+  while writer.rng.chance(0.2) { writer.function(depth: 2, groups: []) }
+  writer.text
 }
 
-type Writer { rng: random.Rng, text: Text = "", names: Int = 0 }
+type Writer { rng: random.Rng, text: Text = "", names: Int = 0, variables: List<Text> = [] }
 
 const sizes = [0, 1, 2, 3, 4, 8, 8, 12, 16, 24, 40, 200]
 const counts = [0, 1, 1, 2, 10, 100, 5000]
 
+// `groups` has the names that are in scope.
 fn Writer.function(edit self, depth: Int, take groups: List<List<Text>>) {
   name = @new_name("f")
   calls = counts[@rng.below(counts.size)]
   escapes = if @rng.chance(0.3) { "escapes" } else { "" }
   @text.add("fn {name} calls {calls} {escapes} \{\n")
-  for _ in 0..@rng.below(3) + Int(depth == 0) { groups.push(@declare_group()) }
+
+  // A name that's used here may mean another variable further down.
+  if @rng.chance(0.15) { @use_some(groups) }
+  var own = Set<Text>()
+  for _ in 0..@rng.below(3) + Int(depth == 0) { groups.push(@declare_group(edit own)) }
+  @use_some(groups)
+
+  children = if depth == 4 { 0 } else { @rng.below(3) + Int(depth == 0) }
+  for _ in 0..children {
+    @function(depth + 1, groups)
+    if @rng.chance(0.15) { groups.push(@declare_group(edit own)) }
+    if @rng.chance(0.15) { @use_some(groups) }
+  }
+
+  @text.add("}\n")
+}
+
+fn Writer.use_some(edit self, groups: [List<Text>]) {
   for group in groups {
     if @rng.chance(0.6) { continue }
     verb = if @rng.chance(0.15) { "assigns" } else { "reads" }
     used = if @rng.chance(0.2) { group[..1] } else { group[..] }
     @text.add("{verb} {used.join(" ")}\n")
   }
-
-  children = if depth == 4 { 0 } else { @rng.below(3) + Int(depth == 0) }
-  for _ in 0..children { @function(depth + 1, groups) }
-  @text.add("}\n")
 }
 
-fn Writer.declare_group(edit self) -> List<Text> {
+// `own` has the names that this function has declared, which it can't declare again.
+fn Writer.declare_group(edit self, edit own: Set<Text>) -> List<Text> {
   var group = List<Text>()
   for _ in 0..=@rng.below(3) {
-    name = @new_name("v")
+    name = @variable_name(own)
     size = sizes[@rng.below(sizes.size)]
     @text.add("var {name} {size}\n")
+    own.add(name)
     group.push(name)
   }
 
   group
+}
+
+// A name that's used again either hides a variable, or follows one that has gone out of scope.
+fn Writer.variable_name(edit self, own: Set<Text>) -> Text {
+  if @rng.chance(0.25) and @rng.choice(@variables) is some(name) and not own.has(name) {
+    return name
+  }
+
+  name = @new_name("v")
+  @variables.push(name)
+  name
 }
 
 fn Writer.new_name(edit self, prefix: Str) -> Text {

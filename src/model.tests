@@ -1,0 +1,81 @@
+// What a description means, worked out slowly from its text. It shares no code or types with the
+// parser, so a slip in resolving names can't change both. The description has to be a valid one.
+
+pub data Function {
+  parent: Text?,
+  calls: i128,
+  escapes: Bool,
+  uses: Set<Text> = Set(),  // The variables that it reads or assigns itself.
+}
+
+pub data Variable { owner: Text, size: Int, changes: Bool = false }
+
+// A variable goes by its full name, such as `serve.port`.
+pub data Model { functions: Map<Text, Function> = Map(), variables: Map<Text, Variable> = Map() }
+
+type Line = List<Text>
+
+pub fn read_model(description: Str) -> Model {
+  lines = description.lines().map(line => line.words().map(word => "{word}"))
+  var model = Model {}
+  for at, line in lines {
+    visible = still_open(lines[..at])
+    match line {
+      ["fn", name, "calls", count, ..] => model.functions[name] = Function {
+        parent: last_function(visible),
+        calls: count.to_u64() else panic("expected a count"),
+        escapes: line.has("escapes"),
+      }
+      ["var", name, size] => {
+        owner = last_function(visible) else panic("a variable is inside a function")
+        model.variables["{owner}.{name}"] = Variable { owner, size: number(size) }
+      }
+      ["reads" | "assigns", ..] => for name in line[1..] {
+        user = last_function(visible) else panic("a use is inside a function")
+        variable = resolve(visible, name)
+        model.functions[user].uses.add(variable)
+        if line[0] == "assigns" { model.variables[variable].changes = true }
+      }
+      ["}"] => {}
+      else => panic("expected a statement")
+    }
+  }
+
+  model
+}
+
+// Leaves out each function that has been closed, and all that's in it.
+fn still_open(lines: [Line]) -> List<Line> {
+  var kept = List<Line>(), closed = 0
+  for _, line in reverse lines {
+    if line[0] == "}" { closed += 1 }
+    if closed == 0 { kept.push(line) } else if line[0] == "fn" { closed -= 1 }
+  }
+
+  kept.reversed()
+}
+
+fn last_function(visible: [Line]) -> Text? { (try visible.last_where(line => line[0] == "fn"))[1] }
+
+fn resolve(visible: [Line], name: Str) -> Text {
+  declared = visible.find_last_where(line => line[0] == "var" and line[1] == name)
+  owner = last_function(visible[..declared else panic("the name is declared")])
+  "{owner else panic("a variable is inside a function")}.{name}"
+}
+
+pub fn number(text: Str) -> Int { text.to_int() else panic("expected a number") }
+
+pub fn Model.children(self, parent: Text?) -> List<Text> {
+  @functions.keys().filter(name => @functions[name].parent == parent)
+}
+
+pub fn Model.declared_by(self, function: Str) -> List<Text> {
+  @variables.keys().filter(name => @variables[name].owner == function)
+}
+
+// The textbook definition: what it uses and what its children need, less what it declares.
+pub fn Model.free_variables(self, function: Str) -> Set<Text> {
+  var names = copy @functions[function].uses
+  for child in @children("{function}") { names.add_all(@free_variables(child)) }
+  names.difference(Set.of(@declared_by(function)))
+}
