@@ -4,7 +4,7 @@
 import random
 import ./model { Model, number }
 
-data PrintedSlot { offset: Int, name: Text, is_pointer: Bool }
+data PrintedSlot { offset: Int, name: Text, is_pointer: Bool, is_copy: Bool }
 data PrintedRecord { size: Int, is_on_heap: Bool, maker: Text, slots: List<PrintedSlot> = [] }
 data PrintedFunction { environment: Text?, paths: Map<Text, Text> = Map() }
 
@@ -36,7 +36,13 @@ fn read_report(report: Str) -> Printed {
       [name, "at" | "is", path] => printed.functions[current].paths[name] = path
       [offset, first, ..] if offset.starts_with("+") => {
         name = line.words().last() else panic("a slot has a name")
-        slot = PrintedSlot { offset: number(offset), name, is_pointer: first == "pointer" }
+        slot = PrintedSlot {
+          offset: number(offset),
+          name,
+          is_pointer: first == "pointer",
+          is_copy: first == "copy",
+        }
+
         printed.records[current].slots.push(slot)
       }
       else => {}
@@ -46,9 +52,10 @@ fn read_report(report: Str) -> Printed {
   printed
 }
 
-// Each byte remembers what it's part of, so slots that overlap spoil each other.
-type Byte = unset | part_of_value(Int) | part_of_pointer(Int)
-data Block { record: Text, bytes: List<Byte>, is_alive: Bool = true }
+// A block keeps only the spans that were stored, since it may be gigabytes long.
+type Value = number(Int) | pointer(Int)
+data Span { start: Int, end: Int, value: Value }
+data Block { record: Text, size: Int, spans: List<Span> = [], is_alive: Bool = true }
 
 // `scope` says which of the machine's values each visible variable should have.
 data Closure { function: Text, environment: Int?, scope: Map<Text, Int> }
@@ -103,7 +110,7 @@ fn Machine.enter(edit self, edit call: Call) {
   for name, record in made {
     @allocate(edit call, name, record.size)
     for slot in record.slots.filter(each => each.is_pointer) {
-      @store((call.blocks[name], slot.offset), 8, :part_of_pointer(@find(call, slot.name)))
+      @store((call.blocks[name], slot.offset), 8, :pointer(@find(call, slot.name)))
     }
   }
 
@@ -130,7 +137,7 @@ fn Machine.use_variables(edit self, call: Call) {
   for name in @model.functions[call.name].uses.keys() {
     variable = @model.variables[name]
     if @load(@address(call, name), variable.size) is some(value) {
-      expect value == :part_of_value(@values[call.scope[name]])
+      expect value == :number(@values[call.scope[name]])
     }
 
     if variable.changes { @assign(call, name) }
@@ -140,7 +147,7 @@ fn Machine.use_variables(edit self, call: Call) {
 fn Machine.assign(edit self, call: Call, name: Str) {
   @last_value += 1
   @values[call.scope[name]] = @last_value
-  @store(@address(call, name), @size_of(name), :part_of_value(@last_value))
+  @store(@address(call, name), @size_of(name), :number(@last_value))
 }
 
 // Follows a printed path to a block and an offset.
@@ -182,51 +189,101 @@ fn Machine.kept_alive(self, start: Int?) -> Set<Text> {
 
 fn Machine.allocate(edit self, edit call: Call, record: Str, size: Int) {
   call.blocks[record] = @blocks.size
-  @blocks.push(Block { record, bytes: List.filled(size, Byte.unset) })
+  @blocks.push(Block { record, size })
 }
 
-fn Machine.store(edit self, address: (Int, Int), size: Int, value: Byte) {
-  @blocks[address.0].bytes[address.1..address.1 + size].fill(value)
+// A store destroys each span that it touches, so slots that overlap spoil each other.
+fn Machine.store(edit self, address: (Int, Int), size: Int, value: Value) {
+  edit block = @blocks[address.0]
+  (start, end) = (address.1, address.1 + size)
+  expect 0 <= start and end <= block.size and start % size.gcd(8) == 0
+  if size == 0 { return }
+  block.spans.retain(span => span.end <= start or end <= span.start)
+  block.spans.push(Span { start, end, value })
 }
 
 // It's none for a variable of no bytes.
-fn Machine.load(self, address: (Int, Int), size: Int) -> Byte? {
-  bytes = @blocks[address.0].bytes[address.1..address.1 + size]
-  expect @blocks[address.0].is_alive and bytes.all(byte => byte == bytes[0])
-  bytes.first()
+fn Machine.load(self, address: (Int, Int), size: Int) -> Value? {
+  block = @blocks[address.0]
+  expect block.is_alive
+  if size == 0 { return none }
+  span = block.spans.first_where(each => each.start == address.1 and each.end == address.1 + size)
+  span?.value else panic("the bytes were never stored, or were overwritten")
 }
 
 fn Machine.follow(self, block: Int, offset: Int) -> Int {
-  some(:part_of_pointer(target)) = @load((block, offset), 8) else panic("expected a pointer")
+  some(:pointer(target)) = @load((block, offset), 8) else panic("expected a pointer")
   target
 }
 
 fn Machine.size_of(self, name: Str) -> Int { @model.variables[name].size }
 
-// Works out the report's last four lines from its layouts and paths.
-pub fn expected_totals(model: Model, report: Str) -> Text {
+// Checks the parts of a report that a run doesn't read, against its layouts and paths.
+pub fn check_summaries(model: Model, report: Str) {
   printed = read_report(report)
-  var heap = 0, allocations = 0, stack = 0, loads = 0
-  for maker, function in model.functions {
-    calls = Int(function.calls)
-    for name, record in printed.records.filter((_, each) => each.maker == maker) {
-      if record.is_on_heap {
-        heap += calls * (8 + record.size)
-        allocations += calls
-      } else if name.starts_with("env") {
-        stack += calls * record.size
-      }
-    }
+  expect report.starts_with("variables\n{expected_variables(model, printed)}\nlayouts\n")
+  expect report.ends_with("\nestimate\n{expected_estimate(model, printed)}")
+  expect printed.functions.keys() == model.functions.keys()
+  for name, function in printed.functions {
+    expect Set.of(function.paths.keys())
+      == model.free_variables(name).union(Set.of(model.declared_by(name)))
+  }
+}
 
+fn expected_variables(model: Model, printed: Printed) -> Text {
+  var text = ""
+  for name, variable in model.variables {
+    nature = if variable.changes { "changing" } else { "constant" }
+    text.add("  {name}: {bytes(variable.size)}, {nature}, {decision_for(printed, name)}\n")
+  }
+
+  text
+}
+
+fn decision_for(printed: Printed, variable: Str) -> Text {
+  for name, record in printed.records {
+    slot = record.slots.first_where(each => each.name == variable) else continue
+    if slot.is_copy { return "copied" }
+    if name.starts_with("env") { return "moved into {name}" }
+    return if record.is_on_heap { "boxed in {name}" } else { "lent from the frame in {name}" }
+  }
+
+  "not captured"
+}
+
+fn expected_estimate(model: Model, printed: Printed) -> Text {
+  var text = "", heap = i128(0), allocations = i128(0), stack = i128(0)
+  for name, record in printed.records {
+    calls = model.functions[record.maker].calls
+    var size = record.size
+    if record.is_on_heap { size += 8 } else if name.starts_with("cell") { size = 0 }
+    text.add("  {name}: {calls} x {size} = {bytes(calls * size)}\n")
+    if record.is_on_heap {
+      heap += calls * size
+      allocations += calls
+    } else {
+      stack += calls * size
+    }
+  }
+
+  text
+    + "  heap bytes: {heap}\n  heap allocations: {allocations}\n"
+    + "  stack bytes: {stack}\n  extra loads: {expected_loads(model, printed)}\n"
+}
+
+fn expected_loads(model: Model, printed: Printed) -> i128 {
+  var loads = i128(0)
+  for name, function in model.functions {
     var pointers = Set<Text>()
     for variable in function.uses {
-      path = printed.functions[maker].paths[variable]
+      path = printed.functions[name].paths[variable]
       if path.starts_with("[") { pointers.add(path.cut(']').0) }
     }
 
-    loads += calls * pointers.size
+    loads += function.calls * pointers.size
   }
 
-  "  heap bytes: {heap}\n  heap allocations: {allocations}\n"
-    + "  stack bytes: {stack}\n  extra loads: {loads}\n"
+  loads
 }
+
+fn bytes(count: i128) -> Text { "{count} byte{if count == 1 { "" } else { "s" }}" }

@@ -69,7 +69,7 @@ fn least_cost(program: Program, shared: Sharing, found: Bundles, load_cost: u32)
 
 test "no other combination of copies and cells is cheaper" {
   var searched = 0
-  for seed in 0..300 {
+  for seed in 0..360 {
     program = random_program(u32(seed))
     captured = find_captures(program)
     shared = share_environments(program, captured)

@@ -11,7 +11,7 @@ fn run_random_program(seed: u32, load_cost: u32) -> Text {
   write_report(program, make_plan(program, load_cost), piece => printed.extend(piece))
   report = printed.utf8_lossy()
   machine.run(meant, report, seed)
-  expect report.ends_with(machine.expected_totals(meant, report))
+  machine.check_summaries(meant, report)
   report
 }
 
@@ -23,5 +23,12 @@ test "the programs that are run meet every kind of decision" {
   reports = List.filled_by(300, seed => run_random_program(u32(seed), u32(seed % 3)))
   for phrase in ["not captured", "copied", "boxed in", "lent from", "moved into", "at [env"] {
     expect reports.count(report => report.contains(phrase)) >= 20
+  }
+}
+
+test "the programs that are run reach the largest size and count" {
+  descriptions = List.filled_by(300, seed => random_description(u32(seed)))
+  for limit in [" 4294967295\n", " 18446744073709551615 "] {
+    expect descriptions.count(description => description.contains(limit)) >= 20
   }
 }

@@ -9,23 +9,31 @@ pub fn parse_lines(lines: Str) -> Program { parse(lines.replace(";", "\n")) }
 pub fn random_program(seed: u32) -> Program { parse(random_description(seed)) }
 
 // Makes up about a dozen functions. Variables are declared in groups, which are usually used whole,
-// so that there's plenty to share.
+// so that there's plenty to share. One description in three has sizes and counts near their limits.
 pub fn random_description(seed: u32) -> Text {
-  var writer = Writer { rng: random.new(seed) }
+  var writer = Writer { rng: random.new(seed), is_extreme: seed % 3 == 2 }
   writer.function(depth: 0, groups: [])
   while writer.rng.chance(0.2) { writer.function(depth: 2, groups: []) }
   writer.text
 }
 
-type Writer { rng: random.Rng, text: Text = "", names: Int = 0, variables: List<Text> = [] }
+type Writer {
+  rng: random.Rng,
+  is_extreme: Bool,
+  text: Text = "",
+  names: Int = 0,
+  variables: List<Text> = [],
+}
 
-const sizes = [0, 1, 2, 3, 4, 8, 8, 12, 16, 24, 40, 200]
-const counts = [0, 1, 1, 2, 10, 100, 5000]
+const sizes: List<u64> = [0, 1, 2, 3, 4, 8, 8, 12, 16, 24, 40, 200]
+const counts: List<u64> = [0, 1, 1, 2, 10, 100, 5000]
+const huge_sizes: List<u64> = [65536, 0x8000_0000, 0xffff_fff8, 0xffff_fffe, 0xffff_ffff]
+const huge_counts: List<u64> = [1 << 32, 1 << 63, u64.max_value() - 1, u64.max_value()]
 
 // `groups` has the names that are in scope.
 fn Writer.function(edit self, depth: Int, take groups: List<List<Text>>) {
   name = @new_name("f")
-  calls = counts[@rng.below(counts.size)]
+  calls = @pick(counts, huge_counts)
   escapes = if @rng.chance(0.3) { "escapes" } else { "" }
   @text.add("fn {name} calls {calls} {escapes} \{\n")
 
@@ -59,7 +67,7 @@ fn Writer.declare_group(edit self, edit own: Set<Text>) -> List<Text> {
   var group = List<Text>()
   for _ in 0..=@rng.below(3) {
     name = @variable_name(own)
-    size = sizes[@rng.below(sizes.size)]
+    size = @pick(sizes, huge_sizes)
     @text.add("var {name} {size}\n")
     own.add(name)
     group.push(name)
@@ -77,6 +85,11 @@ fn Writer.variable_name(edit self, own: Set<Text>) -> Text {
   name = @new_name("v")
   @variables.push(name)
   name
+}
+
+fn Writer.pick(edit self, usual: [u64], huge: [u64]) -> u64 {
+  choices = if @is_extreme and @rng.chance(0.5) { huge } else { usual }
+  choices[@rng.below(choices.size)]
 }
 
 fn Writer.new_name(edit self, prefix: Str) -> Text {
