@@ -1,9 +1,14 @@
 // What every plan has to guarantee. These are only definitions, for claims to use. They say nothing
 // of how a plan is made or checked, and call none of the code that does.
-import ./plan { Access, Content, Plan, RecordId }
+import ./plan { Access, Content, Plan, Record, RecordId }
 import ./program { FunctionId, Program, VariableId, needs, parent_of }
 
 pub spec fn is_safe(program: Program, plan: Plan) -> Bool {
+  functions_are_safe(program, plan)
+    and every record in plan.records { has_right_sizes(program, record) }
+}
+
+pub spec fn functions_are_safe(program: Program, plan: Plan) -> Bool {
   every function: FunctionId {
     if Int(function) < program.functions.size {
       has_right_paths(program, plan, function)
@@ -101,6 +106,18 @@ pub spec fn needs_all_of(program: Program, plan: Plan, function: FunctionId, id:
       :storage(variable) | :copy_of(variable) => needs(program, function, variable)
       :pointer(_) => true
     }
+  }
+}
+
+// A layout only keeps its slots apart, so each has to be as large as what goes in it.
+pub spec fn has_right_sizes(program: Program, record: Record) -> Bool {
+  every slot in record.layout.slots { bytes_of(program, slot.content) == slot.size }
+}
+
+pub spec fn bytes_of(program: Program, content: Content) -> u32? {
+  match content {
+    :storage(variable) | :copy_of(variable) => program.variables.get(Int(variable))?.size
+    :pointer(_) => 8
   }
 }
 

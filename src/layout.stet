@@ -24,9 +24,15 @@ spec fn is_aligned(offset: Int, size: Int) -> Bool {
 
 // The most aligned slots go first. A size is a multiple of its alignment, so that leaves no gaps.
 pub fn pack<T: Plain + Equal>(take contents: List<T>, size_of: fn(T) -> u32) -> Layout<T> {
+  // Each content gets one slot, of the size that it asked for.
+  claim is_permutation(result.slots.map(slot => slot.content), old contents)
+  claim every slot in result.slots { slot.size == size_of(slot.content) }
+
   contents.sort_by(content => -alignment(size_of(content)))
   var slots = List<Slot<T>>(), end = 0
-  for content in contents {
+  for at, content in contents {
+    invariant slots.map(slot => slot.content) == contents[..at]
+
     size = size_of(content)
     offset = end.round_up(alignment(size))
     slots.push(Slot { offset, size, content })

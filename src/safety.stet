@@ -2,10 +2,11 @@
 // change without any new proof.
 import ./captures { Captures, are_exact, find_captures }
 import ./guarantees {
-  avoids_finished_frames, has_right_paths, is_safe, keeps_only_what_it_needs, leads_to_its_variable,
-  needs_all_of, outlasts, points_to, reaches, shares_changing_storage,
+  avoids_finished_frames, has_right_paths, has_right_sizes, is_safe, keeps_only_what_it_needs,
+  leads_to_its_variable, needs_all_of, outlasts, points_to, reaches, shares_changing_storage,
 }
-import ./plan { Access, Location, Plan, RecordId }
+import ./layout { word_size }
+import ./plan { Access, Location, Plan, Record, RecordId }
 import ./program { FunctionId, Program, VariableId }
 
 pub fn passes_check(program: Program, plan: Plan) -> Bool {
@@ -18,6 +19,7 @@ pub fn passes_check(program: Program, plan: Plan) -> Bool {
     and check_reached(plan, reached)
     and check_frames(program, plan, reached)
     and check_needs(program, plan, captures, reached)
+    and plan.records.all(record => check_sizes(program, record))
 }
 
 fn check_paths(program: Program, plan: Plan, captures: Captures) -> Bool {
@@ -173,6 +175,15 @@ fn holds_only(plan: Plan, record: RecordId, variables: [VariableId]) -> Bool {
   record.layout.slots.all(slot => match slot.content {
     :storage(variable) | :copy_of(variable) => has_sorted(variables, variable)
     :pointer(_) => true
+  })
+}
+
+fn check_sizes(program: Program, record: Record) -> Bool {
+  claim result == has_right_sizes(program, record)
+
+  record.layout.slots.all(slot => match slot.content {
+    :storage(variable) | :copy_of(variable) => slot.size == variable.size
+    :pointer(_) => slot.size == word_size
   })
 }
 

@@ -87,3 +87,12 @@ test "a record at the end of a longer chain isn't overlooked" {
     made.records[cell].fill_with([:storage(count), :pointer(link)])
   })
 }
+
+test "a slot that isn't the size of its variable or pointer is caught" {
+  (size, resized) = (u32(each(0, 4, 16)), each(0..2))
+  expect is_caught(made => {
+    contents = made.records[environment].layout.slots.map(slot => slot.content)
+    wrong = contents[resized]
+    made.records[environment].layout = pack(contents, each => if each == wrong { size } else { 8 })
+  })
+}
