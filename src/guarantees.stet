@@ -5,7 +5,8 @@ import ./program { FunctionId, Program, VariableId, needs, parent_of }
 
 pub spec fn is_safe(program: Program, plan: Plan) -> Bool {
   functions_are_safe(program, plan)
-    and every record in plan.records { has_right_sizes(program, record) }
+    and variables_are_safe(program, plan)
+    and records_are_safe(program, plan)
 }
 
 pub spec fn functions_are_safe(program: Program, plan: Plan) -> Bool {
@@ -14,6 +15,20 @@ pub spec fn functions_are_safe(program: Program, plan: Plan) -> Bool {
       has_right_paths(program, plan, function)
         and avoids_finished_frames(program, plan, function)
         and keeps_only_what_it_needs(program, plan, function)
+    }
+  }
+}
+
+pub spec fn variables_are_safe(program: Program, plan: Plan) -> Bool {
+  every variable: VariableId {
+    if Int(variable) < program.variables.size { has_right_home(program, plan, variable) }
+  }
+}
+
+pub spec fn records_are_safe(program: Program, plan: Plan) -> Bool {
+  every id: RecordId {
+    if plan.records.get(Int(id)) is some(record) {
+      has_right_sizes(program, record) and stores_only_at_homes(plan, id)
     }
   }
 }
@@ -105,6 +120,27 @@ pub spec fn needs_all_of(program: Program, plan: Plan, function: FunctionId, id:
     match slot.content {
       :storage(variable) | :copy_of(variable) => needs(program, function, variable)
       :pointer(_) => true
+    }
+  }
+}
+
+// The owner's own path. A variable is a plain local, unless another function uses it. Then it may
+// be in a slot of a record that its owner makes, and that slot holds the variable and not a copy.
+pub spec fn has_right_home(program: Program, plan: Plan, id: VariableId) -> Bool {
+  variable = program.variables.get(Int(id)) else return false
+  place = plan.homes.get(id) else return false
+  home = place else return true
+  content_at(plan, home.record, home.slot) == Content.storage(id)
+    and plan.records.get(Int(home.record))?.maker == variable.owner
+    and any user in variable.users { user != variable.owner }
+}
+
+// A variable is only stored where its owner finds it, so never twice, and never if it's a local.
+pub spec fn stores_only_at_homes(plan: Plan, id: RecordId) -> Bool {
+  record = plan.records.get(Int(id)) else return false
+  every at, slot in record.layout.slots {
+    if slot.content is :storage(variable) {
+      plan.homes.get(variable) is some(some(home)) and home.record == id and home.slot == at
     }
   }
 }

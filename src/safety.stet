@@ -2,11 +2,12 @@
 // change without any new proof.
 import ./captures { Captures, are_exact, find_captures }
 import ./guarantees {
-  avoids_finished_frames, has_right_paths, has_right_sizes, is_safe, keeps_only_what_it_needs,
+  avoids_finished_frames, has_right_paths, has_right_sizes, has_right_home, records_are_safe,
+  stores_only_at_homes, variables_are_safe, is_safe, keeps_only_what_it_needs,
   leads_to_its_variable, needs_all_of, outlasts, points_to, reaches, shares_changing_storage,
 }
 import ./layout { word_size }
-import ./plan { Access, Location, Plan, Record, RecordId }
+import ./plan { Access, Content, Location, Plan, Record, RecordId }
 import ./program { FunctionId, Program, VariableId }
 
 pub fn passes_check(program: Program, plan: Plan) -> Bool {
@@ -19,7 +20,8 @@ pub fn passes_check(program: Program, plan: Plan) -> Bool {
     and check_reached(plan, reached)
     and check_frames(program, plan, reached)
     and check_needs(program, plan, captures, reached)
-    and plan.records.all(record => check_sizes(program, record))
+    and check_homes(program, plan)
+    and check_records(program, plan)
 }
 
 fn check_paths(program: Program, plan: Plan, captures: Captures) -> Bool {
@@ -176,6 +178,48 @@ fn holds_only(plan: Plan, record: RecordId, variables: [VariableId]) -> Bool {
     :storage(variable) | :copy_of(variable) => has_sorted(variables, variable)
     :pointer(_) => true
   })
+}
+
+fn check_homes(program: Program, plan: Plan) -> Bool {
+  claim if result { variables_are_safe(program, plan) }
+
+  if plan.homes.items.size != program.variables.size { return false }
+  for id: VariableId, _ in program.variables {
+    if not check_home(program, plan, id) { return false }
+  }
+
+  true
+}
+
+fn check_home(program: Program, plan: Plan, id: VariableId) -> Bool {
+  claim result == has_right_home(program, plan, id)
+
+  variable = program.variables[id]
+  home = plan.homes[id] else return true
+  home.record.layout.slots.get(home.slot)?.content == Content.storage(id)
+    and home.record.maker == variable.owner
+    and variable.users.any(user => user != variable.owner)
+}
+
+fn check_records(program: Program, plan: Plan) -> Bool {
+  claim if result { records_are_safe(program, plan) }
+
+  for id: RecordId, record in plan.records {
+    if not check_sizes(program, record) or not check_storage(plan, id) { return false }
+  }
+
+  true
+}
+
+fn check_storage(plan: Plan, record: RecordId) -> Bool {
+  claim if result { stores_only_at_homes(plan, record) }
+
+  for at, slot in record.layout.slots {
+    :storage(variable) = slot.content else continue
+    if plan.homes[variable] != Location { record, slot: u32(at) } { return false }
+  }
+
+  true
 }
 
 fn check_sizes(program: Program, record: Record) -> Bool {

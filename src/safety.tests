@@ -9,11 +9,13 @@ test "the planner's plans pass" (seed: u32, load_cost: u32) {
 }
 
 // The plan for this has a cell for count, and an environment that points to it and copies step.
-const counter = `fn top {; var count 8; var step 8;`
+const counter = `fn top {; var count 8; var step 8; var spare 8; reads spare;`
   + `fn next escapes {; reads step; assigns count; }; fn peek escapes {; reads count; }; }`
 
 const count = VariableId(0)
 const step = VariableId(1)
+const spare = VariableId(2)
+const top = FunctionId(0)
 const next = FunctionId(1)
 const peek = FunctionId(2)
 const cell = RecordId(0)
@@ -95,4 +97,37 @@ test "a slot that isn't the size of its variable or pointer is caught" {
     wrong = contents[resized]
     made.records[environment].layout = pack(contents, each => if each == wrong { size } else { 8 })
   })
+}
+
+// Adds a cell that no function uses.
+fn Plan.add_record(edit self, maker: FunctionId, take contents: List<Content>) -> RecordId {
+  @records.push(Record { kind: :cell, maker, region: :heap, layout: pack(contents, _ => 8) })
+  RecordId(@records.size - 1)
+}
+
+test "an owner's path to a copy, to another variable or to nothing is caught" {
+  variable = each(step, spare)
+  home = Location { record: each(cell, environment), slot: u32(each(0..3)) }
+  expect is_caught(made => made.homes[variable] = home)
+  expect is_caught(made => made.homes.items.truncate(2))
+}
+
+test "a constant's home in a record that its owner doesn't make is caught" {
+  maker = each(top, next)
+  expect (maker != top) == is_caught(made => {
+    record = made.add_record(maker, [:storage(step)])
+    made.homes[step] = Location { record, slot: 0 }
+  })
+}
+
+test "a variable that nothing captures is caught outside its frame" {
+  expect is_caught(made => {
+    record = made.add_record(top, [:storage(spare)])
+    made.homes[spare] = Location { record, slot: 0 }
+  })
+}
+
+test "storage that no path leads to is caught" {
+  variable = each(count, step, spare)
+  expect is_caught(made => { _ = made.add_record(top, [:storage(variable)]) })
 }
