@@ -15,6 +15,7 @@ pub spec fn functions_are_safe(program: Program, plan: Plan) -> Bool {
       has_right_paths(program, plan, function)
         and avoids_finished_frames(program, plan, function)
         and keeps_only_what_it_needs(program, plan, function)
+        and can_be_created(program, plan, function)
     }
   }
 }
@@ -28,7 +29,9 @@ pub spec fn variables_are_safe(program: Program, plan: Plan) -> Bool {
 pub spec fn records_are_safe(program: Program, plan: Plan) -> Bool {
   every id: RecordId {
     if plan.records.get(Int(id)) is some(record) {
-      has_right_sizes(program, record) and stores_only_at_homes(plan, id)
+      has_right_sizes(program, record)
+        and stores_only_at_homes(plan, id)
+        and can_be_built(program, plan, id)
     }
   }
 }
@@ -42,10 +45,12 @@ pub spec fn has_right_paths(program: Program, plan: Plan, function: FunctionId) 
 
 spec fn has_every_path(program: Program, plan: Plan, function: FunctionId) -> Bool {
   every variable: VariableId {
-    if needs(program, function, variable) {
-      any access in accesses_of(plan, function) { access.variable == variable }
-    }
+    if needs(program, function, variable) { has_path(plan, function, variable) }
   }
+}
+
+pub spec fn has_path(plan: Plan, function: FunctionId, variable: VariableId) -> Bool {
+  any access in accesses_of(plan, function) { access.variable == variable }
 }
 
 pub spec fn leads_to_its_variable(plan: Plan, function: FunctionId, access: Access) -> Bool {
@@ -143,6 +148,52 @@ pub spec fn stores_only_at_homes(plan: Plan, id: RecordId) -> Bool {
       plan.homes.get(variable) is some(some(home)) and home.record == id and home.slot == at
     }
   }
+}
+
+// The function that creates a closure has the environment to give it.
+pub spec fn can_be_created(program: Program, plan: Plan, function: FunctionId) -> Bool {
+  environment = environment_of(plan, function) else return true
+  parent = parent_of(program, function) else return false
+  has_at_hand(plan, parent, environment)
+}
+
+// When a record's turn comes, its maker has everything that goes in it.
+pub spec fn can_be_built(program: Program, plan: Plan, id: RecordId) -> Bool {
+  record = plan.records.get(Int(id)) else return false
+  Int(record.maker) < program.functions.size
+    and every slot in record.layout.slots { can_be_filled(program, plan, id, slot.content) }
+}
+
+// A cell holds only variables, which is why one on the stack counts as free.
+pub spec fn can_be_filled(program: Program, plan: Plan, id: RecordId, content: Content) -> Bool {
+  record = plan.records.get(Int(id)) else return false
+  match content {
+    :storage(variable) => program.variables.get(Int(variable))?.owner == record.maker
+    :copy_of(variable) => record.kind is :environment and can_copy(program, plan, id, variable)
+    :pointer(target) => {
+      record.kind is :environment and target < id and has_at_hand(plan, record.maker, target)
+    }
+  }
+}
+
+// Only a constant is copied. The maker has a path to it, or owns it and has already stored it.
+spec fn can_copy(program: Program, plan: Plan, into: RecordId, id: VariableId) -> Bool {
+  variable = program.variables.get(Int(id)) else return false
+  maker = plan.records.get(Int(into))?.maker else return false
+  if variable.changes { return false }
+  if variable.owner != maker { return has_path(plan, maker, id) }
+  if plan.homes.get(id) is some(some(home)) { home.record < into } else { true }
+}
+
+// A call has the records that it makes, and those that it's handed.
+pub spec fn has_at_hand(plan: Plan, function: FunctionId, record: RecordId) -> Bool {
+  plan.records.get(Int(record))?.maker == function or is_handed(plan, function, record)
+}
+
+// A call is handed its environment, and the records that this points to.
+pub spec fn is_handed(plan: Plan, function: FunctionId, record: RecordId) -> Bool {
+  environment = environment_of(plan, function) else return false
+  record == environment or points_to(plan, environment, record)
 }
 
 // A layout only keeps its slots apart, so each has to be as large as what goes in it.

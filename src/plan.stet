@@ -23,6 +23,13 @@ pub data Access { variable: VariableId, via: u32?, slot: u32 }
 // There's an access for each captured variable, in the order of their declarations.
 pub data Closure { environment: RecordId?, accesses: List<Access> }
 
+pub fn Closure.access_to(self, variable: VariableId) -> Access? {
+  claim if result is some(access) { @accesses.has(access) and access.variable == variable }
+
+  access = try @accesses.get(@accesses.partition_point(each => each.variable < variable))
+  if access.variable == variable { access } else { none }
+}
+
 pub data Plan {
   records: List<Record>,  // A record comes after those that it points to.
   // Where its owner finds it. It's none for a plain local.

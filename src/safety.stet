@@ -2,9 +2,10 @@
 // change without any new proof.
 import ./captures { Captures, are_exact, find_captures }
 import ./guarantees {
-  avoids_finished_frames, has_right_paths, has_right_sizes, has_right_home, records_are_safe,
-  stores_only_at_homes, variables_are_safe, is_safe, keeps_only_what_it_needs,
-  leads_to_its_variable, needs_all_of, outlasts, points_to, reaches, shares_changing_storage,
+  avoids_finished_frames, has_right_paths, has_right_sizes, can_be_built, can_be_created,
+  can_be_filled, has_at_hand, is_handed, has_right_home, records_are_safe, stores_only_at_homes,
+  variables_are_safe, is_safe, keeps_only_what_it_needs, leads_to_its_variable, needs_all_of,
+  outlasts, points_to, reaches, shares_changing_storage,
 }
 import ./layout { word_size }
 import ./plan { Access, Content, Location, Plan, Record, RecordId }
@@ -15,13 +16,14 @@ pub fn passes_check(program: Program, plan: Plan) -> Bool {
 
   if plan.closures.items.size != program.functions.size { return false }
   captures = find_captures(program)
-  reached = plan.closures.items.map(closure => list_reached(plan, closure.environment))
+  reached = List.filled_by(program.functions.size, at => list_reached(plan, FunctionId(at)))
   check_paths(program, plan, captures)
     and check_reached(plan, reached)
     and check_frames(program, plan, reached)
     and check_needs(program, plan, captures, reached)
+    and check_creators(program, plan, reached)
     and check_homes(program, plan)
-    and check_records(program, plan)
+    and check_records(program, plan, reached)
 }
 
 fn check_paths(program: Program, plan: Plan, captures: Captures) -> Bool {
@@ -65,9 +67,11 @@ fn check_access(program: Program, plan: Plan, function: FunctionId, access: Acce
   }
 }
 
-// Returns an environment and the records that it points to, in order.
-fn list_reached(plan: Plan, environment: RecordId?) -> List<RecordId> {
-  start = environment else return []
+// Returns a function's environment and the records that it points to, in order.
+fn list_reached(plan: Plan, function: FunctionId) -> List<RecordId> {
+  claim every record in result { is_handed(plan, function, record) }
+
+  start = plan.closures[function].environment else return []
   var reached: List<RecordId> = [start]
   for slot in start.layout.slots {
     if slot.content is :pointer(target) { reached.push(target) }
@@ -180,6 +184,35 @@ fn holds_only(plan: Plan, record: RecordId, variables: [VariableId]) -> Bool {
   })
 }
 
+fn check_creators(program: Program, plan: Plan, reached: [List<RecordId>]) -> Bool {
+  proved require lists_only_handed(plan, reached)
+  claim if result {
+    every function: FunctionId {
+      if Int(function) < plan.closures.items.size { can_be_created(program, plan, function) }
+    }
+  }
+
+  for at, closure in plan.closures.items {
+    environment = closure.environment else continue
+    parent = program.functions[at].parent else return false
+    if not is_at_hand(plan, reached, parent, environment) { return false }
+  }
+
+  true
+}
+
+fn is_at_hand(
+  plan: Plan,
+  reached: [List<RecordId>],
+  function: FunctionId,
+  record: RecordId,
+) -> Bool {
+  proved require lists_only_handed(plan, reached)
+  claim if result { has_at_hand(plan, function, record) }
+
+  record.maker == function or has_sorted(reached[Int(function)], record)
+}
+
 fn check_homes(program: Program, plan: Plan) -> Bool {
   claim if result { variables_are_safe(program, plan) }
 
@@ -201,14 +234,44 @@ fn check_home(program: Program, plan: Plan, id: VariableId) -> Bool {
     and variable.users.any(user => user != variable.owner)
 }
 
-fn check_records(program: Program, plan: Plan) -> Bool {
+fn check_records(program: Program, plan: Plan, reached: [List<RecordId>]) -> Bool {
+  proved require lists_only_handed(plan, reached)
   claim if result { records_are_safe(program, plan) }
 
   for id: RecordId, record in plan.records {
     if not check_sizes(program, record) or not check_storage(plan, id) { return false }
+    if Int(record.maker) >= program.functions.size { return false }
+    if not record.layout.slots.all(slot => check_source(program, plan, reached, id, slot.content)) {
+      return false
+    }
   }
 
   true
+}
+
+// Checks that a record's maker can get what goes in one of its slots.
+fn check_source(
+  program: Program,
+  plan: Plan,
+  reached: [List<RecordId>],
+  record: RecordId,
+  content: Content,
+) -> Bool {
+  proved require lists_only_handed(plan, reached)
+  claim if result { can_be_filled(program, plan, record, content) }
+
+  maker = record.maker
+  match content {
+    :storage(variable) => variable.owner == maker
+    :copy_of(variable) => {
+      if record.kind is :cell or variable.changes { return false }
+      if variable.owner != maker { return plan.closures[maker].access_to(variable) is not none }
+      if plan.homes[variable] is some(home) { home.record < record } else { true }
+    }
+    :pointer(target) => {
+      record.kind is :environment and target < record and is_at_hand(plan, reached, maker, target)
+    }
+  }
 }
 
 fn check_storage(plan: Plan, record: RecordId) -> Bool {
@@ -243,6 +306,14 @@ spec fn lists_all_reached(plan: Plan, function: FunctionId, records: [RecordId])
   every record: RecordId {
     every hops: u32 {
       if reaches(plan, function, record, hops) { records.has(record) }
+    }
+  }
+}
+
+spec fn lists_only_handed(plan: Plan, reached: [List<RecordId>]) -> Bool {
+  every function: FunctionId {
+    if Int(function) < reached.size {
+      every record in reached[Int(function)] { is_handed(plan, function, record) }
     }
   }
 }

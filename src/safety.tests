@@ -99,9 +99,9 @@ test "a slot that isn't the size of its variable or pointer is caught" {
   })
 }
 
-// Adds a cell that no function uses.
+// Adds a record that no function uses.
 fn Plan.add_record(edit self, maker: FunctionId, take contents: List<Content>) -> RecordId {
-  @records.push(Record { kind: :cell, maker, region: :heap, layout: pack(contents, _ => 8) })
+  @records.push(Record { kind: :environment, maker, region: :heap, layout: pack(contents, _ => 8) })
   RecordId(@records.size - 1)
 }
 
@@ -115,8 +115,12 @@ test "an owner's path to a copy, to another variable or to nothing is caught" {
 test "a constant's home in a record that its owner doesn't make is caught" {
   maker = each(top, next)
   expect (maker != top) == is_caught(made => {
-    record = made.add_record(maker, [:storage(step)])
-    made.homes[step] = Location { record, slot: 0 }
+    // The environment moves to the end, so that the constant is stored before it's copied.
+    moved = made.add_record(top, [:pointer(cell), :copy_of(step)])
+    made.closures[next].environment = moved
+    made.records[environment].maker = maker
+    made.records[environment].fill_with([:storage(step)])
+    made.homes[step] = Location { record: environment, slot: 0 }
   })
 }
 
@@ -130,4 +134,48 @@ test "a variable that nothing captures is caught outside its frame" {
 test "storage that no path leads to is caught" {
   variable = each(count, step, spare)
   expect is_caught(made => { _ = made.add_record(top, [:storage(variable)]) })
+}
+
+test "a heap record whose maker isn't around its user is caught" {
+  program = parse_lines(`fn top {; var x 8; fn f escapes {; reads x; }; }; fn other {; }`)
+  var made = make_plan(program, 0)
+  made.records[0].maker = FunctionId(each(1..4))
+  expect not passes_check(program, made)
+}
+
+test "a record is caught unless its maker can get the value that it copies" {
+  maker = each(top, next, peek)
+  expect (maker == peek) == is_caught(made => { _ = made.add_record(maker, [:copy_of(step)]) })
+  expect is_caught(made => { _ = made.add_record(maker, [:copy_of(count)]) })
+}
+
+test "a record is caught unless its maker has the record that it points to" {
+  maker = each(top, next, peek)
+  expect not is_caught(made => { _ = made.add_record(maker, [:pointer(cell)]) })
+  expect (maker == peek)
+    == is_caught(made => { _ = made.add_record(maker, [:pointer(environment)]) })
+}
+
+test "a record that points to itself, or to one that's built later, is caught" {
+  target = RecordId(each(2..5))
+  expect (target != RecordId(2)) == is_caught(made => {
+    _ = made.add_record(top, [])
+    _ = made.add_record(top, [:pointer(target)])
+    _ = made.add_record(top, [])
+  })
+}
+
+test "a copy that's made before its variable is stored is caught" {
+  expect is_caught(made => {
+    record = made.add_record(top, [:storage(step)])
+    made.homes[step] = Location { record, slot: 0 }
+  })
+}
+
+test "a cell that holds a copy or a pointer is caught" {
+  content = each(Content.copy_of(step), Content.pointer(cell))
+  expect is_caught(made => {
+    record = made.add_record(top, [content])
+    made.records[record].kind = :cell
+  })
 }
