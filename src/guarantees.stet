@@ -111,7 +111,7 @@ pub spec fn outlasts(program: Program, plan: Plan, id: RecordId, function: Funct
 }
 
 // Whether a function is inside `outer`, and neither it nor any function between them escapes.
-spec fn ends_within(program: Program, function: FunctionId, outer: FunctionId) -> Bool {
+pub spec fn ends_within(program: Program, function: FunctionId, outer: FunctionId) -> Bool {
   decreases Int(function)
 
   parent = parent_of(program, function) else return false
@@ -209,7 +209,7 @@ pub spec fn bytes_of(program: Program, content: Content) -> u32? {
 }
 
 // The record in which an access ends.
-spec fn destination(plan: Plan, function: FunctionId, access: Access) -> RecordId? {
+pub spec fn destination(plan: Plan, function: FunctionId, access: Access) -> RecordId? {
   environment = try environment_of(plan, function)
   via = access.via else return environment
   if content_at(plan, environment, via) is some(:pointer(target)) { target } else { none }
@@ -228,7 +228,7 @@ spec fn environment_of(plan: Plan, function: FunctionId) -> RecordId? {
   (try plan.closures.get(function)).environment
 }
 
-spec fn accesses_of(plan: Plan, function: FunctionId) -> [Access] {
+pub spec fn accesses_of(plan: Plan, function: FunctionId) -> [Access] {
   closure = plan.closures.get(function) else return []
   closure.accesses
 }

@@ -1,10 +1,13 @@
 // Prints a plan. README.md explains the notation.
 import ./estimate { bytes_each, estimate, total_bytes }
+import ./guarantees { is_safe }
 import ./plan { Access, Content, Plan, RecordId }
 import ./program { FunctionId, Program, VariableId }
 
 // Passes the text to `add` in pieces, since it can be far larger than the description.
 pub fn write_report<E>(program: Program, plan: Plan, add: fn([u8]) fails E) {
+  proved require is_safe(program, plan)
+
   names = name_everything(program, plan)
   add("variables\n")
   write_variables(program, plan, names, add)

@@ -1,0 +1,157 @@
+// The harms that a plan mustn't do, in a user's terms. Each is proved from `is_safe` alone, so a
+// hole in those definitions would show here.
+import ./guarantees {
+  accesses_of, bytes_of, can_be_built, can_be_created, can_be_filled, ends_within, has_at_hand,
+  outlasts, points_to, destination, is_handed, is_safe, reaches,
+}
+import ./plan { Plan, RecordId }
+import ./program { FunctionId, Program, VariableId, needs, parent_of }
+
+// Writing all the bytes of one variable or pointer never touches another, or leaves the record.
+pub proof fn contents_never_overlap(program: Program, plan: Plan, id: RecordId) {
+  require is_safe(program, plan)
+  claim if plan.records.get(Int(id))?.layout is some(layout) {
+    every at, slot in layout.slots {
+      bytes_of(program, slot.content) is some(size)
+        and 0 <= slot.offset
+        and slot.offset + size <= layout.size
+        and every later in at + 1..layout.slots.size {
+          slot.offset + size <= layout.slots[later].offset
+        }
+    }
+  }
+}
+
+// No function misses another's assignment: it has a path, and the path ends where the owner's does.
+pub proof fn assignments_are_seen(
+  program: Program,
+  plan: Plan,
+  function: FunctionId,
+  id: VariableId,
+) {
+  require is_safe(program, plan), Int(function) < program.functions.size
+  require needs(program, function, id), program.variables.get(Int(id))?.changes == true
+  claim plan.homes.get(id) is some(some(home)) and any access in accesses_of(plan, function) {
+    access.variable == id
+      and destination(plan, function, access) == home.record
+      and access.slot == home.slot
+  }
+}
+
+// No function reaches a record that comes from nowhere: one of the functions around it makes it.
+pub proof fn makers_are_around_users(
+  program: Program,
+  plan: Plan,
+  function: FunctionId,
+  record: RecordId,
+  hops: u32,
+) {
+  require is_safe(program, plan), Int(function) < program.functions.size
+  require reaches(plan, function, record, hops)
+  decreases (Int(function), Int(hops))
+  claim is_made_around(program, plan, record, function)
+
+  // The record is at hand for the function's parent, or for the maker of one that points to it.
+  prove every holder: FunctionId {
+    if is_inside(program, function, holder) and has_at_hand(plan, holder, record) {
+      is_made_around(program, plan, record, function)
+    }
+  } by {
+    if is_handed(plan, holder, record) {
+      makers_are_around_users(
+        program,
+        plan,
+        holder,
+        record,
+        if reaches(plan, holder, record, 0) { 0 } else { 1 },
+      )
+      inside_is_transitive(program, function, holder)
+    }
+  }
+
+  if hops == 0 {
+    prove can_be_created(program, plan, function)
+    prove parent_of(program, function) is some(parent)
+      and is_inside(program, function, parent)
+      and has_at_hand(plan, parent, record)
+    return
+  }
+
+  prove every before: RecordId {
+    if reaches(plan, function, before, hops - 1) and points_to(plan, before, record) {
+      is_made_around(program, plan, record, function)
+    }
+  } by {
+    makers_are_around_users(program, plan, function, before, hops - 1)
+    prove can_be_built(program, plan, before)
+    prove can_be_filled(program, plan, before, :pointer(record))
+  }
+}
+
+// Neither an escaping function nor one inside it can reach the frame of a function around that one.
+pub proof fn frames_stay_behind(
+  program: Program,
+  plan: Plan,
+  escaping: FunctionId,
+  function: FunctionId,
+  id: RecordId,
+  hops: u32,
+) {
+  require is_safe(program, plan), Int(function) < program.functions.size
+  require program.functions.get(Int(escaping))?.escapes == true
+  require function == escaping or is_inside(program, function, escaping)
+  require reaches(plan, function, id, hops)
+  claim plan.records.get(Int(id)) is some(record)
+    and (record.region is :heap or not is_inside(program, escaping, record.maker))
+
+  if plan.records.get(Int(id)) is some(record) {
+    prove outlasts(program, plan, id, function)
+    nothing_escapes_within(program, function, escaping, record.maker)
+  }
+}
+
+spec fn is_made_around(
+  program: Program,
+  plan: Plan,
+  record: RecordId,
+  function: FunctionId,
+) -> Bool {
+  plan.records.get(Int(record))?.maker is some(maker) and is_inside(program, function, maker)
+}
+
+spec fn is_inside(program: Program, function: FunctionId, outer: FunctionId) -> Bool {
+  decreases Int(function)
+  claim if result { outer < function }
+
+  parent = parent_of(program, function) else return false
+  parent == outer or is_inside(program, parent, outer)
+}
+
+proof fn inside_is_transitive(program: Program, inner: FunctionId, middle: FunctionId) {
+  decreases Int(inner)
+  claim every outer: FunctionId {
+    if is_inside(program, inner, middle) and is_inside(program, middle, outer) {
+      is_inside(program, inner, outer)
+    }
+  }
+
+  if parent_of(program, inner) is some(parent) { inside_is_transitive(program, parent, middle) }
+}
+
+proof fn nothing_escapes_within(
+  program: Program,
+  inner: FunctionId,
+  middle: FunctionId,
+  outer: FunctionId,
+) {
+  decreases Int(inner)
+  claim if ends_within(program, inner, outer)
+      and (inner == middle or is_inside(program, inner, middle))
+      and is_inside(program, middle, outer) {
+    program.functions.get(Int(middle))?.escapes == false
+  }
+
+  if parent_of(program, inner) is some(parent) {
+    nothing_escapes_within(program, parent, middle, outer)
+  }
+}
