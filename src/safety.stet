@@ -51,12 +51,13 @@ fn check_access(program: Program, plan: Plan, function: FunctionId, access: Acce
 
   var record = plan.closures[function].environment else return false
   if access.via is some(via) {
-    :pointer(target) = record.layout.slots[via].content else return false
+    some(:pointer(target)) = record.layout.slots.get(via)?.content else return false
     record = target
   }
 
   id = access.variable
-  match record.layout.slots[access.slot].content {
+  slot = record.layout.slots.get(access.slot) else return false
+  match slot.content {
     :storage(stored) => {
       stored == id
         and record.maker == id.owner
