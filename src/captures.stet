@@ -15,9 +15,18 @@ pub spec fn are_exact(program: Program, captures: Captures) -> Bool {
   }
 }
 
+pub spec fn are_in_order(lists: [List<VariableId>]) -> Bool {
+  every list in lists {
+    every later in 0..list.size {
+      every earlier in 0..later { list[earlier] < list[later] }
+    }
+  }
+}
+
 // This takes time in proportion to the program and the result, however deep the nesting is.
 pub fn find_captures(program: Program) -> Captures {
   claim are_exact(program, result)
+  claim are_in_order(result.items)
 
   var lists = List.filled(program.functions.size, List<VariableId>())
   for done in 0..program.variables.size {
@@ -28,6 +37,8 @@ pub fn find_captures(program: Program) -> Captures {
         }
       }
     }
+
+    invariant are_in_order(lists)
 
     add_variable(program, VariableId(done), edit lists)
   }

@@ -1,6 +1,6 @@
 // What a plan costs over a whole run, in exact arithmetic. These are only definitions, for claims
 // to use. They follow README.md, and share no code or constants with the estimate.
-import ./plan { Record }
+import ./plan { Access, Plan, Record }
 import ./program { Program }
 
 // A heap allocation has a header of 8 bytes. Frames aren't counted, nor a cell that's lent from
@@ -33,6 +33,39 @@ pub spec fn stack_bytes_of(program: Program, records: [Record]) -> Int {
   } else {
     0
   })
+}
+
+pub spec fn loads_of(program: Program, plan: Plan) -> Int {
+  range_list(0, program.functions.size).sum(function => loads_by(program, plan, function))
+}
+
+// A call makes one extra load for each pointer that it reads or assigns through.
+pub spec fn loads_by(program: Program, plan: Plan, function: Int) -> Int {
+  slots = range_list(0, slot_count(plan, function))
+  calls_of(program, function) * slots.count(slot => is_loaded(program, plan, function, slot))
+}
+
+// The slots in a function's environment.
+pub spec fn slot_count(plan: Plan, function: Int) -> Int {
+  environment = plan.closures.items.get(function)?.environment else return 0
+  plan.records.get(Int(environment))?.layout.slots.size else 0
+}
+
+pub spec fn is_loaded(program: Program, plan: Plan, function: Int, slot: Int) -> Bool {
+  closure = plan.closures.items.get(function) else return false
+  any access in closure.accesses {
+    goes_through(access, slot) and is_used(program, function, access)
+  }
+}
+
+pub spec fn goes_through(access: Access, slot: Int) -> Bool {
+  access.via is some(via) and via == slot
+}
+
+// A path isn't used if the function only passes its variable on.
+pub spec fn is_used(program: Program, function: Int, access: Access) -> Bool {
+  variable = program.variables.get(Int(access.variable)) else return false
+  Int(variable.owner) != function and any user in variable.users { Int(user) == function }
 }
 
 spec fn calls_of(program: Program, function: Int) -> Int {

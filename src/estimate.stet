@@ -1,5 +1,9 @@
 // Adds up what a plan costs over a whole run.
-import ./costs { allocations_of, cost_each, heap_bytes_of, stack_bytes_of, times_built }
+import ./costs {
+  allocations_of, cost_each, heap_bytes_of, goes_through, is_loaded, is_used, loads_by, loads_of,
+  slot_count, stack_bytes_of, times_built,
+}
+import ./guarantees { has_one_path_each, is_safe }
 import ./layout { heap_header_size }
 import ./plan { Plan, Record }
 import ./program { FunctionId, Program, VariableId }
@@ -7,9 +11,11 @@ import ./program { FunctionId, Program, VariableId }
 pub data Estimate { heap_bytes: i128, heap_allocations: i128, stack_bytes: i128, extra_loads: i128 }
 
 pub fn estimate(program: Program, plan: Plan) -> Estimate {
+  proved require is_safe(program, plan)
   claim result.heap_bytes == heap_bytes_of(program, plan.records)
   claim result.heap_allocations == allocations_of(program, plan.records)
   claim result.stack_bytes == stack_bytes_of(program, plan.records)
+  claim result.extra_loads == loads_of(program, plan)
 
   var heap_bytes = i128(0), heap_allocations = i128(0), stack_bytes = i128(0)
   for at, record in plan.records {
@@ -47,15 +53,91 @@ pub fn bytes_each(record: Record) -> Int {
 
 // Each call loads the pointer to each cell that it reads or assigns through, once.
 fn count_loads(program: Program, plan: Plan) -> i128 {
-  var loaded = Set<(FunctionId, u32)>(), loads = i128(0)
-  for id: VariableId, variable in program.variables {
-    for user in variable.users {
-      if user == variable.owner { continue }
-      accesses = plan.closures[user].accesses
-      access = accesses[accesses.partition_point(each => each.variable < id)]
-      if access.via is some(pointer) and loaded.add((user, pointer)) { loads += user.calls }
-    }
+  proved require is_safe(program, plan)
+  claim result == loads_of(program, plan)
+
+  loaded = find_loaded(program, plan)
+  var loads = i128(0)
+  for at, function in program.functions {
+    invariant loads == range_list(0, at).sum(each => loads_by(program, plan, each))
+
+    count = loaded[at].count(is_set => is_set)
+    prove count
+      == range_list(0, slot_count(plan, at)).count(slot => is_loaded(program, plan, at, slot))
+    loads += i128(count) * function.calls
   }
 
   loads
+}
+
+// Returns a flag for each slot of each function's environment, which says if the function loads it.
+fn find_loaded(program: Program, plan: Plan) -> List<List<Bool>> {
+  proved require is_safe(program, plan)
+  claim result.size == plan.closures.items.size
+  claim every function, flags in result {
+    flags.size == slot_count(plan, function)
+      and every slot, flag in flags { flag == is_loaded(program, plan, function, slot) }
+  }
+
+  var loaded = plan.closures.items.map(closure => {
+    List.filled(
+      if closure.environment is some(record) { record.layout.slots.size } else { 0 },
+      false,
+    )
+  })
+
+  for done in 0..program.variables.size {
+    invariant loaded.size == plan.closures.items.size
+    invariant every function, flags in loaded {
+      flags.size == slot_count(plan, function) and every slot, flag in flags {
+        flag == any access in plan.closures.items[function].accesses {
+          Int(access.variable) < done
+            and goes_through(access, slot)
+            and is_used(program, function, access)
+        }
+      }
+    }
+
+    mark_loads(program, plan, VariableId(done), edit loaded)
+  }
+
+  loaded
+}
+
+// Sets the flag of each pointer through which a function reads or assigns this variable.
+fn mark_loads(program: Program, plan: Plan, id: VariableId, edit loaded: [List<Bool>]) {
+  require loaded.size == plan.closures.items.size
+  proved require every function: FunctionId {
+    if Int(function) < loaded.size { has_one_path_each(plan, function) }
+  }
+
+  claim every function, flags in loaded {
+    flags.size == (old loaded)[function].size and every slot, flag in flags {
+      flag
+        == ((old loaded)[function][slot] or any access in plan.closures.items[function].accesses {
+          access.variable == id
+            and goes_through(access, slot)
+            and is_used(program, function, access)
+        })
+    }
+  }
+
+  variable = program.variables[id]
+  for at, user in variable.users {
+    invariant every function, flags in loaded {
+      flags.size == (old loaded)[function].size and every slot, flag in flags {
+        flag
+          == ((old loaded)[function][slot]
+            or (Int(variable.owner) != function
+              and variable.users[..at].any(each => Int(each) == function)
+              and any access in plan.closures.items[function].accesses {
+                access.variable == id and goes_through(access, slot)
+              }))
+      }
+    }
+
+    if user == variable.owner { continue }
+    access = plan.closures[user].access_to(id) else panic("a function has a path to what it uses")
+    if access.via is some(pointer) { loaded[Int(user)][pointer] = true }
+  }
 }

@@ -18,3 +18,9 @@ test "the largest size and count are added up exactly" {
   lines = `fn top calls 18446744073709551615 {; var x 4294967295; fn f escapes {; reads x; }; }`
   expect estimate_of(lines).heap_bytes == i128(u64.max_value()) * (4294967296 + 8)
 }
+
+test "a pointer isn't loaded by a function that only passes it on" {
+  lines = `fn top {; var x 8; var y 8; fn f {; assigns x; };`
+    + `fn g calls 100 {; reads y; fn h calls 7 {; reads x y; }; }; }`
+  expect estimate_of(lines).extra_loads == 7
+}

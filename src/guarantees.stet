@@ -4,7 +4,8 @@ import ./plan { Access, Content, Plan, Record, RecordId }
 import ./program { FunctionId, Program, VariableId, needs, parent_of }
 
 pub spec fn is_safe(program: Program, plan: Plan) -> Bool {
-  functions_are_safe(program, plan)
+  plan.closures.items.size == program.functions.size
+    and functions_are_safe(program, plan)
     and variables_are_safe(program, plan)
     and records_are_safe(program, plan)
 }
@@ -37,15 +38,25 @@ pub spec fn records_are_safe(program: Program, plan: Plan) -> Bool {
 }
 
 pub spec fn has_right_paths(program: Program, plan: Plan, function: FunctionId) -> Bool {
-  has_every_path(program, plan, function) and every access in accesses_of(plan, function) {
-    leads_to_its_variable(plan, function, access)
-      and shares_changing_storage(program, plan, function, access)
-  }
+  has_every_path(program, plan, function)
+    and has_one_path_each(plan, function)
+    and every access in accesses_of(plan, function) {
+      leads_to_its_variable(plan, function, access)
+        and shares_changing_storage(program, plan, function, access)
+    }
 }
 
 spec fn has_every_path(program: Program, plan: Plan, function: FunctionId) -> Bool {
   every variable: VariableId {
     if needs(program, function, variable) { has_path(plan, function, variable) }
+  }
+}
+
+// The paths are in the order of their variables, and no variable has two.
+pub spec fn has_one_path_each(plan: Plan, function: FunctionId) -> Bool {
+  accesses = accesses_of(plan, function)
+  every later in 0..accesses.size {
+    every earlier in 0..later { accesses[earlier].variable < accesses[later].variable }
   }
 }
 

@@ -110,6 +110,8 @@ fn address(plan: Plan, environment: RecordId, access: Access) -> Text {
 }
 
 fn write_estimate<E>(program: Program, plan: Plan, names: Names, add: fn([u8]) fails E) {
+  proved require is_safe(program, plan)
+
   for id: RecordId, record in plan.records {
     total = bytes(total_bytes(program, record))
     add("  {names.records[id]}: {record.maker.calls} x {bytes_each(record)} = {total}\n")

@@ -1,6 +1,6 @@
 // Checks a finished plan. The check is proved to pass only safe plans, so the planner's choices can
 // change without any new proof.
-import ./captures { Captures, are_exact, find_captures }
+import ./captures { Captures, are_exact, are_in_order, find_captures }
 import ./guarantees {
   avoids_finished_frames, has_right_paths, has_right_sizes, can_be_built, can_be_created,
   can_be_filled, has_at_hand, is_handed, has_right_home, records_are_safe, stores_only_at_homes,
@@ -27,7 +27,7 @@ pub fn passes_check(program: Program, plan: Plan) -> Bool {
 }
 
 fn check_paths(program: Program, plan: Plan, captures: Captures) -> Bool {
-  proved require are_exact(program, captures)
+  proved require are_exact(program, captures), are_in_order(captures.items)
   claim if result {
     every function: FunctionId {
       if Int(function) < plan.closures.items.size { has_right_paths(program, plan, function) }
