@@ -83,3 +83,43 @@ test "no other combination of copies and cells is cheaper" {
 
   expect searched >= 200
 }
+
+// Each way to nest three functions. A letter opens a function, and a dot closes one.
+const nestings = ["a.b.c.", "ab..c.", "a.bc..", "ab.c..", "abc..."]
+
+// Each function has three bits of `choices`: whether it escapes, reads x and reads y.
+fn small_program(nesting: Str, choices: Int, declared: Str, declared_in_a: Str) -> Text {
+  var lines = "fn top calls 2 \{; {declared};"
+  for step in nesting.bytes {
+    if step == '.' {
+      lines.add("};")
+      continue
+    }
+
+    bits = choices >> (3 * Int(step - 'a'))
+    escapes = if bits & 1 != 0 { "escapes" } else { "" }
+    lines.add("fn {Char(step)} calls {step - 'a' + 1} {escapes} \{;")
+    if step == 'a' { lines.add("{declared_in_a};") }
+    if bits & 2 != 0 { lines.add("reads x;") }
+    if bits & 4 != 0 { lines.add("reads y;") }
+  }
+
+  lines + "}"
+}
+
+// The planner checks its own plan, and stops if it isn't safe.
+test "every small program gets a plan" {
+  set_time_limit(120s)
+  for x in ["var x 1", "var x 64", "var x 1; assigns x"] {
+    for y in ["var y 8", "var y 8; assigns y"] {
+      for nesting in nestings {
+        for choices in 0..512 {
+          for hiding in ["", y] {
+            program = parse_lines(small_program(nesting, choices, "{x}; {y}", hiding))
+            expect make_plan(program, 0).closures.items.size == 4
+          }
+        }
+      }
+    }
+  }
+}
