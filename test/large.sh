@@ -44,3 +44,13 @@ awk 'BEGIN {
   for (i = 0; i <= 1000; i++) print "}"
 }' > in
 expect_heap_bytes triangle 4012000
+
+# Each of 1,000 functions has the largest count, and a closure over a variable of the largest size.
+# That's 1000 * (2^64 - 1) * (2^32 + 8) bytes.
+awk 'BEGIN {
+  for (i = 0; i < 1000; i++) {
+    print "fn f" i " calls 18446744073709551615 {\nvar x 4294967295"
+    print "fn g" i " escapes {\nreads x\n}\n}"
+  }
+}' > in
+expect_heap_bytes limits 79228162661838290178925395960000
