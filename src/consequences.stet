@@ -1,8 +1,8 @@
 // The harms that a plan mustn't do, in a user's terms. Each is proved from `is_safe` alone, so a
 // hole in those definitions would show here.
 import ./guarantees {
-  accesses_of, bytes_of, can_be_built, can_be_created, can_be_filled, ends_within, has_at_hand,
-  outlasts, points_to, destination, is_handed, is_safe, reaches,
+  accesses_of, bytes_of, destination, ends_within, has_at_hand, is_handed, is_safe, points_to,
+  reaches,
 }
 import ./plan { Plan, RecordId }
 import ./program { FunctionId, Program, VariableId, needs, parent_of }
@@ -69,13 +69,7 @@ pub proof fn makers_are_around_users(
     }
   }
 
-  if hops == 0 {
-    prove can_be_created(program, plan, function)
-    prove parent_of(program, function) is some(parent)
-      and is_inside(program, function, parent)
-      and has_at_hand(plan, parent, record)
-    return
-  }
+  if hops == 0 { return }
 
   prove every before: RecordId {
     if reaches(plan, function, before, hops - 1) and points_to(plan, before, record) {
@@ -83,8 +77,6 @@ pub proof fn makers_are_around_users(
     }
   } by {
     makers_are_around_users(program, plan, function, before, hops - 1)
-    prove can_be_built(program, plan, before)
-    prove can_be_filled(program, plan, before, :pointer(record))
   }
 }
 
@@ -105,7 +97,6 @@ pub proof fn frames_stay_behind(
     and (record.region is :heap or not is_inside(program, escaping, record.maker))
 
   if plan.records.get(Int(id)) is some(record) {
-    prove outlasts(program, plan, id, function)
     nothing_escapes_within(program, function, escaping, record.maker)
   }
 }

@@ -19,6 +19,7 @@ pub fn estimate(program: Program, plan: Plan) -> Estimate {
 
   var heap_bytes = i128(0), heap_allocations = i128(0), stack_bytes = i128(0)
   for at, record in plan.records {
+    // Each total is right for the records so far.
     invariant heap_bytes == heap_bytes_of(program, plan.records[..at])
     invariant heap_allocations == allocations_of(program, plan.records[..at])
     invariant stack_bytes == stack_bytes_of(program, plan.records[..at])
@@ -87,7 +88,6 @@ fn find_loaded(program: Program, plan: Plan) -> List<List<Bool>> {
   })
 
   for done in 0..program.variables.size {
-    invariant loaded.size == plan.closures.items.size
     invariant every function, flags in loaded {
       flags.size == slot_count(plan, function) and every slot, flag in flags {
         flag == any access in plan.closures.items[function].accesses {
