@@ -6,12 +6,13 @@
 - **May a function that doesn't escape reach variables that it doesn't need,** since their frame is alive anyway? The strict reading is used: it may not.
 
 ## Rules that always hold
-1. Every variable that a function needs has an access path, which leads to that variable.
+1. Every variable that a function needs has an access path, which leads to that variable, and so does every variable that it declares.
 2. Functions that capture the same changing variable reach the same storage, and so does the function that declares it.
 3. No escaping function refers to a finished stack frame, and nor does a function inside one.
 4. An environment keeps no variable alive that its user cannot need. A function needs the outside variables that it, or a function inside it, reads or assigns.
-5. The slots of a record are aligned, lie inside it and never overlap.
+5. The slots of a record have the sizes of their variables, or 8 bytes for a pointer. They're aligned, lie inside it and never overlap.
 6. The estimate is exactly what the printed layouts and the call counts add up to.
+7. A plan can be built in the order printed: each function has the values and pointers for the records that it makes, and the environments for the closures that it creates.
 
 ## Other rules
 - A size is from 0 to 2^32 - 1, as is `--load-cost`, and a count is from 0 to 2^64 - 1, so that totals are exact. Nothing limits the depth of nesting.

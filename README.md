@@ -106,7 +106,7 @@ A path is an address. `env` is the record that the function uses, and brackets l
 
 ## How it decides
 
-1. **Sharing.** Siblings that need exactly the same variables share an environment. So do a parent and its child, unless that would take more heap allocations. An environment is on the heap if any of its users escapes.
+1. **Sharing.** Siblings that need exactly the same variables share an environment. So do a parent and its child, unless that would take more heap allocations, given the choices made for earlier functions. An environment is on the heap if any of its users escapes.
 2. **Bundling.** Variables that exactly the same environments need are kept together, since whoever needs one needs them all.
 3. **Copying or boxing.** A bundle goes into each of its environments, or into one cell that they point to, whichever costs less. It has to be a cell if a variable changes and several environments need it. The cell is *boxed* on the heap if an escaping function needs it, and otherwise *lent from the frame*. A function that needs only one cell uses that as its environment. A changing variable with no cell is *moved into* its one environment.
 
@@ -118,17 +118,28 @@ Time and memory grow about in step with the input and the output. 300,000 functi
 
 ## What's proved, checked and tested
 
+The proofs start from the parsed description and end at the plan and its estimate, so reading and printing text are outside them. They're about calls that return, and don't show that the program never stops with a panic.
+
 **Proved** for every input:
 - The variables found for a function are exactly the outside ones that it, or a function inside it, reads or assigns.
-- A record's slots are aligned, lie inside it and never overlap.
+- Packing gives each variable or pointer one slot, of the size that's asked for. A record's slots are aligned, lie inside it and never overlap.
+- The estimate is exactly what the plan's records, paths and call counts add up to: each record's bytes, and all four totals. src/costs.stet defines them. A total beyond 2^127, which would take billions of slots, would stop the program and not wrap.
 
-**Checked on every run,** before anything is printed. The check is proved to pass only plans that keep these rules, which src/guarantees.stet defines. A plan that failed it would be a bug, and would stop the program.
-- Every outside variable that a function needs has a path that leads to it.
+**Checked on every run,** before anything is printed. The check is proved to pass only plans that keep these rules, which src/guarantees.stet defines, and it's proved that only such a plan is given to the printer. A plan that failed it would be a bug, and would stop the program.
+- Every outside variable that a function needs has exactly one path, which leads to it.
 - Every path to a changing variable ends at the storage that its owner uses.
+- The owner's own path is right for every variable. It's either a local that no record stores, or is stored once, in a record that its owner makes. A variable that nothing captures is a local.
 - No chain of pointers from a function's environment leads to a stack frame that the function can outlive.
 - No such chain leads to a variable that the function doesn't need.
+- Each slot has its variable's size, or 8 bytes for a pointer.
+- The plan can be built. A closure's creator has its environment, a record's maker has the values and pointers that go in it, and a record comes after those that it points to. Only constants are copied, and a cell holds no copies or pointers.
+
+src/consequences.stet proves from those rules alone that variables never overlap at their real sizes, that a function which needs a changing variable has a path to its owner's storage, that every record a function reaches is made by a function around it, and that neither an escaping function nor one inside it reaches the frame of a function around the escaping one.
 
 **Only tested:**
-- Reading the description, and that the planner's plans always pass the check.
-- That each slot has its variable's size, and the printed layouts, paths and estimate. Random programs are run on a toy machine that has only the printed plan, and compared with what nested functions mean.
+- Reading the description. On random ones, which hide names, declare variables late and have several functions at the top, the parser is compared with a slow reader that shares no code with it.
+- That the planner's plans always pass the check, on random programs and on 30,720 small ones that cover each way to nest three functions in a fourth.
+- The printed text. Random programs, with sizes and counts up to their limits, are run on a toy machine that has only the printed plan and the slow reader's result. The printed decisions and estimate are compared with the printed layouts and paths.
+- That the rules above ask enough. Plans are damaged at random, and the toy machine runs each one that still passes the check.
+- Which functions share an environment, and which variables are bundled, on examples.
 - That no other way to copy or box the same bundles costs less, by trying them all on small programs. A different bundling or sharing could still be cheaper.
