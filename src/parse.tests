@@ -126,3 +126,19 @@ test "damaged input is read or refused, with a line that exists" (position: u16,
     expect 1 <= mistake.line <= input.count(each => each == '\n') + 1
   }
 }
+
+test "each problem has its message" {
+  cases: List<(Problem, Text)> = [
+    (:unknown_statement("let"), "expected fn, var, reads, assigns or }, but found `let`"),
+    (:expected("var NAME BYTES"), "expected `var NAME BYTES`"),
+    (:bad_name("1f"), "`1f` isn't a name: use letters, digits, _ and $, with no digit first"),
+    (:bad_size("-1"), "`-1` isn't a size from 0 to 4294967295"),
+    (:bad_count("many"), "`many` isn't a count from 0 to 18446744073709551615"),
+    (:outside_function, "this has to be inside a function"),
+    (:repeated_function("f"), "there's already a function named `f`"),
+    (:repeated_variable("x"), "this function already has a variable named `x`"),
+    (:unknown_variable("x"), "no variable named `x` is in scope"),
+    (:unclosed("f"), "the function `f` has no closing }"),
+  ]
+  for (problem, message) in cases { expect problem.message() == message }
+}
