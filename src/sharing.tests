@@ -33,3 +33,20 @@ test "an environment moves to the heap for a child only if that takes no more al
   expect environments_in(`fn f calls 9 escapes {; fn g escapes {; reads a; }; }`)
     == ["top heap: f g"]
 }
+
+// A function that's called this often, and makes a closure over a.
+fn maker_of_closure(name: Str, calls: Int) -> Text {
+  "fn {name} calls {calls} \{; fn in_{name} escapes \{; reads a; }; };"
+}
+
+test "children that would take more allocations between them all share" {
+  expect environments_in(maker_of_closure("f", 9) + maker_of_closure("g", 9))
+    == ["top heap: f g in_f in_g"]
+  expect environments_in(maker_of_closure("f", 4) + maker_of_closure("g", 5))
+    == ["top stack: f g", "f heap: in_f", "g heap: in_g"]
+}
+
+test "a child shares an environment that a later function moves to the heap" {
+  expect environments_in(maker_of_closure("f", 9) + maker_of_closure("g", 10))
+    == ["top heap: f g in_f in_g"]
+}
