@@ -1,5 +1,5 @@
 import ./estimate { bytes_each, estimate }
-import ./samples { parse_lines, random_program }
+import ./samples { parse_lines, random_nest, random_program }
 
 fn contents_of(record: Record) -> List<Content> { record.layout.slots.map(slot => slot.content) }
 
@@ -82,6 +82,73 @@ test "no other combination of copies and cells is cheaper" {
   }
 
   expect searched >= 200
+}
+
+// Function n takes its parent's environment if it can, and bit n of `mask` is set. Otherwise it
+// shares only with its siblings.
+fn sharing_by_mask(program: Program, captured: captures.Captures, mask: Int) -> Sharing {
+  var shared = Sharing { environments: [], by_function: SideTable() }
+  for at, function in program.functions {
+    id = FunctionId(at)
+    if captured[id].is_empty() {
+      shared.by_function.push(none)
+      continue
+    }
+
+    maker = function.parent else panic("a function that captures has a parent")
+    is_joining = (mask >> at) & 1 == 1 and captured[maker] == captured[id]
+    found = shared.environments.find_where(environment => if is_joining {
+      environment.users.has(maker)
+    } else {
+      environment.maker == maker and captured[environment.users[0]] == captured[id]
+    })
+
+    used = EnvironmentId(found else shared.environments.size)
+    if found is none {
+      shared.environments.push(sharing.Environment { maker, users: [], escapes: false })
+    }
+
+    shared.environments[used].users.push(id)
+    if function.escapes { shared.environments[used].escapes = true }
+    shared.by_function.push(used)
+  }
+
+  shared
+}
+
+fn allocations(program: Program, made: Plan) -> i128 { estimate(program, made).heap_allocations }
+
+fn Plan.has_cell_for(self, variable: VariableId) -> Bool {
+  @homes[variable] is some(home) and @records[home.record].kind is :cell
+}
+
+// A plan with other cells isn't compared, since those are chosen by bytes and loads.
+test "no other way to share takes fewer heap allocations" {
+  for seed in 0..400 {
+    (program, load_cost) = (random_nest(u32(seed)), u32([0, 4, 100][seed % 3]))
+    captured = find_captures(program)
+    variables = List.filled_by(program.variables.size, at => VariableId(at))
+    made = make_plan(program, load_cost)
+
+    // The first two functions have no environment around them to take.
+    for mask in 0..1 << program.functions.size by 4 {
+      shared = sharing_by_mask(program, captured, mask)
+      found = find_bundles(program, captured, shared)
+      other = assemble(program, shared, found, place_bundles(program, shared, found, load_cost))
+      if variables.all(id => made.has_cell_for(id) == other.has_cell_for(id)) {
+        expect allocations(program, made) <= allocations(program, other)
+      }
+    }
+  }
+}
+
+test "the order of the functions changes no total" {
+  for seed in 0..2000 {
+    (program, reversed) = (random_nest(u32(seed)), random_nest(u32(seed), is_reversed: true))
+    load_cost = u32([0, 4, 100][seed % 3])
+    expect estimate(program, make_plan(program, load_cost))
+      == estimate(reversed, make_plan(reversed, load_cost))
+  }
 }
 
 // Each way to nest three functions. A letter opens a function, and a dot closes one.

@@ -96,3 +96,41 @@ fn Writer.new_name(edit self, prefix: Str) -> Text {
   @names += 1
   "{prefix}{@names}"
 }
+
+// Makes up a few functions that mostly need the same variables, so that parents and children have
+// many ways to share. If `is_reversed`, it's the same program with all siblings in reverse order.
+pub fn random_nest(seed: u32, is_reversed: Bool = false) -> Program {
+  var writer = Writer { rng: random.new(seed), is_extreme: seed % 5 == 4 }
+  var body = ""
+  for name in ["x", "y", "z"] {
+    body.add("var {name} {writer.pick(sizes, huge_sizes)};")
+    if writer.rng.chance(0.3) { body.add("assigns {name};") }
+  }
+
+  body.add(writer.nest(count: 7, is_reversed))
+  parse_lines("fn top calls {writer.pick([12], huge_counts)} \{; {body} }")
+}
+
+const nest_uses: List<Text> = ["x y", "x y", "x y", "x y", "x y z", "y"]
+const nest_counts: List<u64> = [0, 1, 3, 5, 6, 7, 11, 12, 20]
+
+fn Writer.nest(edit self, count: Int, is_reversed: Bool) -> Text {
+  var siblings = List<Text>(), left = count
+  while left > 0 {
+    inside = @rng.below(left)
+    left -= inside + 1
+    name = @new_name("f")
+    calls = @pick(nest_counts, huge_counts)
+    escapes = if @rng.chance(if inside == 0 { 0.7 } else { 0.1 }) { "escapes" } else { "" }
+    body = if inside == 0 {
+      "reads {nest_uses[@rng.below(nest_uses.size)]};"
+    } else {
+      @nest(inside, is_reversed)
+    }
+
+    siblings.push("fn {name} calls {calls} {escapes} \{; {body} };")
+  }
+
+  if is_reversed { siblings.reverse() }
+  siblings.join("")
+}
