@@ -20,4 +20,5 @@
 - There may be any number of functions at the top, but no variables there: globals need no capturing, so they're left out.
 - Call counts aren't checked against each other. A loop body that has new variables on each pass is described as a function.
 - If copies and a cell cost the same, the copies win.
+- If a function could share with its parent or with its children, but not both, and each takes as many allocations, it shares with its children.
 - Only the first mistake in a description is reported, with its line, and then no plan is printed.

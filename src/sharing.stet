@@ -16,19 +16,36 @@ pub data Sharing {
   by_function: SideTable<FunctionId, EnvironmentId?>,  // It's none if nothing is captured.
 }
 
+type GroupId = index of Groups.all
+
+// Siblings with equal captures, which always share.
+data Group {
+  maker: FunctionId,
+  outer: GroupId?,  // The maker's own group, if that has the same captures.
+  users: List<FunctionId> = [],
+  escapes: Bool = false,
+}
+
+data Groups { all: List<Group> }  // Parents come first.
+
 pub fn share_environments(program: Program, captures: Captures) -> Sharing {
+  groups = group_siblings(program, captures)
+  wants_heap = choose_heap(program, groups)
   by_function = SideTable<FunctionId, EnvironmentId?>.filled(program.functions, none)
   var sharing = Sharing { environments: [], by_function }
-  for group in group_siblings(program, captures) {
+  for at: GroupId, group in groups.all {
     var id = EnvironmentId(sharing.environments.size)
-    if sharing.by_function[group.maker] is some(outer)
-        and captures[group.maker] == captures[group.users[0]]
-        and is_worth_joining(program, group, sharing.environments[outer]) {
+    if group.outer is not none
+        and sharing.by_function[group.maker] is some(outer)
+        and (sharing.environments[outer].escapes or not wants_heap[at]) {
       id = outer
       sharing.environments[id].users.extend(group.users)
-      if group.escapes { sharing.environments[id].escapes = true }
     } else {
-      sharing.environments.push(group)
+      sharing.environments.push(Environment {
+        maker: group.maker,
+        users: group.users,
+        escapes: wants_heap[at],
+      })
     }
 
     for user in group.users { sharing.by_function[user] = id }
@@ -37,23 +54,40 @@ pub fn share_environments(program: Program, captures: Captures) -> Sharing {
   sharing
 }
 
-// Returns an environment for each set of siblings with equal captures, with parents first.
-fn group_siblings(program: Program, captures: Captures) -> List<Environment> {
-  var groups = Map<(FunctionId, List<VariableId>), Environment>()
+fn group_siblings(program: Program, captures: Captures) -> Groups {
+  var groups = Groups { all: [] }, ids = Map<(FunctionId, List<VariableId>), GroupId>()
+  var by_function = SideTable<FunctionId, GroupId?>.filled(program.functions, none)
   for id: FunctionId, function in program.functions {
     if captures[id].is_empty() { continue }
     maker = function.parent else panic("a function at the top has nothing to capture")
-    edit group =
-      groups.get_or_insert((maker, captures[id]), Environment { maker, users: [], escapes: false })
-    group.users.push(id)
-    if function.escapes { group.escapes = true }
+    group = ids.get_or_insert((maker, captures[id]), GroupId(groups.all.size))
+    if Int(group) == groups.all.size {
+      outer = if captures[maker] == captures[id] { by_function[maker] } else { none }
+      groups.all.push(Group { maker, outer })
+    }
+
+    groups.all[group].users.push(id)
+    if function.escapes { groups.all[group].escapes = true }
+    by_function[id] = group
   }
 
-  groups.values()
+  groups
 }
 
-// Reusing the parent's environment is free, unless it would have to move to the heap. Then it
-// mustn't take more heap allocations than a new one would.
-fn is_worth_joining(program: Program, inner: Environment, outer: Environment) -> Bool {
-  outer.escapes or not inner.escapes or outer.maker.calls <= inner.maker.calls
+// Says which groups should put their environment on the heap, if they aren't handed one there.
+// Those that escape have to. Another does if that takes no more allocations than the groups inside
+// it would take between them, since they can then all use it.
+fn choose_heap(program: Program, groups: Groups) -> SideTable<GroupId, Bool> {
+  var wants_heap = SideTable<GroupId, Bool>.filled(groups.all, false)
+
+  // The fewest allocations for the groups inside each one. It's none if none of them escapes.
+  var inside = SideTable<GroupId, i128?>.filled(groups.all, none)
+  for id: GroupId, group in reverse groups.all {
+    own = i128(group.maker.calls)
+    fewest = if group.escapes { own } else { min(own, inside[id] else continue) }
+    wants_heap[id] = fewest == own
+    if group.outer is some(outer) { inside[outer] = (inside[outer] else 0) + fewest }
+  }
+
+  wants_heap
 }

@@ -50,3 +50,10 @@ test "a child shares an environment that a later function moves to the heap" {
   expect environments_in(maker_of_closure("f", 9) + maker_of_closure("g", 10))
     == ["top heap: f g in_f in_g"]
 }
+
+test "a function shares with its children and not its parent, unless that takes more allocations" {
+  expect environments_in("fn f calls 5 \{; {maker_of_closure("g", 5)} }")
+    == ["top stack: f", "f heap: g in_g"]
+  expect environments_in("fn f calls 5 \{; {maker_of_closure("g", 4)} }")
+    == ["top stack: f g", "g heap: in_g"]
+}
