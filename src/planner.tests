@@ -190,3 +190,13 @@ test "every small program gets a plan" {
     }
   }
 }
+
+test "a child shares with its parent if keeping apart would box a variable" {
+  for x in ["var x 8; assigns x", "var x 256"] {
+    program = parse_lines(
+      "fn top calls 10 \{; {x}; var y 8; fn other \{; reads y; };"
+        + `fn f calls 9 {; fn g escapes {; reads x y; }; }; }`
+    )
+    expect allocations(program, make_plan(program, 4)) == 10
+  }
+}
