@@ -122,12 +122,20 @@ fn Plan.has_cell_for(self, variable: VariableId) -> Bool {
   @homes[variable] is some(home) and @records[home.record].kind is :cell
 }
 
-// A plan with other cells isn't compared, since those are chosen by bytes and loads.
+// The variables that would be in several environments, however much was shared.
+fn spread_variables(program: Program, captured: captures.Captures) -> List<VariableId> {
+  List
+    .filled_by(program.variables.size, at => VariableId(at))
+    .filter(id => { Set.of(captured.items.filter(list => list.has(id))).size > 1 })
+}
+
+// A plan that makes another choice for a spread variable isn't compared. That choice is made by
+// bytes and loads, and for all of its environments at once.
 test "no other way to share takes fewer heap allocations" {
   for seed in 0..400 {
     (program, load_cost) = (random_nest(u32(seed)), u32([0, 4, 100][seed % 3]))
     captured = find_captures(program)
-    variables = List.filled_by(program.variables.size, at => VariableId(at))
+    spread = spread_variables(program, captured)
     made = make_plan(program, load_cost)
 
     // The first two functions have no environment around them to take.
@@ -135,7 +143,7 @@ test "no other way to share takes fewer heap allocations" {
       shared = sharing_by_mask(program, captured, mask)
       found = find_bundles(program, captured, shared)
       other = assemble(program, shared, found, place_bundles(program, shared, found, load_cost))
-      if variables.all(id => made.has_cell_for(id) == other.has_cell_for(id)) {
+      if spread.all(id => made.has_cell_for(id) == other.has_cell_for(id)) {
         expect allocations(program, made) <= allocations(program, other)
       }
     }
