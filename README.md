@@ -106,7 +106,7 @@ A path is an address. `env` is the record that the function uses, and brackets l
 
 ## How it decides
 
-1. **Sharing.** Siblings that need exactly the same variables share an environment. So do a parent and its child, unless that would take more heap allocations, counting all the functions inside the parent that could share. An environment is on the heap if any of its users escapes.
+1. **Sharing.** Siblings that need exactly the same variables share an environment. So do a parent and its child, unless that would take more heap allocations. That counts the environments of all the functions that could share with them, and a cell for variables that only those need, but no other cell. An environment is on the heap if any of its users escapes.
 2. **Bundling.** Variables that exactly the same environments need are kept together, since whoever needs one needs them all.
 3. **Copying or boxing.** A bundle goes into each of its environments, or into one cell that they point to, whichever costs less. It has to be a cell if a variable changes and several environments need it. The cell is *boxed* on the heap if an escaping function needs it, and otherwise *lent from the frame*. A function that needs only one cell uses that as its environment. A changing variable with no cell is *moved into* its one environment.
 

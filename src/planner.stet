@@ -1,6 +1,6 @@
 // Runs each decision in turn, and builds the records and access paths that follow from them.
 import ./bundles { Bundle, BundleId, Bundles, find_bundles }
-import ./captures { find_captures }
+import ./captures { Captures, find_captures }
 import ./guarantees { is_safe }
 import ./layout { Layout, pack, word_size }
 import ./placement { Placements, place_bundles }
@@ -13,12 +13,42 @@ import ./sharing { EnvironmentId, Sharing, share_environments }
 pub fn make_plan(program: Program, load_cost: u32) -> Plan {
   claim is_safe(program, result)
 
-  captures = find_captures(program)
-  sharing = share_environments(program, captures)
-  bundles = find_bundles(program, captures, sharing)
-  plan = assemble(program, sharing, bundles, place_bundles(program, sharing, bundles, load_cost))
+  choices = make_choices(program, load_cost)
+  plan = assemble(program, choices.sharing, choices.bundles, choices.placements)
   if not passes_check(program, plan) { panic("the planner made an unsafe plan") }
   plan
+}
+
+data Choices { sharing: Sharing, bundles: Bundles, placements: Placements }
+
+// Keeping a child apart from its parent can get a variable boxed, so the sharing is decided again
+// once the cells are known.
+fn make_choices(program: Program, load_cost: u32) -> Choices {
+  captures = find_captures(program)
+  first = choices_for(program, captures, share_environments(program, captures), load_cost)
+  sharing = share_environments(program, captures, first.boxed_variables())
+  if sharing == first.sharing { return first }
+  choices_for(program, captures, sharing, load_cost)
+}
+
+fn choices_for(
+  program: Program,
+  captures: Captures,
+  take sharing: Sharing,
+  load_cost: u32,
+) -> Choices {
+  bundles = find_bundles(program, captures, sharing)
+  placements = place_bundles(program, sharing, bundles, load_cost)
+  Choices { sharing, bundles, placements }
+}
+
+fn Choices.boxed_variables(self) -> List<VariableId> {
+  var boxed = List<VariableId>()
+  for id: BundleId, bundle in @bundles.all {
+    if @placements[id] is :in_cell and bundle.escapes { boxed.extend(bundle.variables) }
+  }
+
+  boxed
 }
 
 type Cells = SideTable<BundleId, RecordId?>

@@ -70,14 +70,11 @@ fn least_cost(program: Program, shared: Sharing, found: Bundles, load_cost: u32)
 test "no other combination of copies and cells is cheaper" {
   var searched = 0
   for seed in 0..360 {
-    program = random_program(u32(seed))
-    captured = find_captures(program)
-    shared = share_environments(program, captured)
-    found = find_bundles(program, captured, shared)
-    if found.all.size > 7 { continue }  // The search doubles with each bundle.
-    load_cost = u32([0, 1, 4, 100][seed % 4])
+    (program, load_cost) = (random_program(u32(seed)), u32([0, 1, 4, 100][seed % 4]))
+    chosen = make_choices(program, load_cost)
+    if chosen.bundles.all.size > 7 { continue }  // The search doubles with each bundle.
     expect cost_of(program, make_plan(program, load_cost), load_cost)
-      == least_cost(program, shared, found, load_cost)
+      == least_cost(program, chosen.sharing, chosen.bundles, load_cost)
     searched += 1
   }
 
@@ -86,7 +83,7 @@ test "no other combination of copies and cells is cheaper" {
 
 // Function n takes its parent's environment if it can, and bit n of `mask` is set. Otherwise it
 // shares only with its siblings.
-fn sharing_by_mask(program: Program, captured: captures.Captures, mask: Int) -> Sharing {
+fn sharing_by_mask(program: Program, captured: Captures, mask: Int) -> Sharing {
   var shared = Sharing { environments: [], by_function: SideTable() }
   for at, function in program.functions {
     id = FunctionId(at)
@@ -123,7 +120,7 @@ fn Plan.has_cell_for(self, variable: VariableId) -> Bool {
 }
 
 // The variables that would be in several environments, however much was shared.
-fn spread_variables(program: Program, captured: captures.Captures) -> List<VariableId> {
+fn spread_variables(program: Program, captured: Captures) -> List<VariableId> {
   List
     .filled_by(program.variables.size, at => VariableId(at))
     .filter(id => { Set.of(captured.items.filter(list => list.has(id))).size > 1 })
@@ -141,8 +138,8 @@ test "no other way to share takes fewer heap allocations" {
     // The first two functions have no environment around them to take.
     for mask in 0..1 << program.functions.size by 4 {
       shared = sharing_by_mask(program, captured, mask)
-      found = find_bundles(program, captured, shared)
-      other = assemble(program, shared, found, place_bundles(program, shared, found, load_cost))
+      chosen = choices_for(program, captured, shared, load_cost)
+      other = assemble(program, chosen.sharing, chosen.bundles, chosen.placements)
       if spread.all(id => made.has_cell_for(id) == other.has_cell_for(id)) {
         expect allocations(program, made) <= allocations(program, other)
       }

@@ -28,9 +28,14 @@ data Group {
 
 data Groups { all: List<Group> }  // Parents come first.
 
-pub fn share_environments(program: Program, captures: Captures) -> Sharing {
+// `boxed` has the variables that get a cell on the heap when none are given here.
+pub fn share_environments(
+  program: Program,
+  captures: Captures,
+  boxed: [VariableId] = [],
+) -> Sharing {
   groups = group_siblings(program, captures)
-  wants_heap = choose_heap(program, groups)
+  wants_heap = choose_heap(program, groups, find_box_savers(program, captures, groups, boxed))
   by_function = SideTable<FunctionId, EnvironmentId?>.filled(program.functions, none)
   var sharing = Sharing { environments: [], by_function }
   for at: GroupId, group in groups.all {
@@ -74,17 +79,44 @@ fn group_siblings(program: Program, captures: Captures) -> Groups {
   groups
 }
 
+// Returns each outermost group that alone needs a boxed variable, along with the groups inside it.
+// If they all share, their environment takes the place of its cell, and is allocated no more often.
+fn find_box_savers(
+  program: Program,
+  captures: Captures,
+  groups: Groups,
+  boxed: [VariableId],
+) -> Set<GroupId> {
+  var holders = SideTable<VariableId, List<GroupId>>.filled(program.variables, [])
+  for id: GroupId, group in groups.all {
+    if group.outer is not none { continue }
+    for variable in captures[group.users[0]] { holders[variable].push(id) }
+  }
+
+  Set.of(boxed.filter_map(variable => if holders[variable] is [only] { only } else { none }))
+}
+
 // Says which groups should put their environment on the heap, if they aren't handed one there.
-// Those that escape have to. Another does if that takes no more allocations than the groups inside
-// it would take between them, since they can then all use it.
-fn choose_heap(program: Program, groups: Groups) -> SideTable<GroupId, Bool> {
+// Those that escape have to, and those that save a box lose nothing by it. Another does if that
+// takes no more allocations than the groups inside it would take between them, since they can all
+// use it.
+fn choose_heap(
+  program: Program,
+  groups: Groups,
+  box_savers: Set<GroupId>,
+) -> SideTable<GroupId, Bool> {
   var wants_heap = SideTable<GroupId, Bool>.filled(groups.all, false)
 
   // The fewest allocations for the groups inside each one. It's none if none of them escapes.
   var inside = SideTable<GroupId, i128?>.filled(groups.all, none)
   for id: GroupId, group in reverse groups.all {
     own = i128(group.maker.calls)
-    fewest = if group.escapes { own } else { min(own, inside[id] else continue) }
+    fewest = if group.escapes or box_savers.has(id) {
+      own
+    } else {
+      min(own, inside[id] else continue)
+    }
+
     wants_heap[id] = fewest == own
     if group.outer is some(outer) { inside[outer] = (inside[outer] else 0) + fewest }
   }
