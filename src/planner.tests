@@ -156,6 +156,28 @@ test "the order of the functions changes no total" {
   }
 }
 
+// The check would pass a plan that put everything on the heap.
+test "a record is on the heap only if an escaping function can reach it" {
+  for seed in 0..500 {
+    for program in [random_program(u32(seed)), random_nest(u32(seed))] {
+      made = make_plan(program, u32(seed % 5))
+      var reached = Set<RecordId>()
+      for at, closure in made.closures.items {
+        environment = closure.environment else continue
+        if not program.functions[at].escapes { continue }
+        reached.add(environment)
+        for content in contents_of(made.records[environment]) {
+          if content is :pointer(cell) { reached.add(cell) }
+        }
+      }
+
+      for id: RecordId, record in made.records {
+        expect (record.region is :heap) == reached.has(id)
+      }
+    }
+  }
+}
+
 // Each way to nest three functions. A letter opens a function, and a dot closes one.
 const nestings = ["a.b.c.", "ab..c.", "a.bc..", "ab.c..", "abc..."]
 

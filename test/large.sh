@@ -26,6 +26,15 @@ awk 'BEGIN {
 }' > in
 expect_heap_bytes deep 16
 
+# A closure for each function would be cheap, but one environment for them all is cheaper. Each call
+# of top builds it, with two words and a header, and a cell of one word and a header.
+awk 'BEGIN {
+  print "fn top calls 1000 {\nvar x 8\nvar y 8\nfn other {\nassigns y\n}"
+  for (i = 0; i < 100000; i++) print "fn f" i " calls 999 {\nfn g" i " escapes {\nreads x y\n}\n}"
+  print "}"
+}' > in
+expect_heap_bytes family 40000
+
 # Each variable has its own cell, and one function points to them all.
 awk 'BEGIN {
   print "fn top {"
