@@ -28,7 +28,7 @@ data Group {
 
 data Groups { all: List<Group> }  // Parents come first.
 
-// `boxed` has the variables that get a cell on the heap when none are given here.
+// `boxed` has the variables that ended up in a cell on the heap after a first call without it.
 pub fn share_environments(
   program: Program,
   captures: Captures,
@@ -79,8 +79,8 @@ fn group_siblings(program: Program, captures: Captures) -> Groups {
   groups
 }
 
-// Returns each outermost group that alone needs a boxed variable, along with the groups inside it.
-// If they all share, their environment takes the place of its cell, and is allocated no more often.
+// Returns each outermost group with a boxed variable that only it and the groups inside it need. If
+// they all share, their environment takes the place of the cell, and is allocated no more often.
 fn find_box_savers(
   program: Program,
   captures: Captures,
