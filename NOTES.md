@@ -2,8 +2,11 @@
 
 ## Open questions
 - **How far does an escaping function get?** SPEC.md only says that it outlives its creator. It's taken to outlive every function around it, which is safe, but may box a variable that could have stayed in an outer frame.
-- **Should functions be able to name each other?** SPEC.md lists no such input, so they can't. A function that calls another reads a variable that holds it. `escapes` is trusted, so the description has to mark a function that an escaping one keeps.
+- **Should functions be able to name each other?** SPEC.md lists no such input, so they can't. A function that calls another reads a variable that holds it. `escapes` is trusted, so the description has to mark a function that an escaping one keeps. If it doesn't, that function's environment stays in a frame that has finished, with no warning.
 - **May a function that doesn't escape reach variables that it doesn't need,** since their frame is alive anyway? The strict reading is used: it may not.
+- **Should sharing and boxing be chosen together?** Sharing goes by heap allocations, and then boxing by bytes and loads. So a child that keeps apart can tip a constant that other functions need too into a cell, and take more allocations than sharing would. Saving allocations can also cost bytes. One measure for both would need a search over the whole program.
+- **Should the choice between copies and a cell count padding?** It doesn't, so that each bundle can be decided alone. If 17 closures each need a word of their own and the same 9-byte constant, copies are chosen and take 544 bytes, where a cell would take 432.
+- **Should `escapes` be refused as a function's name?** No word is reserved, so `fn escapes {` is a function of that name that doesn't escape. Someone who meant a nameless one that does gets an unsafe plan.
 
 ## Rules that always hold
 1. Every variable that a function needs has an access path, which leads to that variable, and so does every variable that it declares.

@@ -38,7 +38,7 @@ There's one statement on each line, with spaces between its words. `#` begins a 
 
 | Statement | Meaning |
 |-|-|
-| `fn NAME [calls COUNT] [escapes] {` | Begins a function, which `}` ends. No two have the same name. COUNT is its calls in a whole run, 1 by default. `escapes` says that it may outlive the call that created it. |
+| `fn NAME [calls COUNT] [escapes] {` | Begins a function, which `}` ends. No two have the same name. COUNT is its calls in a whole run, 1 by default. `escapes` says that it may outlive the call that created it, as it does if an escaping function keeps it in a variable. |
 | `var NAME BYTES` | Declares a variable. From this line to the end of its function, it hides any outer one of that name. |
 | `reads NAME...` | The function reads these variables. |
 | `assigns NAME...` | The function changes them, and may read them too. A variable that nothing assigns is constant. |
@@ -100,7 +100,7 @@ There's one statement on each line, with spaces between its words. `#` begins a 
       stack bytes: 0
       extra loads: 10000
 
-Each call of a function gives its variables their first values, and builds the records that it makes, once, in the order printed. So a variable that only gets its value after a closure is created counts as assigned.
+Each call of a function gives its variables their first values, and builds the records that it makes, once, in the order printed. So if a variable only gets its value after a closure is created, the description has to list it under `assigns`.
 
 A path is an address. `env` is the record that the function uses, and brackets load a pointer, so `[env+8]+0` is offset 0 of the record that `env+8` points to. No path goes through more than one pointer. A function also has paths for what it only passes on, as `handle` does for `config`.
 
@@ -110,15 +110,15 @@ A path is an address. `env` is the record that the function uses, and brackets l
 2. **Bundling.** Variables that exactly the same environments need are kept together, since whoever needs one needs them all.
 3. **Copying or boxing.** A bundle goes into each of its environments, or into one cell that they point to, whichever costs less. It has to be a cell if a variable changes and several environments need it. The cell is *boxed* on the heap if an escaping function needs it, and otherwise *lent from the frame*. A function that needs only one cell uses that as its environment. A changing variable with no cell is *moved into* its one environment.
 
-The cost is the bytes allocated, padding aside, plus `--load-cost` bytes (4 by default) for each extra load. A call makes one extra load for each pointer that it reads or assigns through. With `--load-cost 0`, only bytes count.
+The cost is the bytes allocated, padding aside, plus `--load-cost` bytes (4 by default) for each extra load. A call makes one extra load for each pointer that it reads or assigns through. With `--load-cost 0`, only bytes count. The estimate does include padding, so a choice that costs less can still print more bytes.
 
 Pointers take 8 bytes, records are whole 8-byte words, and a heap allocation has an 8-byte header. A variable is aligned to the largest of 8, 4, 2 and 1 that divides its size. Frames aren't counted, so a cell that's lent from one is free.
 
-Time and memory grow about in step with the input and the output. 300,000 functions take under a second.
+Time and memory grow about in step with the input and the output. 300,000 functions take about a second.
 
 ## What's proved, checked and tested
 
-The proofs start from the parsed description and end at the plan and its estimate, so reading and printing text are outside them. They're about calls that return, and don't show that the program never stops with a panic.
+The proofs start from the parsed description and end at the plan and its estimate, so reading and printing text are outside them. They're about calls that return, and don't show that the program never stops with a panic. They also trust the description, and don't know what a variable holds. If an `escapes` or an `assigns` is missing, the plan may be unsafe, with no warning.
 
 **Proved** for every input:
 - The variables found for a function are exactly the outside ones that it, or a function inside it, reads or assigns.
@@ -128,7 +128,7 @@ The proofs start from the parsed description and end at the plan and its estimat
 **Checked on every run,** before anything is printed. The check is proved to pass only plans that keep these rules, which src/guarantees.stet defines, and it's proved that only such a plan is given to the printer. A plan that failed it would be a bug, and would stop the program.
 - Every outside variable that a function needs has exactly one path, which leads to it.
 - Every path to a changing variable ends at the storage that its owner uses.
-- The owner's own path is right for every variable. It's either a local that no record stores, or is stored once, in a record that its owner makes. A variable that nothing captures is a local.
+- The owner's own path is right for every variable. It's either a local, of which records hold only copies, or is stored once, in a record that its owner makes. A variable that nothing captures is a local.
 - No chain of pointers from a function's environment leads to a stack frame that the function can outlive.
 - No such chain leads to a variable that the function doesn't need.
 - Each slot has its variable's size, or 8 bytes for a pointer.
@@ -141,5 +141,10 @@ src/consequences.stet proves from those rules alone that variables never overlap
 - That the planner's plans always pass the check, on random programs and on 30,720 small ones that cover each way to nest three functions in a fourth.
 - The printed text. Random programs, with sizes and counts up to their limits, are run on a toy machine that has only the printed plan and the slow reader's result. The printed decisions and estimate are compared with the printed layouts and paths.
 - That the rules above ask enough. Plans are damaged at random, and the toy machine runs each one that still passes the check.
-- Which functions share an environment, and which variables are bundled, on examples.
-- That no other way to copy or box the same bundles costs less, by trying them all on small programs. A different bundling or sharing could still be cheaper.
+- That a plan is cheap. The rules above are about safety, and would pass a plan that boxed every captured variable.
+  - Only the last word of a record is padded, and a record is on the heap only if an escaping function can reach it.
+  - No other way to copy or box the same bundles costs less, by trying them all on small programs.
+  - No other way for children to share with their parents takes fewer heap allocations, by trying them all on small programs, and the order of the functions changes no total. One case is left out: if functions with different needs use the same constant, a change in sharing can change whether it's boxed.
+- Which siblings share an environment, and which variables are bundled, on examples.
+
+A plan isn't always the cheapest there is. Another bundling or sharing may take fewer bytes, and in the case that's left out above, fewer allocations.
