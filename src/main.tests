@@ -58,6 +58,54 @@ test "each failure has its message and exit code, and prints no plan" with scena
   })
 }
 
+// The plan for a function whose one variable changes, and is needed by a closure that escapes.
+fn counter_plan(maker: Str, variable: Str, closure: Str) -> Text {
+  """
+    variables
+      {maker}.{variable}: 8 bytes, changing, moved into env1
+
+    layouts
+      env1: 8 bytes on the heap, made by {maker}
+        +0 {maker}.{variable}
+
+    paths
+      {maker}: no environment
+        {maker}.{variable} at env1+0
+      {closure}: uses env1
+        {maker}.{variable} at env+0
+
+    estimate
+      env1: 1 x 16 = 16 bytes
+      heap bytes: 16
+      heap allocations: 1
+      stack bytes: 0
+      extra loads: 0
+
+    """
+}
+
+fn refusal(line: Int, message: Str) -> CommandResult {
+  CommandResult { exit_code: 1, stderr: "envplan: line {line}: {message}\n" }
+}
+
+test "a function with `escapes` in place of its name gets no plan" with scenarios {
+  nameless = "fn make \{\n  var n 8\n  fn escapes \{\n    assigns n\n  }\n}\n"
+  marked_too = "# at the top\nfn escapes calls 5 escapes \{\n}\n"
+  message = "the function needs a name, and `escapes` can't be one"
+  with_tool(() => {
+    expect run_command("", input: nameless) == refusal(3, message)
+    expect run_command("", input: marked_too) == refusal(2, message)
+  })
+}
+
+test "a variable may be named `escapes`, and a function `calls` or `escapes2`" with scenarios {
+  input = "fn escapes2 \{\n  var escapes 8\n  fn calls escapes \{\n    assigns escapes\n  }\n}\n"
+  with_tool(() => {
+    expect run_command("", input: input)
+      == CommandResult { stdout: counter_plan("escapes2", "escapes", "calls") }
+  })
+}
+
 test "a reader that goes away ends the tool with 141" with scenarios {
   with_tool(() => {
     process = start_command("server.txt")
