@@ -105,6 +105,22 @@ test "names are checked" {
   expect_mistake(`fn f {; fn g {; var x 8; }; reads x`, 5, :unknown_variable("x"))
 }
 
+// An empty word leaves its place out.
+fn header_word() -> Str { each("", "f", "calls", "5", "escapes") }
+
+test "a header is refused, or its function escapes just if it has that word" {
+  words = List.filled_by(4, _ => header_word())
+  program = parse_lines("fn {words.join(" ")} \{; }") catch _ { return }
+  expect program.functions[0].escapes == words.has("escapes")
+}
+
+test "no word but `escapes` is reserved" {
+  name = each("fn", "var", "reads", "assigns", "calls", "Escapes", "escapes2", "escape", "_escapes")
+  mark = each("", "escapes")
+  expect parse_lines("fn {name} {mark} \{; }").functions
+    == [Function { name, parent: none, calls: 1, escapes: not mark.is_empty() }]
+}
+
 test "numbers are checked at both ends" {
   program = parse_lines(`fn f calls 18446744073709551615 {; var x 4294967295; }`)
   expect program.functions[0].calls == u64.max_value()
