@@ -6,7 +6,6 @@
 - **May a function that doesn't escape reach variables that it doesn't need,** since their frame is alive anyway? The strict reading is used: it may not.
 - **Should sharing and boxing be chosen together?** Sharing goes by heap allocations, and then boxing by bytes and loads. So a child that keeps apart can tip a constant that other functions need too into a cell, and take more allocations than sharing would. Saving allocations can also cost bytes. One measure for both would need a search over the whole program.
 - **Should the choice between copies and a cell count padding?** It doesn't, so that each bundle can be decided alone. If 17 closures each need a word of their own and the same 9-byte constant, copies are chosen and take 544 bytes, where a cell would take 432.
-- **Should `escapes` be refused as a function's name?** No word is reserved, so `fn escapes {` is a function of that name that doesn't escape. Someone who meant a nameless one that does gets an unsafe plan.
 
 ## Rules that always hold
 1. Every variable that a function needs has an access path, which leads to that variable, and so does every variable that it declares.
@@ -20,6 +19,7 @@
 ## Other rules
 - A size is from 0 to 2^32 - 1, as is `--load-cost`, and a count is from 0 to 2^64 - 1, so that totals are exact. Nothing limits the depth of nesting.
 - A name has ASCII letters, digits, `_` and `$`, with no digit first.
+- A line whose first two words are `fn escapes` is refused for lacking a name, whatever follows them. A variable may be named `escapes`.
 - There may be any number of functions at the top, but no variables there: globals need no capturing, so they're left out.
 - Call counts aren't checked against each other. A loop body that has new variables on each pass is described as a function.
 - If copies and a cell cost the same, the copies win.

@@ -38,7 +38,7 @@ There's one statement on each line, with spaces between its words. `#` begins a 
 
 | Statement | Meaning |
 |-|-|
-| `fn NAME [calls COUNT] [escapes] {` | Begins a function, which `}` ends. No two have the same name. COUNT is its calls in a whole run, 1 by default. `escapes` says that it may outlive the call that created it, as it does if an escaping function keeps it in a variable. |
+| `fn NAME [calls COUNT] [escapes] {` | Begins a function, which `}` ends. No two have the same name, and none is named `escapes`. No other word is reserved. COUNT is its calls in a whole run, 1 by default. `escapes` says that it may outlive the call that created it, as it does if an escaping function keeps it in a variable. |
 | `var NAME BYTES` | Declares a variable. From this line to the end of its function, it hides any outer one of that name. |
 | `reads NAME...` | The function reads these variables. |
 | `assigns NAME...` | The function changes them, and may read them too. A variable that nothing assigns is constant. |

@@ -13,6 +13,7 @@ pub type Problem =
   | unknown_statement(Text)
   | expected(Text)
   | bad_name(Text)
+  | nameless_function
   | bad_size(Text)
   | bad_count(Text)
   | outside_function
@@ -26,6 +27,7 @@ pub fn Problem.message(self) -> Text {
     :unknown_statement(word) => "expected fn, var, reads, assigns or }, but found `{word}`"
     :expected(form) => "expected `{form}`"
     :bad_name(word) => "`{word}` isn't a name: use letters, digits, _ and $, with no digit first"
+    :nameless_function => "the function needs a name, and `escapes` can't be one"
     :bad_size(word) => "`{word}` isn't a size from 0 to {u32.max_value()}"
     :bad_count(word) => "`{word}` isn't a count from 0 to {u64.max_value()}"
     :outside_function => "this has to be inside a function"
@@ -84,6 +86,7 @@ fn Parser.statement(edit self, keyword: [u8], words: [[u8]]) fails Problem {
 }
 
 fn Parser.open_function(edit self, words: [[u8]]) fails Problem {
+  if words is ["escapes", ..] { fail :nameless_function }
   if words.size < 2 or words[words.size - 1] != "\{" { fail :expected(function_form) }
   name = parse_name(words[0])
   var attributes = words[1..words.size - 1], calls = u64(1)

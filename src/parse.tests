@@ -114,6 +114,12 @@ test "a header is refused, or its function escapes just if it has that word" {
   expect program.functions[0].escapes == words.has("escapes")
 }
 
+test "`escapes` is refused as a function's name, whatever follows it" {
+  words = List.filled_by(3, _ => header_word())
+  end = each("", " \{", "# a comment")
+  expect_mistake("fn f \{; fn escapes {words.join(" ")}{end}; }; }", 2, :nameless_function)
+}
+
 test "no word but `escapes` is reserved" {
   name = each("fn", "var", "reads", "assigns", "calls", "Escapes", "escapes2", "escape", "_escapes")
   mark = each("", "escapes")
@@ -148,6 +154,7 @@ test "each problem has its message" {
     (:unknown_statement("let"), "expected fn, var, reads, assigns or }, but found `let`"),
     (:expected("var NAME BYTES"), "expected `var NAME BYTES`"),
     (:bad_name("1f"), "`1f` isn't a name: use letters, digits, _ and $, with no digit first"),
+    (:nameless_function, "the function needs a name, and `escapes` can't be one"),
     (:bad_size("-1"), "`-1` isn't a size from 0 to 4294967295"),
     (:bad_count("many"), "`many` isn't a count from 0 to 18446744073709551615"),
     (:outside_function, "this has to be inside a function"),
