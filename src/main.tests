@@ -106,6 +106,37 @@ test "a variable may be named `escapes`, and a function `calls` or `escapes2`" w
   })
 }
 
+test "lines may end in CR alone, even after a comment" with scenarios {
+  input = "# a counter\rfn make \{\r  var n 8\r  fn next escapes \{\r    assigns n\r  }\r}\r"
+  with_tool(() => {
+    expect run_command("", input: input)
+      == CommandResult { stdout: counter_plan("make", "n", "next") }
+  })
+}
+
+test "an assignment after a comment and a CR isn't lost" with scenarios {
+  input = "fn make \{\r\n  var n 8\n  fn peek escapes \{\n    reads n\r\n  }\n"
+    + "  # bump it\r  assigns n\n}"
+  with_tool(() => {
+    expect run_command("", input: input)
+      == CommandResult { stdout: counter_plan("make", "n", "peek") }
+  })
+}
+
+test "LF CR is two line ends, and so is CR CR LF" with scenarios {
+  input = "fn make \{\r\n  var n 8\n\r  # line four\r\r\n  reads m\r}\r"
+  with_tool(() => {
+    expect run_command("", input: input) == refusal(6, "no variable named `m` is in scope")
+  })
+}
+
+test "a CR doesn't separate the words of a statement" with scenarios {
+  input = "fn make \{\n  var n\r8\n}\n"
+  with_tool(() => {
+    expect run_command("", input: input) == refusal(2, "expected `var NAME BYTES`")
+  })
+}
+
 test "a reader that goes away ends the tool with 141" with scenarios {
   with_tool(() => {
     process = start_command("server.txt")
