@@ -13,10 +13,10 @@ pub data Variable { owner: Text, size: Int, changes: Bool = false }
 // A variable goes by its full name, such as `serve.port`.
 pub data Model { functions: Map<Text, Function> = Map(), variables: Map<Text, Variable> = Map() }
 
-type Line = List<Text>
+pub type Line = List<Text>
 
 pub fn read_model(description: Str) -> Model {
-  lines = description.lines().map(line => line.words().map(word => "{word}"))
+  lines = read_lines(description).filter(line => not line.is_empty())
   var model = Model {}
   for at, line in lines {
     visible = still_open(lines[..at])
@@ -42,6 +42,26 @@ pub fn read_model(description: Str) -> Model {
   }
 
   model
+}
+
+// The words of each line of any text, without its comment.
+pub fn read_lines(text: Str) -> List<Line> {
+  var lines: List<Text> = [""], in_comment = false, after_cr = false
+  for char in text.chars {
+    match char {
+      '\n' if after_cr => {}
+      '\n' | '\r' => {
+        lines.push("")
+        in_comment = false
+      }
+      '#' => in_comment = true
+      else => if not in_comment { lines[lines.size - 1].push_char(char) }
+    }
+
+    after_cr = char == '\r'
+  }
+
+  lines.map(line => line.words().map(word => "{word}"))
 }
 
 // Leaves out each function that has been closed, and all that's in it.

@@ -1,4 +1,5 @@
-import ./model { read_model }
+import random
+import ./model { read_lines, read_model }
 import ./samples { parse_lines, random_description }
 
 const nested = """
@@ -28,6 +29,73 @@ test "a description becomes functions and variables" {
 
 test "a file from Windows reads the same" {
   expect parse("\u{feff}" + nested.replace("\n", "\r\n")) == parse(nested)
+}
+
+type Reading = accepted(Program) | refused(Mistake)
+
+fn reading_of(input: [u8]) -> Reading {
+  program = parse(input) catch mistake { return :refused(mistake) }
+  :accepted(program)
+}
+
+// The lines of a description, with some blank ones. Half the time, one is added that's a mistake
+// there or further down.
+fn random_lines(edit rng: random.Rng) -> List<Text> {
+  var lines = random_description(u32(rng.below(1 << 32))).lines().map(line => "{line}")
+  for _ in 0..rng.below(20) { lines.insert(rng.below(lines.size + 1), "") }
+  if rng.chance(0.5) {
+    strays: List<Text> = ["}", "fn stray \{", "var n", "8", "reads missing"]
+    lines.insert(rng.below(lines.size + 1), strays[rng.below(strays.size)])
+  }
+
+  lines
+}
+
+const line_ends: List<Text> = ["\n", "\r\n", "\r"]
+
+// Draws each line's end separately.
+fn join_lines(edit rng: random.Rng, lines: [List<u8>]) -> List<u8> {
+  var input = copy lines[0]
+  for line in lines[1..] {
+    end = line_ends[rng.below(line_ends.size)]
+
+    // A blank line can't end in a bare LF after a CR, since those two would be one line end.
+    input.extend(if input.ends_with("\r") and end == "\n" { "\r\n" } else { end })
+    input.extend(line)
+  }
+
+  input
+}
+
+test "a description reads the same, or has the same mistake, with any line ends" (seed: u32) {
+  var rng = random.new(seed)
+  lines = random_lines(edit rng)
+  expected = reading_of(lines.join("\n"))
+  for end in line_ends { expect reading_of(lines.join(end)) == expected }
+  expect reading_of(join_lines(edit rng, lines.map(line => copy line.bytes))) == expected
+}
+
+test "a comment changes nothing, whatever it holds and however it ends" (seed: u32, noise: [u8]) {
+  var rng = random.new(seed)
+  lines = random_lines(edit rng)
+  comment = noise.filter(byte => byte is not '\n' | '\r')
+  commented = lines.map(line => match rng.below(3) {
+    0 => concat([line, "#", comment])
+    1 => concat([line, " # ", comment, " }"])
+    else => copy line.bytes
+  })
+
+  expect reading_of(join_lines(edit rng, commented)) == reading_of(lines.join("\n"))
+}
+
+test "a mistake is on the line where a slow reading finds it, after any line ends and comments" {
+  input = List.filled_by(5, _ => each("\n", "\r", "#", " ")).join("") + "oops"
+  expected: Reading = match read_lines(input).find_where(line => not line.is_empty()) {
+    some(at) => :refused(Mistake { line: at + 1, problem: :unknown_statement("oops") })
+    none => :accepted(Program { functions: [], variables: [] })
+  }
+
+  expect reading_of(input) == expected
 }
 
 test "a variable hides an outer one, from its line to the end of its function" {
