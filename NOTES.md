@@ -15,6 +15,8 @@
 5. The slots of a record have the sizes of their variables, or 8 bytes for a pointer. They're aligned, lie inside it and never overlap.
 6. The estimate is exactly what the printed layouts and the call counts add up to.
 7. A plan can be built in the order printed: each function has the values and pointers for the records that it makes, and the environments for the closures that it creates.
+8. A description gets the same plan, or the same mistake on the same line, whichever line ends it's written with.
+9. A comment never hides anything beyond its own line.
 
 ## Other rules
 - A size is from 0 to 2^32 - 1, as is `--load-cost`, and a count is from 0 to 2^64 - 1, so that totals are exact. Nothing limits the depth of nesting.
@@ -25,3 +27,4 @@
 - If copies and a cell cost the same, the copies win.
 - If a function could share with its parent or with its children, but not both, and each takes as many allocations, it shares with its children.
 - Only the first mistake in a description is reported, with its line, and then no plan is printed.
+- LF, CR LF and a CR alone each count as one line end in a mistake's line number. So LF CR is two, and so is CR CR LF.

@@ -34,7 +34,7 @@ It exits with 1 for a mistake in the description, 2 for a wrong option or unread
       }
     }
 
-There's one statement on each line, with spaces between its words. `#` begins a comment.
+There's one statement on each line, with spaces between its words. `#` begins a comment, which ends with its line. A line ends at a line feed (LF), a carriage return (CR), or a CR followed by an LF. One description may mix all three, and its last line needs no end.
 
 | Statement | Meaning |
 |-|-|
@@ -118,9 +118,10 @@ Time and memory grow about in step with the input and the output. 300,000 functi
 
 ## What's proved, checked and tested
 
-The proofs start from the parsed description and end at the plan and its estimate, so reading and printing text are outside them. They're about calls that return, and don't show that the program never stops with a panic. They also trust the description, and don't know what a variable holds. If an `escapes` or an `assigns` is missing, the plan may be unsafe, with no warning.
+Apart from finding where a line ends, the proofs start from the parsed description and end at the plan and its estimate, so reading statements and printing text are outside them. They're about calls that return, and don't show that the program never stops with a panic. They also trust the description, and don't know what a variable holds. If an `escapes` or an `assigns` is missing, the plan may be unsafe, with no warning.
 
 **Proved** for every input:
+- A line is cut at its first CR or LF, and exactly one line end is skipped after it. Counting the lines and dropping their comments are only tested.
 - The variables found for a function are exactly the outside ones that it, or a function inside it, reads or assigns.
 - Packing gives each variable or pointer one slot, of the size that's asked for. A record's slots are aligned, lie inside it and never overlap.
 - The estimate is exactly what the plan's records, paths and call counts add up to: each record's bytes, and all four totals. src/costs.stet defines them. A total beyond 2^127, which would take billions of slots, would stop the program and not wrap.
@@ -138,6 +139,8 @@ src/consequences.stet proves from those rules alone that variables never overlap
 
 **Only tested:**
 - Reading the description. On random ones, which hide names, declare variables late and have several functions at the top, the parser is compared with a slow reader that shares no code with it.
+  - Line ends and comments change neither what's read nor a mistake and its line, on random descriptions.
+  - A `fn` line that has the word `escapes` is either refused or marks its function, by trying each order of a name, a count and the keywords.
 - That the planner's plans always pass the check, on random programs and on 30,720 small ones that cover each way to nest three functions in a fourth.
 - The printed text. Random programs, with sizes and counts up to their limits, are run on a toy machine that has only the printed plan and the slow reader's result. The printed decisions and estimate are compared with the printed layouts and paths.
 - That the rules above ask enough. Plans are damaged at random, and the toy machine runs each one that still passes the check.

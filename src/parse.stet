@@ -40,7 +40,10 @@ pub fn Problem.message(self) -> Text {
 
 pub fn parse(input: [u8]) -> Program fails Mistake {
   var parser = Parser {}, words = List<[u8]>()
-  for line in (input.strip_prefix(byte_order_mark) else input).split('\n') {
+  var unread = input.strip_prefix(byte_order_mark) else input
+  while not unread.is_empty() {
+    (line, rest) = cut_line(unread)
+    unread = rest
     parser.line += 1
     words.clear()
     for word in line.cut('#').0.words() { words.push(word) }
@@ -59,8 +62,25 @@ pub fn parse(input: [u8]) -> Program fails Mistake {
 }
 
 const byte_order_mark = "\u{feff}"
+const line_end_bytes = ascii_set("\r\n")
 const function_form = "fn NAME [calls COUNT] [escapes] \{"
 const name_bytes = ascii_set_where(c => c is 'a'..='z' | 'A'..='Z' | '0'..='9' | '_' | '$')
+
+// Returns the first line, without its end, and all that follows that end.
+fn cut_line(text: [u8]) -> ([u8], [u8]) {
+  // A line never runs on into the next, and only its end is left out.
+  claim every byte in result.0 { byte is not '\r' | '\n' }
+  claim {
+    (line, rest) = result
+    text == line + "\n".bytes + rest
+      or text == line + "\r\n".bytes + rest
+      or (text == line + "\r".bytes + rest and not rest.starts_with("\n"))
+      or (text == line and rest.is_empty())
+  }
+
+  end = text.find_in(line_end_bytes) else return (text, [])
+  (text[..end], text[end..].strip_prefix("\r\n") else text[end + 1..])
+}
 
 // A function whose closing brace hasn't been read yet.
 type Scope { function: FunctionId, line: Int, declared: List<VariableId> = [] }

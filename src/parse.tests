@@ -213,7 +213,7 @@ test "damaged input is read or refused, with a line that exists" (position: u16,
   index = Int(position) % input.size
   if new_byte is some(byte) { input[index] = byte } else { input.truncate(index) }
   _ = parse(input) catch mistake {
-    expect 1 <= mistake.line <= input.count(each => each == '\n') + 1
+    expect 1 <= mistake.line <= read_lines(input.utf8_lossy()).size
   }
 }
 

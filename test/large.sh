@@ -18,6 +18,11 @@ awk 'BEGIN {
 }' > in
 expect_heap_bytes many 4000000
 
+# The same, with a comment on every line, and no LF anywhere.
+awk '{ printf "%s # a comment\r", $0 }' in > with_cr
+mv with_cr in
+expect_heap_bytes many_with_cr 4000000
+
 # Every level shares the one environment.
 awk 'BEGIN {
   print "fn top {\nvar x 8"
