@@ -1,17 +1,13 @@
 # Notes
 
 ## Open questions
-- **How far does an escaping function get?** SPEC.md only says that it outlives its creator. It's taken to outlive every function around it, which is safe, but may box a variable that could have stayed in an outer frame.
-- **Should functions be able to name each other?** SPEC.md lists no such input, so they can't. A function that calls another reads a variable that holds it. `escapes` is trusted, so the description has to mark a function that an escaping one keeps. If it doesn't, that function's environment stays in a frame that has finished, with no warning.
-- **May a function that doesn't escape reach variables that it doesn't need,** since their frame is alive anyway? The strict reading is used: it may not.
-- **Should sharing and boxing be chosen together?** Sharing goes by heap allocations, and then boxing by bytes and loads. So a child that keeps apart can tip a constant that other functions need too into a cell, and take more allocations than sharing would. Saving allocations can also cost bytes. One measure for both would need a search over the whole program.
-- **Should the choice between copies and a cell count padding?** It doesn't, so that each bundle can be decided alone. If 17 closures each need a word of their own and the same 9-byte constant, copies are chosen and take 544 bytes, where a cell would take 432.
+None.
 
 ## Rules that always hold
 1. Every variable that a function needs has an access path, which leads to that variable, and so does every variable that it declares.
 2. Functions that capture the same changing variable reach the same storage, and so does the function that declares it.
-3. No escaping function refers to a finished stack frame, and nor does a function inside one.
-4. An environment keeps no variable alive that its user cannot need. A function needs the outside variables that it, or a function inside it, reads or assigns.
+3. No escaping function refers to a finished stack frame, and nor does a function inside one. An escaping function is taken to outlive every function around it, though that may box a variable that could have stayed in an outer frame.
+4. An environment keeps no variable alive that its user cannot need, even if that user doesn't escape. A function needs the outside variables that it, or a function inside it, reads or assigns.
 5. The slots of a record have the sizes of their variables, or 8 bytes for a pointer. They're aligned, lie inside it and never overlap.
 6. The estimate is exactly what the printed layouts and the call counts add up to.
 7. A plan can be built in the order printed: each function has the values and pointers for the records that it makes, and the environments for the closures that it creates.
@@ -23,7 +19,12 @@
 - A name has ASCII letters, digits, `_` and `$`, with no digit first.
 - A line whose first two words are `fn escapes` is refused for lacking a name, whatever follows them. A variable may be named `escapes`.
 - There may be any number of functions at the top, but no variables there: globals need no capturing, so they're left out.
-- Call counts aren't checked against each other. A loop body that has new variables on each pass is described as a function.
+- Functions can't name each other. One that calls another reads a variable that holds it.
+- `escapes` is trusted as written, so the description has to mark a function that an escaping one keeps in a variable. If it doesn't, that function's environment stays in a frame that has finished, with no warning.
+- Call counts aren't checked against each other, since a profile may begin after a parent has returned.
+- A loop body that has new variables on each pass is described as a function.
+- Sharing goes by heap allocations, and then boxing by bytes and loads, with no search over the whole program. So a child that keeps apart can tip a constant that other functions need too into a cell, and take more allocations than sharing would. Saving allocations can also cost bytes.
+- The choice between copies and a cell leaves padding out. If 17 closures each need a word of their own and the same 9-byte constant, copies are chosen and take 544 bytes, where a cell would take 432.
 - If copies and a cell cost the same, the copies win.
 - If a function could share with its parent or with its children, but not both, and each takes as many allocations, it shares with its children.
 - Only the first mistake in a description is reported, with its line, and then no plan is printed.
