@@ -5,7 +5,8 @@ pub data Function {
   parent: Text?,
   calls: i128,
   escapes: Bool,
-  uses: Set<Text> = Set(),  // The variables that it reads or assigns itself.
+  uses: Set<Text> = Set(),     // The variables that it reads or assigns itself.
+  callees: Set<Text> = Set(),  // The functions that it calls itself.
 }
 
 pub data Variable { owner: Text, size: Int, changes: Bool = false }
@@ -35,6 +36,10 @@ pub fn read_model(description: Str) -> Model {
         variable = resolve(visible, name)
         model.functions[user].uses.add(variable)
         if line[0] == "assigns" { model.variables[variable].changes = true }
+      }
+      ["calls", ..] => {
+        caller = last_function(visible) else panic("a call is inside a function")
+        model.functions[caller].callees.extend(line[1..])
       }
       ["}"] => {}
       else => panic("expected a statement")
@@ -87,6 +92,15 @@ pub fn number(text: Str) -> Int { text.to_int() else panic("expected a number") 
 
 pub fn Model.children(self, parent: Text?) -> List<Text> {
   @functions.keys().filter(name => @functions[name].parent == parent)
+}
+
+// Whether a function is `outer`, or is inside it.
+fn Model.is_within(self, function: Str, outer: Str) -> Bool {
+  function == outer or (@functions[function].parent is some(parent) and @is_within(parent, outer))
+}
+
+pub fn Model.may_call(self, caller: Str, callee: Str) -> Bool {
+  @is_within(caller, @functions[callee].parent else return true)
 }
 
 pub fn Model.declared_by(self, function: Str) -> List<Text> {

@@ -4,6 +4,7 @@
 //   var NAME BYTES
 //   reads NAME...
 //   assigns NAME...
+//   calls NAME...
 //   }
 import ./program { Function, FunctionId, Program, Variable, VariableId }
 
@@ -20,11 +21,13 @@ pub type Problem =
   | repeated_function(Text)
   | repeated_variable(Text)
   | unknown_variable(Text)
+  | unknown_function(Text)
+  | out_of_reach(Text)
   | unclosed(Text)
 
 pub fn Problem.message(self) -> Text {
   match self {
-    :unknown_statement(word) => "expected fn, var, reads, assigns or }, but found `{word}`"
+    :unknown_statement(word) => "expected fn, var, reads, assigns, calls or }, but found `{word}`"
     :expected(form) => "expected `{form}`"
     :bad_name(word) => "`{word}` isn't a name: use letters, digits, _ and $, with no digit first"
     :nameless_function => "the function needs a name, and `escapes` can't be one"
@@ -34,6 +37,8 @@ pub fn Problem.message(self) -> Text {
     :repeated_function(name) => "there's already a function named `{name}`"
     :repeated_variable(name) => "this function already has a variable named `{name}`"
     :unknown_variable(name) => "no variable named `{name}` is in scope"
+    :unknown_function(name) => "there's no function named `{name}`"
+    :out_of_reach(name) => "the function `{name}` is out of reach: it's local to another function"
     :unclosed(name) => "the function `{name}` has no closing }"
   }
 }
@@ -58,6 +63,7 @@ pub fn parse(input: [u8]) -> Program fails Mistake {
     fail Mistake { line: scope.line, problem: :unclosed(name) }
   }
 
+  parser.resolve_calls()
   Program { functions: take parser.functions, variables: take parser.variables }
 }
 
@@ -85,12 +91,18 @@ fn cut_line(text: [u8]) -> ([u8], [u8]) {
 // A function whose closing brace hasn't been read yet.
 type Scope { function: FunctionId, line: Int, declared: List<VariableId> = [] }
 
+// A name in a `calls` statement. Its function may not have been read yet.
+type NamedCall { caller: FunctionId, name: Text, line: Int }
+
 type Parser {
   functions: List<Function> = [],
   variables: List<Variable> = [],
   line: Int = 0,
   open: List<Scope> = [],
-  function_names: Set<Text> = Set(),
+  function_ids: Map<Text, FunctionId> = Map(),
+  // The last function that began before each one's closing brace.
+  last_inside: SideTable<FunctionId, FunctionId> = SideTable(),
+  named_calls: List<NamedCall> = [],
   in_scope: Map<List<u8>, List<VariableId>> = Map(),  // The last of a name hides the others.
 }
 
@@ -101,6 +113,7 @@ fn Parser.statement(edit self, keyword: [u8], words: [[u8]]) fails Problem {
     "var" => @declare(words)
     "reads" => @mention(words, is_assignment: false)
     "assigns" => @mention(words, is_assignment: true)
+    "calls" => @note_calls(words)
     else => fail :unknown_statement(keyword.utf8_lossy())
   }
 }
@@ -117,16 +130,19 @@ fn Parser.open_function(edit self, words: [[u8]]) fails Problem {
 
   escapes = attributes is ["escapes"]
   if not escapes and not attributes.is_empty() { fail :expected(function_form) }
-  if not @function_names.add(name) { fail :repeated_function(name) }
+  id = FunctionId(@functions.size)
+  if @function_ids.get_or_insert(name, id) != id { fail :repeated_function(name) }
 
   parent = @open.last()?.function
-  @open.push(Scope { function: FunctionId(@functions.size), line: @line })
+  @open.push(Scope { function: id, line: @line })
+  @last_inside.push(id)
   @functions.push(Function { name, parent, calls, escapes })
 }
 
 fn Parser.close_function(edit self, words: [[u8]]) fails Problem {
   if not words.is_empty() { fail :expected("}") }
   scope = @open.pop() else fail :outside_function
+  @last_inside[scope.function] = FunctionId(@functions.size - 1)
   for id in scope.declared {
     name = @variables[Int(id)].name
     edit namesakes = @in_scope.get(name.bytes) else panic("a declared variable is in scope")
@@ -161,6 +177,32 @@ fn Parser.mention(edit self, names: [[u8]], is_assignment: Bool) fails Problem {
     edit variable = @variables[Int(id)]
     variable.users.push(user)
     if is_assignment { variable.changes = true }
+  }
+}
+
+fn Parser.note_calls(edit self, names: [[u8]]) fails Problem {
+  caller = @open.last()?.function else fail :outside_function
+  if names.is_empty() { fail :expected("calls NAME...") }
+  for name in names {
+    @named_calls.push(NamedCall { caller, name: name.utf8_lossy(), line: @line })
+  }
+}
+
+fn Parser.resolve_calls(edit self) fails Mistake {
+  for call in @named_calls {
+    NamedCall { caller, name, line } = call
+    callee = @function_ids.get(name) else fail Mistake { line, problem: :unknown_function(name) }
+    if @functions[Int(callee)].parent is some(parent)
+        and not parent <= caller <= @last_inside[parent] {
+      fail Mistake { line, problem: :out_of_reach(name) }
+    }
+
+    @functions[Int(caller)].callees.push(callee)
+  }
+
+  for edit function in @functions {
+    function.callees.sort()
+    function.callees.dedup()
   }
 }
 

@@ -1,6 +1,6 @@
 import random
 import ./model { read_lines, read_model }
-import ./samples { parse_lines, random_description }
+import ./samples { parse_lines, random_description, random_descriptions }
 
 const nested = """
   # A comment, and then a blank line.
@@ -41,10 +41,11 @@ fn reading_of(input: [u8]) -> Reading {
 // The lines of a description, with some blank ones. Half the time, one is added that's a mistake
 // there or further down.
 fn random_lines(edit rng: random.Rng) -> List<Text> {
-  var lines = random_description(u32(rng.below(1 << 32))).lines().map(line => "{line}")
+  description = random_descriptions(u32(rng.below(1 << 32)))[rng.below(2)]
+  var lines = description.lines().map(line => "{line}")
   for _ in 0..rng.below(20) { lines.insert(rng.below(lines.size + 1), "") }
   if rng.chance(0.5) {
-    strays: List<Text> = ["}", "fn stray \{", "var n", "8", "reads missing"]
+    strays: List<Text> = ["}", "fn stray \{", "var n", "8", "reads missing", "calls missing"]
     lines.insert(rng.below(lines.size + 1), strays[rng.below(strays.size)])
   }
 
@@ -105,7 +106,7 @@ test "a variable hides an outer one, from its line to the end of its function" {
 }
 
 test "names mean what a slow reading of the text says" (seed: u32) {
-  description = random_description(seed)
+  description = random_descriptions(seed)[each(0..2)]
   (parsed, meant) = (parse(description), read_model(description))
   names = meant.functions.keys()
   expect parsed.functions.map(function => function.name) == names
@@ -113,6 +114,8 @@ test "names mean what a slow reading of the text says" (seed: u32) {
     expected = meant.functions[function.name]
     expect function.parent.map(parent => names[Int(parent)]) == expected.parent
     expect function.calls == expected.calls and function.escapes == expected.escapes
+    expect function.callees.map(callee => names[Int(callee)])
+      == names.filter(name => expected.callees.has(name))
   }
 
   full_names = parsed.variables.map(variable => "{names[Int(variable.owner)]}.{variable.name}")
@@ -157,11 +160,15 @@ test "a statement of the wrong shape is refused" {
   expect_mistake(`fn f {; var x`, 2, :expected("var NAME BYTES"))
   expect_mistake(`fn f {; reads`, 2, :expected("reads NAME..."))
   expect_mistake(`fn f {; assigns`, 2, :expected("assigns NAME..."))
+  expect_mistake(`fn f {; calls`, 2, :expected("calls NAME..."))
   expect_mistake(`fn f {; } }`, 2, :expected("}"))
 }
 
 test "braces have to match, and hold every other statement" {
-  for line in ["}", "var x 8", "reads x"] { expect_mistake(line, 1, :outside_function) }
+  for line in ["}", "var x 8", "reads x", "calls f", "calls"] {
+    expect_mistake(line, 1, :outside_function)
+  }
+
   expect_mistake(`; fn f {; fn g {; }`, 2, :unclosed("f"))
 }
 
@@ -171,6 +178,40 @@ test "names are checked" {
   expect_mistake(`fn f {; }; fn g {; fn f {`, 4, :repeated_function("f"))
   expect_mistake(`fn f {; var x 8; fn g {; var x 8; }; var x 8`, 6, :repeated_variable("x"))
   expect_mistake(`fn f {; fn g {; var x 8; }; reads x`, 5, :unknown_variable("x"))
+}
+
+test "a function may call itself and later ones, and neither a variable nor a repeat matters" {
+  program = parse_lines(`fn f {; var g 8; calls h g; calls f h; fn g {; }; }; fn h {; }`)
+  expect program.functions[0].callees.map(callee => Int(callee)) == [0, 1, 2]
+}
+
+test "a callee is in reach just if a slow reading says so" (seed: u32) {
+  description = random_description(seed)
+  (meant, lines) = (read_model(description), description.lines())
+  var rng = random.new(seed)
+  caller = meant.functions.keys()[rng.below(meant.functions.size)]
+  at = lines.find_where(line => line.starts_with("fn {caller} ")) else panic("it has a `fn` line")
+  for callee in meant.functions.keys() {
+    reading = reading_of(description.replace(lines[at], "{lines[at]}\ncalls {callee}"))
+    if meant.may_call(caller, callee) {
+      expect reading is :accepted(_)
+    } else {
+      expect reading == :refused(Mistake { line: at + 2, problem: :out_of_reach(callee) })
+    }
+  }
+}
+
+test "the earliest bad callee is reported" {
+  hidden = `fn g {; fn hidden {; }; }`
+  expect_mistake("fn f \{; calls f hidden x; calls y; {hidden}; }", 2, :out_of_reach("hidden"))
+  expect_mistake("fn f \{; var x 8; calls x hidden; {hidden}; }", 3, :unknown_function("x"))
+  expect_mistake(`fn f {; fn g {; calls 1x; }; calls y; }`, 3, :unknown_function("1x"))
+}
+
+test "any other mistake is reported before a bad callee" {
+  expect_mistake(`fn f {; calls nobody; reads x; }`, 3, :unknown_variable("x"))
+  expect_mistake(`fn f {; calls nobody; }; fn g {`, 4, :unclosed("g"))
+  expect_mistake(`fn f {; fn g {; }; }; fn h {; calls g; }; }`, 8, :outside_function)
 }
 
 // An empty word leaves its place out.
@@ -219,7 +260,7 @@ test "damaged input is read or refused, with a line that exists" (position: u16,
 
 test "each problem has its message" {
   cases: List<(Problem, Text)> = [
-    (:unknown_statement("let"), "expected fn, var, reads, assigns or }, but found `let`"),
+    (:unknown_statement("let"), "expected fn, var, reads, assigns, calls or }, but found `let`"),
     (:expected("var NAME BYTES"), "expected `var NAME BYTES`"),
     (:bad_name("1f"), "`1f` isn't a name: use letters, digits, _ and $, with no digit first"),
     (:nameless_function, "the function needs a name, and `escapes` can't be one"),
@@ -229,6 +270,8 @@ test "each problem has its message" {
     (:repeated_function("f"), "there's already a function named `f`"),
     (:repeated_variable("x"), "this function already has a variable named `x`"),
     (:unknown_variable("x"), "no variable named `x` is in scope"),
+    (:unknown_function("f"), "there's no function named `f`"),
+    (:out_of_reach("f"), "the function `f` is out of reach: it's local to another function"),
     (:unclosed("f"), "the function `f` has no closing }"),
   ]
   for (problem, message) in cases { expect problem.message() == message }

@@ -8,6 +8,8 @@ pub data Function {
   parent: FunctionId?,  // The function that creates this one.
   calls: u64,           // How often it's called in a whole run.
   escapes: Bool,        // Whether it may outlive the call that created it.
+  // The functions that it calls directly, once each, in the order of their `fn` lines.
+  callees: List<FunctionId> = [],
 }
 
 pub data Variable {

@@ -1,5 +1,6 @@
 // Programs for the other modules' tests.
 import random
+import ./model { read_model }
 import ./parse { parse }
 import ./program { Program }
 
@@ -15,6 +16,37 @@ pub fn random_description(seed: u32) -> Text {
   writer.function(depth: 0, groups: [])
   while writer.rng.chance(0.2) { writer.function(depth: 2, groups: []) }
   writer.text
+}
+
+// Adds `calls` statements to a description, at the start or the end of some of its functions.
+pub fn with_calls(description: Str, seed: u32) -> Text {
+  meant = read_model(description)
+  var rng = random.new(seed), text = "", open = List<Text>()
+  density = [0.1, 0.2, 0.4][rng.below(3)]
+  for line in description.lines() {
+    words = line.words().list()
+    if words is not ["}"] { text.add("{line}\n") }
+    if words is ["fn", name, ..] { open.push(name) } else if words is not ["}"] { continue }
+
+    if rng.chance(density) {
+      names = meant.functions.keys().filter(name => meant.may_call(open[open.size - 1], name))
+      callees = List.filled_by(1 + rng.below(2), _ => names[rng.below(names.size)])
+      text.add("calls {callees.join(" ")}\n")
+    }
+
+    if words is ["}"] {
+      text.add("}\n")
+      _ = open.pop()
+    }
+  }
+
+  text
+}
+
+// A random description, and then the same with direct calls.
+pub fn random_descriptions(seed: u32) -> List<Text> {
+  plain = random_description(seed)
+  [plain, with_calls(plain, seed)]
 }
 
 type Writer {
