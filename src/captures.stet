@@ -1,15 +1,15 @@
 // Finds the outside variables that each function has to capture.
-import ./program { FunctionId, Program, VariableId, is_between, needs, parent_of }
+import ./program { FunctionId, Program, VariableId, is_between, is_captured, parent_of }
 
 // Each function's variables, in the order of their declarations.
 pub type Captures = SideTable<FunctionId, List<VariableId>>
 
-// A function captures all that it needs, and nothing else.
+// Each function's list has all that it captures, and nothing else.
 pub spec fn are_exact(program: Program, captures: Captures) -> Bool {
   captures.items.size == program.functions.size and every function: FunctionId {
     every id: VariableId {
       if captures.get(function) is some(captured) {
-        captured.has(id) == needs(program, function, id)
+        captured.has(id) == is_captured(program, function, id)
       }
     }
   }
@@ -33,7 +33,7 @@ pub fn find_captures(program: Program) -> Captures {
     invariant every function: FunctionId {
       every id: VariableId {
         if Int(function) < lists.size {
-          lists[Int(function)].has(id) == (Int(id) < done and needs(program, function, id))
+          lists[Int(function)].has(id) == (Int(id) < done and is_captured(program, function, id))
         }
       }
     }
@@ -51,7 +51,7 @@ fn add_variable(program: Program, id: VariableId, edit lists: [List<VariableId>]
   require lists.size == program.functions.size, Int(id) < program.variables.size
   proved require every function: FunctionId { not ends_with(lists, function, id) }
   claim every function: FunctionId {
-    is_added_if(needs(program, function, id), old lists, lists, function, id)
+    is_added_if(is_captured(program, function, id), old lists, lists, function, id)
   }
 
   variable = program.variables[id]

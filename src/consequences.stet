@@ -5,7 +5,7 @@ import ./guarantees {
   reaches,
 }
 import ./plan { Plan, RecordId }
-import ./program { FunctionId, Program, VariableId, needs, parent_of }
+import ./program { FunctionId, Program, VariableId, is_captured, is_inside, parent_of }
 
 // Writing all the bytes of one variable or pointer never touches another, or leaves the record.
 pub proof fn contents_never_overlap(program: Program, plan: Plan, id: RecordId) {
@@ -30,7 +30,7 @@ pub proof fn assignments_are_seen(
   id: VariableId,
 ) {
   require is_safe(program, plan), Int(function) < program.functions.size
-  require needs(program, function, id), program.variables.get(Int(id))?.changes == true
+  require is_captured(program, function, id), program.variables.get(Int(id))?.changes == true
   claim plan.homes.get(id) is some(some(home)) and any access in accesses_of(plan, function) {
     access.variable == id
       and destination(plan, function, access) == home.record
@@ -108,14 +108,6 @@ spec fn is_made_around(
   function: FunctionId,
 ) -> Bool {
   plan.records.get(Int(record))?.maker is some(maker) and is_inside(program, function, maker)
-}
-
-spec fn is_inside(program: Program, function: FunctionId, outer: FunctionId) -> Bool {
-  decreases Int(function)
-  claim if result { outer < function }
-
-  parent = parent_of(program, function) else return false
-  parent == outer or is_inside(program, parent, outer)
 }
 
 proof fn inside_is_transitive(program: Program, inner: FunctionId, middle: FunctionId) {

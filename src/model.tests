@@ -107,9 +107,28 @@ pub fn Model.declared_by(self, function: Str) -> List<Text> {
   @variables.keys().filter(name => @variables[name].owner == function)
 }
 
-// The textbook definition: what it uses and what its children need, less what it declares.
+// The textbook definition: what it uses and what its children capture, less what it declares.
 pub fn Model.free_variables(self, function: Str) -> Set<Text> {
   var names = copy @functions[function].uses
   for child in @children("{function}") { names.add_all(@free_variables(child)) }
   names.difference(Set.of(@declared_by(function)))
+}
+
+pub fn Model.outside_callees(self, function: Str) -> List<Text> {
+  inside = @functions.keys().filter(name => @is_within(name, function))
+  inside.flat_map(name => @functions[name].callees.keys()).filter(name => not inside.has(name))
+}
+
+// Each function takes on the needs of its outside callees, until nothing changes.
+pub fn Model.needs(self) -> Map<Text, Set<Text>> {
+  var needs = Map.of(@functions.keys(), name => (name, @free_variables(name)))
+  callees = Map.of(@functions.keys(), name => (name, @outside_callees(name)))
+  loop {
+    before = copy needs
+    for name, outside in callees {
+      for callee in outside { needs[name].add_all(before[callee]) }
+    }
+
+    if needs == before { return needs }
+  }
 }

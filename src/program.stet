@@ -25,8 +25,44 @@ pub data Program { functions: List<Function>, variables: List<Variable> }
     if function.parent is some(parent) { Int(parent) < at }
   }
 
-// A function needs the outside variables that it, or a function inside it, reads or assigns.
-pub spec fn needs(program: Program, function: FunctionId, id: VariableId) -> Bool {
+// The length of a chain, which unlike an Int has no limit.
+pub spec data Steps { count: Int }
+
+// A function needs what it captures, and all that its outside callees need.
+pub spec fn is_needed(program: Program, function: FunctionId, id: VariableId) -> Bool {
+  any chain: Steps { is_needed_within(program, function, id, chain.count) }
+}
+
+// Whether a chain of at most this many outside callees ends at one that captures the variable.
+pub spec fn is_needed_within(
+  program: Program,
+  function: FunctionId,
+  id: VariableId,
+  chain: Int,
+) -> Bool {
+  decreases chain
+
+  if is_captured(program, function, id) { return true }
+  chain > 0 and any callee: FunctionId {
+    is_outside_callee(program, function, callee)
+      and is_needed_within(program, callee, id, chain - 1)
+  }
+}
+
+// Whether `callee` is outside the function, and it or a function inside it calls that.
+pub spec fn is_outside_callee(program: Program, function: FunctionId, callee: FunctionId) -> Bool {
+  callee != function and not is_inside(program, callee, function) and any caller: FunctionId {
+    calls_directly(program, caller, callee)
+      and (caller == function or is_inside(program, caller, function))
+  }
+}
+
+pub spec fn calls_directly(program: Program, caller: FunctionId, callee: FunctionId) -> Bool {
+  program.functions.get(Int(caller)) is some(function) and function.callees.has(callee)
+}
+
+// A function captures the outside variables that it, or a function inside it, reads or assigns.
+pub spec fn is_captured(program: Program, function: FunctionId, id: VariableId) -> Bool {
   variable = program.variables.get(Int(id)) else return false
   any user in variable.users { is_between(program, user, function, variable.owner) }
 }
@@ -45,6 +81,14 @@ pub spec fn is_between(
   if inner == function { return true }
   parent = parent_of(program, inner) else return false
   is_between(program, parent, function, outer)
+}
+
+pub spec fn is_inside(program: Program, function: FunctionId, outer: FunctionId) -> Bool {
+  decreases Int(function)
+  claim if result { outer < function }
+
+  parent = parent_of(program, function) else return false
+  parent == outer or is_inside(program, parent, outer)
 }
 
 pub spec fn parent_of(program: Program, function: FunctionId) -> FunctionId? {
