@@ -1,7 +1,7 @@
 // What every plan has to guarantee. These are only definitions, for claims to use. They say nothing
 // of how a plan is made or checked, and call none of the code that does.
 import ./plan { Access, Content, Plan, Record, RecordId }
-import ./program { FunctionId, Program, VariableId, is_captured, parent_of }
+import ./program { FunctionId, Program, VariableId, is_captured, is_needed, parent_of }
 
 pub spec fn is_safe(program: Program, plan: Plan) -> Bool {
   plan.closures.items.size == program.functions.size
@@ -134,7 +134,7 @@ pub spec fn needs_all_of(program: Program, plan: Plan, function: FunctionId, id:
   record = plan.records.get(Int(id)) else return false
   every slot in record.layout.slots {
     match slot.content {
-      :storage(variable) | :copy_of(variable) => is_captured(program, function, variable)
+      :storage(variable) | :copy_of(variable) => is_needed(program, function, variable)
       :pointer(_) => true
     }
   }

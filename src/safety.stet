@@ -8,6 +8,7 @@ import ./guarantees {
   outlasts, points_to, reaches, shares_changing_storage,
 }
 import ./layout { word_size }
+import ./needs { find_needs }
 import ./plan { Access, Content, Location, Plan, Record, RecordId }
 import ./program { FunctionId, Program, VariableId }
 
@@ -16,14 +17,13 @@ pub fn passes_check(program: Program, plan: Plan) -> Bool {
 
   if plan.closures.items.size != program.functions.size { return false }
   captures = find_captures(program)
-  reached = List.filled_by(program.functions.size, at => list_reached(plan, FunctionId(at)))
+  targets = List.filled_by(plan.records.size, at => list_targets(plan, RecordId(at)))
   check_paths(program, plan, captures)
-    and check_reached(plan, reached)
-    and check_frames(program, plan, reached)
-    and check_needs(program, plan, captures, reached)
-    and check_creators(program, plan, reached)
+    and check_creators(program, plan, targets)
     and check_homes(program, plan)
-    and check_records(program, plan, reached)
+    and check_records(program, plan, targets)
+    and check_frames(program, plan)
+    and check_needs(program, plan)
 }
 
 fn check_paths(program: Program, plan: Plan, captures: Captures) -> Bool {
@@ -68,135 +68,87 @@ fn check_access(program: Program, plan: Plan, function: FunctionId, access: Acce
   }
 }
 
-// Returns a function's environment and the records that it points to, in order.
-fn list_reached(plan: Plan, function: FunctionId) -> List<RecordId> {
-  claim every record in result { is_handed(plan, function, record) }
+// Returns the records that one points to, in order.
+fn list_targets(plan: Plan, source: RecordId) -> List<RecordId> {
+  claim every target in result { points_to(plan, source, target) }
 
-  start = plan.closures[function].environment else return []
-  var reached: List<RecordId> = [start]
-  for slot in start.layout.slots {
-    if slot.content is :pointer(target) { reached.push(target) }
+  var targets = List<RecordId>()
+  for slot in source.layout.slots {
+    if slot.content is :pointer(target) { targets.push(target) }
   }
 
-  reached.sort()
-  reached
+  targets.sort()
+  targets
 }
 
-// Checks that no chain of pointers, however long, leads out of a function's list.
-fn check_reached(plan: Plan, reached: [List<RecordId>]) -> Bool {
+// A function only gets records that its parent makes or can reach. So one on the stack is safe if
+// it's never handed to a function that escapes, and nothing on the heap points to it.
+fn check_frames(program: Program, plan: Plan) -> Bool {
+  proved require records_are_safe(program, plan), can_all_be_created(program, plan)
   claim if result {
     every function: FunctionId {
-      if Int(function) < reached.size { lists_all_reached(plan, function, reached[Int(function)]) }
+      if Int(function) < program.functions.size { avoids_finished_frames(program, plan, function) }
     }
   }
 
-  for at, records in reached {
-    if not is_closed(plan, FunctionId(at), records) { return false }
+  for id: FunctionId, function in program.functions {
+    environment = plan.closures[id].environment else continue
+    if function.escapes and environment.region is :stack { return false }
   }
 
-  true
-}
-
-fn is_closed(plan: Plan, function: FunctionId, records: [RecordId]) -> Bool {
-  claim if result { lists_all_reached(plan, function, records) }
-
-  environment = plan.closures[function].environment
-  if environment is some(start) and not has_sorted(records, start) { return false }
-  if not records.all(record => points_only_to(plan, record, records)) { return false }
-
-  prove every hops: u32 {
-    every record: RecordId {
-      if reaches(plan, function, record, hops) { records.has(record) }
-    }
-  } by {
-    chains_stay_inside(plan, function, records, hops)
-  }
-
-  true
-}
-
-fn points_only_to(plan: Plan, source: RecordId, records: [RecordId]) -> Bool {
-  claim every target: RecordId {
-    if result and points_to(plan, source, target) { records.has(target) }
-  }
-
-  source.layout.slots.all(slot => match slot.content {
-    :storage(_) | :copy_of(_) => true
-    :pointer(target) => has_sorted(records, target)
-  })
-}
-
-// A function's records have to be made by its parent, or be handed down through the parent's own
-// environment. So a record on the stack is safe if it's never handed to a function that escapes.
-fn check_frames(program: Program, plan: Plan, reached: [List<RecordId>]) -> Bool {
-  claim if result {
-    every function: FunctionId {
-      if Int(function) < reached.size {
-        every record in reached[Int(function)] { outlasts(program, plan, record, function) }
-      }
-    }
-  }
-
-  for at, records in reached {
-    invariant every function: FunctionId {
-      if Int(function) < at {
-        every record in reached[Int(function)] { outlasts(program, plan, record, function) }
-      }
-    }
-
-    id = FunctionId(at)
-    for record in records {
-      parent = id.parent else return false
-      if record.maker != parent and not has_sorted(reached[Int(parent)], record) { return false }
-      if record.region is :stack and id.escapes { return false }
+  for record in plan.records {
+    if record.region is :stack { continue }
+    if record.layout.slots.any(
+      slot => slot.content is :pointer(target) and target.region is :stack
+    ) {
+      return false
     }
   }
 
   true
 }
 
-fn check_needs(
-  program: Program,
-  plan: Plan,
-  captures: Captures,
-  reached: [List<RecordId>],
-) -> Bool {
-  proved require are_exact(program, captures)
+fn check_needs(program: Program, plan: Plan) -> Bool {
   claim if result {
-    every function: FunctionId {
-      if Int(function) < reached.size {
-        every record in reached[Int(function)] { needs_all_of(program, plan, function, record) }
-      }
-    }
+    every function: FunctionId { keeps_only_what_it_needs(program, plan, function) }
   }
 
-  for at, records in reached {
-    captured = captures[FunctionId(at)]
-    if not records.all(record => holds_only(plan, record, captured)) { return false }
+  // Each record's list is made from those before it, so a long chain is only followed once.
+  var kept = List<List<VariableId>>()
+  for record in plan.records { kept.push(list_kept_alive(record, kept)) }
+
+  needs = find_needs(program)
+  for at, closure in plan.closures.items {
+    environment = closure.environment else continue
+    if kept[Int(environment)] != needs[FunctionId(at)] { return false }
   }
 
   true
 }
 
-fn holds_only(plan: Plan, record: RecordId, variables: [VariableId]) -> Bool {
-  record.layout.slots.all(slot => match slot.content {
-    :storage(variable) | :copy_of(variable) => has_sorted(variables, variable)
-    :pointer(_) => true
-  })
-}
-
-fn check_creators(program: Program, plan: Plan, reached: [List<RecordId>]) -> Bool {
-  proved require lists_only_handed(plan, reached)
-  claim if result {
-    every function: FunctionId {
-      if Int(function) < plan.closures.items.size { can_be_created(program, plan, function) }
+// Returns the variables that a record holds or leads to, given those of the records before it.
+fn list_kept_alive(record: Record, earlier: [List<VariableId>]) -> List<VariableId> {
+  var kept = List<VariableId>()
+  for slot in record.layout.slots {
+    match slot.content {
+      :storage(variable) | :copy_of(variable) => kept.push(variable)
+      :pointer(target) => kept.extend(earlier[Int(target)])
     }
   }
+
+  kept.sort()
+  kept.dedup()
+  kept
+}
+
+fn check_creators(program: Program, plan: Plan, targets: [List<RecordId>]) -> Bool {
+  proved require lists_only_targets(plan, targets)
+  claim if result { can_all_be_created(program, plan) }
 
   for at, closure in plan.closures.items {
     environment = closure.environment else continue
     parent = program.functions[at].parent else return false
-    if not is_at_hand(plan, reached, parent, environment) { return false }
+    if not is_at_hand(plan, targets, parent, environment) { return false }
   }
 
   true
@@ -204,14 +156,16 @@ fn check_creators(program: Program, plan: Plan, reached: [List<RecordId>]) -> Bo
 
 fn is_at_hand(
   plan: Plan,
-  reached: [List<RecordId>],
+  targets: [List<RecordId>],
   function: FunctionId,
   record: RecordId,
 ) -> Bool {
-  proved require lists_only_handed(plan, reached)
+  proved require lists_only_targets(plan, targets)
   claim if result { has_at_hand(plan, function, record) }
 
-  record.maker == function or has_sorted(reached[Int(function)], record)
+  if record.maker == function { return true }
+  environment = plan.closures[function].environment else return false
+  record == environment or has_sorted(targets[Int(environment)], record)
 }
 
 fn check_homes(program: Program, plan: Plan) -> Bool {
@@ -235,14 +189,14 @@ fn check_home(program: Program, plan: Plan, id: VariableId) -> Bool {
     and variable.users.any(user => user != variable.owner)
 }
 
-fn check_records(program: Program, plan: Plan, reached: [List<RecordId>]) -> Bool {
-  proved require lists_only_handed(plan, reached)
+fn check_records(program: Program, plan: Plan, targets: [List<RecordId>]) -> Bool {
+  proved require lists_only_targets(plan, targets)
   claim if result { records_are_safe(program, plan) }
 
   for id: RecordId, record in plan.records {
     if not check_sizes(program, record) or not check_storage(plan, id) { return false }
     if Int(record.maker) >= program.functions.size { return false }
-    if not record.layout.slots.all(slot => check_source(program, plan, reached, id, slot.content)) {
+    if not record.layout.slots.all(slot => check_source(program, plan, targets, id, slot.content)) {
       return false
     }
   }
@@ -254,11 +208,11 @@ fn check_records(program: Program, plan: Plan, reached: [List<RecordId>]) -> Boo
 fn check_source(
   program: Program,
   plan: Plan,
-  reached: [List<RecordId>],
+  targets: [List<RecordId>],
   record: RecordId,
   content: Content,
 ) -> Bool {
-  proved require lists_only_handed(plan, reached)
+  proved require lists_only_targets(plan, targets)
   claim if result { can_be_filled(program, plan, record, content) }
 
   maker = record.maker
@@ -270,7 +224,7 @@ fn check_source(
       if plan.homes[variable] is some(home) { home.record < record } else { true }
     }
     :pointer(target) => {
-      record.kind is :environment and target < record and is_at_hand(plan, reached, maker, target)
+      record.kind is :environment and target < record and is_at_hand(plan, targets, maker, target)
     }
   }
 }
@@ -303,37 +257,14 @@ fn has_sorted<T: Ordered + Equal + Copy>(items: [T], wanted: T) -> Bool {
   at < items.size and items[at] == wanted
 }
 
-spec fn lists_all_reached(plan: Plan, function: FunctionId, records: [RecordId]) -> Bool {
-  every record: RecordId {
-    every hops: u32 {
-      if reaches(plan, function, record, hops) { records.has(record) }
+spec fn lists_only_targets(plan: Plan, targets: [List<RecordId>]) -> Bool {
+  every source: RecordId {
+    if Int(source) < targets.size {
+      every target in targets[Int(source)] { points_to(plan, source, target) }
     }
   }
 }
 
-spec fn lists_only_handed(plan: Plan, reached: [List<RecordId>]) -> Bool {
-  every function: FunctionId {
-    if Int(function) < reached.size {
-      every record in reached[Int(function)] { is_handed(plan, function, record) }
-    }
-  }
-}
-
-proof fn chains_stay_inside(plan: Plan, function: FunctionId, records: [RecordId], hops: Int) {
-  require every start: RecordId {
-    if reaches(plan, function, start, 0) { records.has(start) }
-  }
-
-  require every source in records {
-    every target: RecordId {
-      if points_to(plan, source, target) { records.has(target) }
-    }
-  }
-
-  decreases hops
-  claim every record: RecordId {
-    if reaches(plan, function, record, hops) { records.has(record) }
-  }
-
-  if hops > 0 { chains_stay_inside(plan, function, records, hops - 1) }
+spec fn can_all_be_created(program: Program, plan: Plan) -> Bool {
+  every function: FunctionId { can_be_created(program, plan, function) }
 }

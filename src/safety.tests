@@ -179,3 +179,25 @@ test "a cell that holds a copy or a pointer is caught" {
     made.records[record].kind = :cell
   })
 }
+
+// Gives `next` a chain of three records, of which the last has these contents, and returns them.
+fn Plan.add_chain(edit self, take last: List<Content>) -> List<RecordId> {
+  var chain: List<RecordId> = [@add_record(top, last)]
+  for at in 0..2 { chain.push(@add_record(top, [:pointer(chain[at])])) }
+  first = @add_record(top, [:pointer(cell), :copy_of(step), :pointer(chain[2])])
+  @closures[next].environment = first
+  chain
+}
+
+test "a chain of pointers is caught just if it ends at a variable that isn't needed" {
+  variable = each(step, spare)
+  expect (variable == spare) == is_caught(made => { _ = made.add_chain([:copy_of(variable)]) })
+}
+
+test "a frame is caught anywhere along a chain from an escaping function" {
+  at = each(0..3)
+  expect is_caught(made => {
+    chain = made.add_chain([:copy_of(step)])
+    made.records[chain[at]].region = :stack
+  })
+}
