@@ -1,4 +1,4 @@
-// A bundle is the variables that exactly the same environments need. Whoever needs one of them
+// A bundle is the variables that exactly the same environments hold. Whoever needs one of them
 // needs them all, so they can go in one cell without keeping anything unneeded alive.
 import ./captures { Captures }
 import ./program { FunctionId, Program, VariableId }
@@ -13,7 +13,12 @@ pub data Bundle {
   escapes: Bool,  // Whether any holder does.
 }
 
-pub data Bundles { all: List<Bundle>, by_environment: SideTable<EnvironmentId, List<BundleId>> }
+pub data Bundles {
+  all: List<Bundle>,
+  by_environment: SideTable<EnvironmentId, List<BundleId>>,
+  // The bundle that an environment holds or leads to, if there's no other.
+  only: SideTable<EnvironmentId, BundleId?> = SideTable(),
+}
 
 pub fn find_bundles(program: Program, captures: Captures, sharing: Sharing) -> Bundles {
   by_environment = SideTable<EnvironmentId, List<BundleId>>.filled(sharing.environments, [])
@@ -27,7 +32,17 @@ pub fn find_bundles(program: Program, captures: Captures, sharing: Sharing) -> B
     bundles.all.push(Bundle { owner: variables[0].owner, variables, holders, escapes })
   }
 
+  for id: EnvironmentId, environment in sharing.environments {
+    only = bundles.find_only(bundles.by_environment[id], environment.links)
+    bundles.only.push(only)
+  }
+
   bundles
+}
+
+fn Bundles.find_only(self, held: [BundleId], links: [EnvironmentId]) -> BundleId? {
+  first = try (held.first() else @only[links[0]])
+  if held.size <= 1 and links.all(link => @only[link] == first) { first } else { none }
 }
 
 fn group_by_holders(
@@ -37,7 +52,11 @@ fn group_by_holders(
 ) -> Map<List<EnvironmentId>, List<VariableId>> {
   var holders = SideTable<VariableId, List<EnvironmentId>>.filled(program.variables, [])
   for id: EnvironmentId, environment in sharing.environments {
-    for variable in captures[environment.users[0]] { holders[variable].push(id) }
+    for user in environment.users {
+      for variable in captures[user] {
+        if holders[variable].last() != id { holders[variable].push(id) }
+      }
+    }
   }
 
   var groups = Map<List<EnvironmentId>, List<VariableId>>()
@@ -50,5 +69,5 @@ fn group_by_holders(
 
 // If such an environment's bundle has a cell, the cell serves as the environment.
 pub fn Bundles.is_single(self, environment: EnvironmentId) -> Bool {
-  @by_environment[environment].size == 1
+  @only[environment] is not none
 }

@@ -1,10 +1,11 @@
 import ./captures
+import ./groups { find_groups }
 import ./samples { parse_lines }
 
 fn first_placement(lines: Str, load_cost: u32 = 0) -> Placement {
   program = parse_lines(lines)
   captured = captures.find_captures(program)
-  shared = sharing.share_environments(program, captured)
+  shared = sharing.share_environments(program, captured, find_groups(program))
   place_bundles(
     program,
     shared,

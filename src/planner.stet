@@ -1,6 +1,7 @@
 // Runs each decision in turn, and builds the records and access paths that follow from them.
 import ./bundles { Bundle, BundleId, Bundles, find_bundles }
 import ./captures { Captures, find_captures }
+import ./groups { find_groups }
 import ./guarantees { is_safe }
 import ./layout { Layout, pack, word_size }
 import ./placement { Placements, place_bundles }
@@ -13,8 +14,9 @@ import ./sharing { EnvironmentId, Sharing, share_environments }
 pub fn make_plan(program: Program, load_cost: u32) -> Plan {
   claim is_safe(program, result)
 
-  choices = make_choices(program, load_cost)
-  plan = assemble(program, choices.sharing, choices.bundles, choices.placements)
+  captures = find_captures(program)
+  choices = make_choices(program, captures, load_cost)
+  plan = assemble(program, captures, choices.sharing, choices.bundles, choices.placements)
   if not passes_check(program, plan) { panic("the planner made an unsafe plan") }
   plan
 }
@@ -23,10 +25,10 @@ data Choices { sharing: Sharing, bundles: Bundles, placements: Placements }
 
 // Keeping a child apart from its parent can get a variable boxed, so the sharing is decided again
 // once the cells are known.
-fn make_choices(program: Program, load_cost: u32) -> Choices {
-  captures = find_captures(program)
-  first = choices_for(program, captures, share_environments(program, captures), load_cost)
-  sharing = share_environments(program, captures, first.boxed_variables())
+fn make_choices(program: Program, captures: Captures, load_cost: u32) -> Choices {
+  groups = find_groups(program)
+  first = choices_for(program, captures, share_environments(program, captures, groups), load_cost)
+  sharing = share_environments(program, captures, groups, first.boxed_variables())
   if sharing == first.sharing { return first }
   choices_for(program, captures, sharing, load_cost)
 }
@@ -53,7 +55,13 @@ fn Choices.boxed_variables(self) -> List<VariableId> {
 
 type Cells = SideTable<BundleId, RecordId?>
 
-fn assemble(program: Program, sharing: Sharing, bundles: Bundles, placements: Placements) -> Plan {
+fn assemble(
+  program: Program,
+  captures: Captures,
+  sharing: Sharing,
+  bundles: Bundles,
+  placements: Placements,
+) -> Plan {
   var records = List<Record>(), cells = Cells.filled(bundles.all, none)
   for id: BundleId, bundle in bundles.all {
     if placements[id] is :in_cell {
@@ -64,27 +72,39 @@ fn assemble(program: Program, sharing: Sharing, bundles: Bundles, placements: Pl
 
   var environments = SideTable<EnvironmentId, RecordId>()
   for id: EnvironmentId, environment in sharing.environments {
-    held = bundles.by_environment[id]
-    if bundles.is_single(id) and cells[held[0]] is some(cell) {
+    if bundles.only[id] is some(bundle) and cells[bundle] is some(cell) {
       environments.push(cell)
       continue
     }
 
+    var contents = environment_contents(program, bundles, cells, bundles.by_environment[id])
+    add_pointers(edit contents, environment.links.map(link => environments[link]))
     environments.push(RecordId(records.size))
     records.push(Record {
       kind: :environment,
       maker: environment.maker,
       region: region_for(environment.escapes),
-      layout: lay_out(program, environment_contents(program, bundles, cells, held)),
+      layout: lay_out(program, contents),
     })
   }
 
-  closures = SideTable<FunctionId, Closure>.filled_by(sharing.by_function.items, used => {
-    id = used else return Closure { environment: none, accesses: [] }
-    Closure { environment: environments[id], accesses: find_accesses(records, environments[id]) }
+  homes = find_homes(program, records)
+  var closures = SideTable<FunctionId, Closure>.filled(program.functions, Closure {
+    environment: none,
+    accesses: [],
   })
 
-  homes = find_homes(program, records)
+  var slots = Slots()
+  for id: EnvironmentId, environment in sharing.environments {
+    record = environments[id]
+    slots.clear()
+    for at, slot in records[Int(record)].layout.slots { slots[slot.content] = u32(at) }
+    for user in environment.users {
+      accesses = captures[user].map(variable => find_access(slots, variable, homes[variable]))
+      closures[user] = Closure { environment: record, accesses }
+    }
+  }
+
   Plan { records, homes, closures }
 }
 
@@ -115,6 +135,15 @@ fn environment_contents(
   contents
 }
 
+// Adds a pointer to each of these records that has none yet, in the order of the records.
+fn add_pointers(edit contents: List<Content>, targets: [RecordId]) {
+  if targets.is_empty() { return }
+  var present = Set.of(contents)
+  for target in targets.sorted() {
+    if present.add(:pointer(target)) { contents.push(:pointer(target)) }
+  }
+}
+
 fn region_for(escapes: Bool) -> Region {
   if escapes { :heap } else { :stack }
 }
@@ -139,20 +168,12 @@ fn find_homes(program: Program, records: [Record]) -> SideTable<VariableId, Loca
   homes
 }
 
-fn find_accesses(records: [Record], environment: RecordId) -> List<Access> {
-  var accesses = List<Access>()
-  for at, slot in records[Int(environment)].layout.slots {
-    match slot.content {
-      :storage(variable) | :copy_of(variable) => {
-        accesses.push(Access { variable, via: none, slot: u32(at) })
-      }
-      :pointer(cell) => for inner_at, inner in records[Int(cell)].layout.slots {
-        :storage(variable) = inner.content else panic("a cell holds only variables")
-        accesses.push(Access { variable, via: u32(at), slot: u32(inner_at) })
-      }
-    }
-  }
+// Where each content is in one environment.
+type Slots = Map<Content, u32>
 
-  accesses.sort_by_int(access => Int(access.variable))
-  accesses
+fn find_access(slots: Slots, variable: VariableId, stored_at: Location?) -> Access {
+  home = stored_at else return Access { variable, via: none, slot: slots[:copy_of(variable)] }
+
+  // If the environment doesn't point to the variable's home, it's that home itself.
+  Access { variable, via: slots.get(:pointer(home.record)), slot: home.slot }
 }

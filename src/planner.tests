@@ -47,6 +47,7 @@ fn cost_of(program: Program, made: Plan, load_cost: u32) -> i128 {
 
 // Tries every combination of placements that doesn't duplicate a changing variable.
 fn least_cost(program: Program, shared: Sharing, found: Bundles, load_cost: u32) -> i128 {
+  captured = find_captures(program)
   var least = i128.max_value()
   for mask in 0..1 << found.all.size {
     placements = Placements {
@@ -57,7 +58,7 @@ fn least_cost(program: Program, shared: Sharing, found: Bundles, load_cost: u32)
       }),
     }
 
-    made = assemble(program, shared, found, placements)
+    made = assemble(program, captured, shared, found, placements)
     stored = made.records.flat_map(contents_of).count(content => content is :storage(_))
     if stored == made.homes.items.count(home => home is not none) {
       least = min(least, cost_of(program, made, load_cost))
@@ -71,7 +72,7 @@ test "no other combination of copies and cells is cheaper" {
   var searched = 0
   for seed in 0..360 {
     (program, load_cost) = (random_program(u32(seed)), u32([0, 1, 4, 100][seed % 4]))
-    chosen = make_choices(program, load_cost)
+    chosen = make_choices(program, find_captures(program), load_cost)
     if chosen.bundles.all.size > 7 { continue }  // The search doubles with each bundle.
     expect cost_of(program, make_plan(program, load_cost), load_cost)
       == least_cost(program, chosen.sharing, chosen.bundles, load_cost)
@@ -139,7 +140,7 @@ test "no other way to share takes fewer heap allocations" {
     for mask in 0..1 << program.functions.size by 4 {
       shared = sharing_by_mask(program, captured, mask)
       chosen = choices_for(program, captured, shared, load_cost)
-      other = assemble(program, chosen.sharing, chosen.bundles, chosen.placements)
+      other = assemble(program, captured, chosen.sharing, chosen.bundles, chosen.placements)
       if spread.all(id => made.has_cell_for(id) == other.has_cell_for(id)) {
         expect allocations(program, made) <= allocations(program, other)
       }

@@ -4,7 +4,7 @@ import ./planner { make_plan }
 import ./samples { parse_lines, random_program }
 
 test "the planner's plans pass" (seed: u32, load_cost: u32) {
-  program = random_program(seed)
+  program = random_program(seed, has_calls: each(false, true))
   expect passes_check(program, make_plan(program, load_cost))
 }
 

@@ -7,7 +7,10 @@ import ./program { Program }
 // Reads a description that has a semicolon for each line break.
 pub fn parse_lines(lines: Str) -> Program { parse(lines.replace(";", "\n")) }
 
-pub fn random_program(seed: u32) -> Program { parse(random_description(seed)) }
+pub fn random_program(seed: u32, has_calls: Bool = false) -> Program {
+  plain = random_description(seed)
+  parse(if has_calls { with_calls(plain, seed) } else { plain })
+}
 
 // Makes up about a dozen functions. Variables are declared in groups, which are usually used whole,
 // so that there's plenty to share. One description in three has sizes and counts near their limits.

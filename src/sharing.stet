@@ -1,6 +1,9 @@
-// Decides which functions share a whole environment. Only functions that capture exactly the same
-// variables do, so none of them keeps anything alive for another.
+// Decides which functions share a whole environment, and which environments point to others. Only
+// functions that need exactly the same variables share, so none keeps anything alive for another.
+import graph { Graph }
+import ./calls { find_outside_calls }
 import ./captures { Captures }
+import ./groups { GroupId, Groups }
 import ./program { FunctionId, Program, VariableId }
 
 pub type EnvironmentId = index of Sharing.environments
@@ -8,33 +11,22 @@ pub type EnvironmentId = index of Sharing.environments
 pub data Environment {
   maker: FunctionId,  // Each call of this function builds one.
   users: List<FunctionId>,
-  escapes: Bool,  // Whether any of its users does, which puts it on the heap.
+  escapes: Bool,  // Whether an escaping function can reach it, which puts it on the heap.
+  links: List<EnvironmentId> = [],  // The environments that it points to, in order.
 }
 
 pub data Sharing {
   environments: List<Environment>,
-  by_function: SideTable<FunctionId, EnvironmentId?>,  // It's none if nothing is captured.
+  by_function: SideTable<FunctionId, EnvironmentId?>,  // It's none if nothing is needed.
 }
-
-type GroupId = index of Groups.all
-
-// Siblings with equal captures, which always share.
-data Group {
-  maker: FunctionId,
-  outer: GroupId?,  // The maker's own group, if that has the same captures.
-  users: List<FunctionId> = [],
-  escapes: Bool = false,
-}
-
-data Groups { all: List<Group> }  // Parents come first.
 
 // `boxed` has the variables that ended up in a cell on the heap after a first call without it.
 pub fn share_environments(
   program: Program,
   captures: Captures,
+  groups: Groups,
   boxed: [VariableId] = [],
 ) -> Sharing {
-  groups = group_siblings(program, captures)
   wants_heap = choose_heap(program, groups, find_box_savers(program, captures, groups, boxed))
   by_function = SideTable<FunctionId, EnvironmentId?>.filled(program.functions, none)
   var sharing = Sharing { environments: [], by_function }
@@ -56,30 +48,57 @@ pub fn share_environments(
     for user in group.users { sharing.by_function[user] = id }
   }
 
+  link_environments(program, captures, sharing)
+}
+
+// Points each environment to those of its users' outside callees, and puts it after them. One that
+// would hold nothing but a pointer to another gives its users to that one.
+pub fn link_environments(program: Program, captures: Captures, take sharing: Sharing) -> Sharing {
+  pointers = find_pointers(program, sharing)
+  var linked = List<Environment>(), new_ids = List.filled(pointers.node_count, EnvironmentId(0))
+  for at in targets_first(pointers) {
+    edit environment = sharing.environments[at]
+    users = replace(edit environment.users, [])
+    var links = pointers.successors(at).map(target => new_ids[target])
+    links.sort()
+    links.dedup()
+    if links is [only] and captures_nothing(captures, users) {
+      new_ids[at] = only
+      linked[Int(only)].users.append(users)
+    } else {
+      new_ids[at] = EnvironmentId(linked.size)
+      linked.push(Environment { ..environment, users, links })
+    }
+  }
+
+  for edit used in sharing.by_function.items { used = used.map(id => new_ids[Int(id)]) }
+  sharing.environments = linked
   sharing
 }
 
-fn group_siblings(program: Program, captures: Captures) -> Groups {
-  var groups = Groups { all: [] }, ids = Map<(FunctionId, List<VariableId>), GroupId>()
-  var by_function = SideTable<FunctionId, GroupId?>.filled(program.functions, none)
-  for id: FunctionId, function in program.functions {
-    if captures[id].is_empty() { continue }
-    maker = function.parent else panic("a function at the top has nothing to capture")
-    group = ids.get_or_insert((maker, captures[id]), GroupId(groups.all.size))
-    if Int(group) == groups.all.size {
-      outer = if captures[maker] == captures[id] { by_function[maker] } else { none }
-      groups.all.push(Group { maker, outer })
-    }
+fn find_pointers(program: Program, sharing: Sharing) -> Graph {
+  calls = find_outside_calls(program, callee => sharing.by_function[callee].map(id => Int(id)))
+  edges = calls.filter_map(call => {
+    source = sharing.by_function[call.function] else panic("a function needs what its callees do")
+    target = sharing.by_function[call.callee] else panic("a callee with a class has an environment")
+    if source == target { none } else { (Int(source), Int(target)) }
+  })
 
-    groups.all[group].users.push(id)
-    if function.escapes { groups.all[group].escapes = true }
-    by_function[id] = group
-  }
-
-  groups
+  Graph.from_edges(sharing.environments.size, edges.sorted()) else panic("the pointers fit a graph")
 }
 
-// Returns each outermost group with a boxed variable that only it and the groups inside it need. If
+fn captures_nothing(captures: Captures, users: [FunctionId]) -> Bool {
+  users.all(user => captures[user].is_empty())
+}
+
+// Lists the nodes in order, except that those which one leads to are moved up in front of it.
+fn targets_first(pointers: Graph) -> List<u32> {
+  pointers.reverse_toposort() catch _ {
+    panic("an edge leads outward or to fewer needs, so there's no cycle")
+  }
+}
+
+// Returns each outermost group with a boxed variable that only it and the groups inside it hold. If
 // they all share, their environment takes the place of the cell, and is allocated no more often.
 fn find_box_savers(
   program: Program,
@@ -90,16 +109,20 @@ fn find_box_savers(
   var holders = SideTable<VariableId, List<GroupId>>.filled(program.variables, [])
   for id: GroupId, group in groups.all {
     if group.outer is not none { continue }
-    for variable in captures[group.users[0]] { holders[variable].push(id) }
+    for user in group.users {
+      for variable in captures[user] {
+        if holders[variable].last() != id { holders[variable].push(id) }
+      }
+    }
   }
 
   Set.of(boxed.filter_map(variable => if holders[variable] is [only] { only } else { none }))
 }
 
 // Says which groups should put their environment on the heap, if they aren't handed one there.
-// Those that escape have to, and those that save a box lose nothing by it. Another does if that
-// takes no more allocations than the groups inside it would take between them, since they can all
-// use it.
+// Those that escape have to, and so do those that one on the heap points to. Those that save a box
+// lose nothing by it. Another does if that takes no more allocations than the groups inside it
+// would take between them, since they can all use it.
 fn choose_heap(
   program: Program,
   groups: Groups,
@@ -109,17 +132,32 @@ fn choose_heap(
 
   // The fewest allocations for the groups inside each one. It's none if none of them escapes.
   var inside = SideTable<GroupId, i128?>.filled(groups.all, none)
-  for id: GroupId, group in reverse groups.all {
+  for id in weighing_order(groups) {
+    group = groups.all[id]
     own = i128(group.maker.calls)
-    fewest = if group.escapes or box_savers.has(id) {
+    fewest = if group.escapes or wants_heap[id] or box_savers.has(id) {
       own
     } else {
       min(own, inside[id] else continue)
     }
 
     wants_heap[id] = fewest == own
+    if wants_heap[id] {
+      for link in group.links { wants_heap[link] = true }
+    }
+
     if group.outer is some(outer) { inside[outer] = (inside[outer] else 0) + fewest }
   }
 
   wants_heap
+}
+
+// A group is weighed after those inside it, and after those that could take it to the heap.
+fn weighing_order(groups: Groups) -> List<GroupId> {
+  affected = Graph.of(groups.all, (edges, group) => {
+    if group.outer is some(outer) { edges.add(Int(outer)) }
+    for link in group.links { edges.add(Int(link)) }
+  })
+
+  targets_first(affected).reversed().map(at => GroupId(at))
 }

@@ -3,10 +3,12 @@ import ./samples { parse_lines }
 // Describes the environments of the functions in `body`, which is inside ten calls of `top`.
 fn environments_in(body: Str) -> List<Text> {
   program = parse_lines("fn top calls 10 \{; var a 8; var b 8; {body}; }")
-  share_environments(program, captures.find_captures(program)).environments.map(environment => {
+  shared = share_environments(program, captures.find_captures(program), groups.find_groups(program))
+  shared.environments.map(environment => {
     users = environment.users.map(user => program.functions[user].name).join(" ")
     region = if environment.escapes { "heap" } else { "stack" }
-    "{program.functions[environment.maker].name} {region}: {users}"
+    links = environment.links.map(link => " ->{Int(link)}").join("")
+    "{program.functions[environment.maker].name} {region}: {users}{links}"
   })
 }
 
@@ -56,4 +58,43 @@ test "a function shares with its children and not its parent, unless that takes 
     == ["top stack: f", "f heap: g in_g"]
   expect environments_in("fn f calls 5 \{; {maker_of_closure("g", 4)} }")
     == ["top stack: f g", "g heap: in_g"]
+}
+
+test "siblings that call each other in a cycle share" {
+  expect environments_in(`fn f {; reads a; calls g; }; fn g {; reads b; calls f; }`)
+    == ["top stack: f g"]
+}
+
+test "an environment comes after a callee's, and takes it to the heap" {
+  expect environments_in(
+    `fn f escapes {; reads a b; }; fn g {; reads a; calls h; }; fn h {; reads b; }`
+  ) == ["top heap: h", "top heap: f g ->0"]
+}
+
+test "a function with only one callee's environment to hold uses that" {
+  expect environments_in(`fn h {; reads a; }; fn f {; reads b; fn g escapes {; calls h; }; }`)
+    == ["top heap: h g", "top stack: f ->0"]
+}
+
+test "children keep apart from their parent if they point to a sibling's environment" {
+  expect environments_in(
+    `fn f {; fn g {; reads b; calls h; }; fn h {; reads a; }; fn i {; reads a b; }; }`
+  ) == ["top stack: f", "f stack: h", "f stack: g i ->1"]
+  expect environments_in(`fn f {; fn g {; reads b; calls h i; }; fn h {; }; fn i {; reads b; }; }`)
+    == ["top stack: f g i"]
+}
+
+test "a helper is weighed as if it escaped, however it comes to be on the heap" {
+  // The caller escapes, or shares with a sibling or a child that does.
+  caller = each(
+    `fn g escapes {; reads c; calls h; }`,
+    `fn g {; reads c; calls h; }; fn i escapes {; reads a c; }`,
+    `fn g calls 99 {; calls h; fn i escapes {; reads a c; }; }`,
+  )
+
+  helper = `fn h {; reads a; }`
+  body = if each(false, true) { "{caller}; {helper}" } else { "{helper}; {caller}" }
+  expect environments_in("fn f calls 10 \{; var c 8; {body}; }")[0] == "top heap: f h"
+  expect environments_in("fn f calls 9 \{; var c 8; {body}; }")[..2]
+    == ["top stack: f", "f heap: h"]
 }
