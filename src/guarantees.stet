@@ -1,6 +1,6 @@
 // What every plan has to guarantee. These are only definitions, for claims to use. They say nothing
 // of how a plan is made or checked, and call none of the code that does.
-import ./plan { Access, Content, Plan, Record, RecordId }
+import ./plan { Access, Call, Content, Plan, Record, RecordId }
 import ./program { FunctionId, Program, VariableId, is_captured, is_needed, parent_of }
 
 pub spec fn is_safe(program: Program, plan: Plan) -> Bool {
@@ -14,6 +14,7 @@ pub spec fn functions_are_safe(program: Program, plan: Plan) -> Bool {
   every function: FunctionId {
     if Int(function) < program.functions.size {
       has_right_paths(program, plan, function)
+        and has_right_calls(program, plan, function)
         and avoids_finished_frames(program, plan, function)
         and keeps_only_what_it_needs(program, plan, function)
         and can_be_created(program, plan, function)
@@ -82,6 +83,28 @@ pub spec fn shares_changing_storage(
   destination(plan, function, access) == home.record
     and access.slot == home.slot
     and plan.records.get(Int(home.record))?.maker == variable.owner
+}
+
+// There's one call for each callee, and no other.
+pub spec fn has_right_calls(program: Program, plan: Plan, function: FunctionId) -> Bool {
+  closure = plan.closures.get(function) else return false
+  described = program.functions.get(Int(function)) else return false
+  closure.calls.map(call => call.callee) == described.callees
+    and every call in closure.calls { hands_over_its_record(plan, function, call) }
+}
+
+// A call hands over the record that its callee uses, or nothing if that has none.
+pub spec fn hands_over_its_record(plan: Plan, caller: FunctionId, call: Call) -> Bool {
+  record = environment_of(plan, call.callee) else return call.handover is :nothing
+  match call.handover {
+    :nothing => false
+    :own => environment_of(plan, caller) == record
+    :made(made) => made == record and plan.records.get(Int(record))?.maker == caller
+    :loaded(slot) => {
+      environment_of(plan, caller) is some(own)
+        and content_at(plan, own, slot) == Content.pointer(record)
+    }
+  }
 }
 
 // A function can only reach a record on the stack if it never outlives the call that made that.

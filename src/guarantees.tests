@@ -5,13 +5,23 @@ import ./layout { pack }
 import ./machine
 import ./model { read_model }
 import ./parse { parse }
-import ./plan { Location }
+import ./plan { Handover, Location }
 import ./planner { make_plan }
 import ./report { write_report }
 import ./safety { passes_check }
 import ./samples { random_description }
 
-type Damage = maker | region | kind | content | slot_size | order | home | environment | path
+type Damage =
+  | maker
+  | region
+  | kind
+  | content
+  | slot_size
+  | order
+  | home
+  | environment
+  | path
+  | handover
 
 fn damage(program: Program, edit made: Plan, kind: Damage, edit rng: random.Rng) {
   (id, other) = (RecordId(rng.below(made.records.size)), RecordId(rng.below(made.records.size)))
@@ -50,6 +60,9 @@ fn damage(program: Program, edit made: Plan, kind: Damage, edit rng: random.Rng)
     :path => if edit made.closures[function].accesses.first() is some(access) {
       if rng.chance(0.5) { access.slot = u32(at) } else { access.via = u32(at) }
     }
+    :handover => if edit made.closures[function].calls.first() is some(call) {
+      call.handover = [Handover.nothing, :own, :made(id), :loaded(u32(at))][rng.below(4)]
+    }
   }
 }
 
@@ -74,6 +87,9 @@ fn Plan.swap_records(edit self, a: RecordId, b: RecordId) {
 
   for edit closure in @closures.items {
     closure.environment = closure.environment.map(id => swapped(id, a, b))
+    for edit call in closure.calls {
+      if call.handover is :made(id) { call.handover = :made(swapped(id, a, b)) }
+    }
   }
 }
 
@@ -82,8 +98,8 @@ fn swapped(id: RecordId, a: RecordId, b: RecordId) -> RecordId {
 }
 
 // Returns the kinds of damage that changed the plan and still passed.
-fn run_damaged_plans(seed: u32) -> List<Damage> {
-  description = random_description(seed)
+fn run_damaged_plans(seed: u32, has_calls: Bool) -> List<Damage> {
+  description = random_description(seed, has_calls)
   (program, meant) = (parse(description), read_model(description))
   sound = make_plan(program, seed % 5)
   var rng = random.new(seed), passed = List<Damage>()
@@ -102,10 +118,11 @@ fn run_damaged_plans(seed: u32) -> List<Damage> {
 }
 
 test "a damaged plan is refused, or still does what the program means" (seed: u32) {
-  _ = run_damaged_plans(seed)
+  _ = run_damaged_plans(seed, has_calls: each(false, true))
 }
 
 test "some damage is harmless, so the machine does run plans that the planner wouldn't make" {
-  passed = List.filled_by(200, seed => run_damaged_plans(u32(seed))).flatten()
+  has_calls = each(false, true)
+  passed = List.filled_by(200, seed => run_damaged_plans(u32(seed), has_calls)).flatten()
   for kind in [Damage.region, :kind, :order] { expect passed.count(each => each == kind) >= 5 }
 }

@@ -6,7 +6,12 @@ import ./model { Model, number }
 
 data PrintedSlot { offset: Int, name: Text, is_pointer: Bool, is_copy: Bool }
 data PrintedRecord { size: Int, is_on_heap: Bool, maker: Text, slots: List<PrintedSlot> = [] }
-data PrintedFunction { environment: Text?, paths: Map<Text, Text> = Map() }
+
+data PrintedFunction {
+  environment: Text?,
+  paths: Map<Text, Text> = Map(),
+  calls: List<(Text, Text)> = [],
+}
 
 type Printed {
   records: Map<Text, PrintedRecord> = Map(),
@@ -34,6 +39,7 @@ fn read_report(report: Str) -> Printed {
         current = name
       }
       [name, "at" | "is", path] => printed.functions[current].paths[name] = path
+      ["calls", callee, "with", handed] => printed.functions[current].calls.push((callee, handed))
       [offset, first, ..] if offset.starts_with("+") => {
         name = line.words().last() else panic("a slot has a name")
         slot = PrintedSlot {
@@ -57,54 +63,90 @@ type Value = number(Int) | pointer(Int)
 data Span { start: Int, end: Int, value: Value }
 data Block { record: Text, size: Int, spans: List<Span> = [], is_alive: Bool = true }
 
-// `scope` says which of the machine's values each visible variable should have.
-data Closure { function: Text, environment: Int?, scope: Map<Text, Int> }
-data Call { name: Text, environment: Int?, scope: Map<Text, Int>, blocks: Map<Text, Int> = Map() }
+data Scope {
+  values: Map<Text, Int> = Map(),        // Which of the machine's values each variable should have.
+  environments: Map<Text, Int> = Map(),  // The block that each function was created with, if any.
+}
+
+data Closure { function: Text, environment: Int?, scope: Scope }
+data Call { name: Text, environment: Int?, scope: Scope, blocks: Map<Text, Int> = Map() }
 
 type Machine {
   model: Model,
+  needs: Map<Text, Set<Text>>,
   printed: Printed,
   rng: random.Rng,
   blocks: List<Block> = [],
   values: List<Int> = [],
   last_value: Int = 0,
   escaped: List<Closure> = [],
+  followed: Set<(Text, Text)> = Set(),  // The direct calls that have run since the outermost began.
 }
 
 // Calls each function at the top twice, and then calls escaped closures, whose creators have
 // returned.
 pub fn run(model: Model, report: Str, seed: u32) {
-  var machine = Machine { model, printed: read_report(report), rng: random.new(seed) }
+  var machine = Machine {
+    model,
+    needs: model.needs(),
+    printed: read_report(report),
+    rng: random.new(seed),
+  }
+
   for function in model.children(none) {
     for _ in 0..2 {
-      machine.call(Closure { function, environment: none, scope: Map() })
+      machine.followed.clear()
+      machine.call(Closure { function, environment: none, scope: Scope {} })
     }
   }
 
   for _ in 0..12 {
+    machine.followed.clear()
     machine.call(machine.rng.choice(machine.escaped) else return)
   }
 }
 
 fn Machine.call(edit self, closure: Closure) {
   var call = Call { name: closure.function, environment: closure.environment, scope: closure.scope }
-  expect @kept_alive(call.environment) == @model.free_variables(call.name)
+  expect @kept_alive(call.environment) == @needs[call.name]
   @enter(edit call)
   @use_variables(call)
   for child in @model.children(call.name) {
-    environment = @printed.functions[child].environment.map(record => @find(call, record))
+    environment = call.scope.environments.get(child)
     made = Closure { function: child, environment, scope: call.scope }
     if @model.functions[child].escapes { @escaped.push(made) }
     @call(made)
     @use_variables(call)
   }
 
+  @call_directly(call)
   for record, block in call.blocks {
     @blocks[block].is_alive = @printed.records.get(record)?.is_on_heap == true
   }
 }
 
-// Makes the call's records, gives its variables their first values, and then makes the copies.
+// Every handover is checked, but each call only runs once, so that recursion ends.
+fn Machine.call_directly(edit self, call: Call) {
+  for (callee, handed) in copy @printed.functions[call.name].calls {
+    environment = @hand_over(call, handed)
+    expect environment == call.scope.environments.get(callee)
+    if not @followed.add((call.name, callee)) { continue }
+    @call(Closure { function: callee, environment, scope: call.scope })
+    @use_variables(call)
+  }
+}
+
+fn Machine.hand_over(self, call: Call, handed: Str) -> Int? {
+  match (handed.trim_suffix("]").split('+').list(), call.environment) {
+    (["nothing"], _) => none
+    (["env"], some(block)) => block
+    (["[env", offset], some(block)) => @follow(block, number(offset))
+    else => call.blocks[handed]
+  }
+}
+
+// Makes the call's records, gives its variables their first values, makes the copies, and then
+// finds its children's environments.
 fn Machine.enter(edit self, edit call: Call) {
   made = @printed.records.filter((_, record) => record.maker == call.name)
   for name, record in made {
@@ -119,7 +161,7 @@ fn Machine.enter(edit self, edit call: Call) {
       @allocate(edit call, name, @size_of(name))
     }
 
-    call.scope[name] = @values.size
+    call.scope.values[name] = @values.size
     @values.push(0)
     @assign(call, name)
   }
@@ -131,13 +173,18 @@ fn Machine.enter(edit self, edit call: Call) {
       @store((call.blocks[name], slot.offset), size, value)
     }
   }
+
+  for child in @model.children(call.name) {
+    record = @printed.functions[child].environment else continue
+    call.scope.environments[child] = @find(call, record)
+  }
 }
 
 fn Machine.use_variables(edit self, call: Call) {
   for name in @model.functions[call.name].uses.keys() {
     variable = @model.variables[name]
     if @load(@address(call, name), variable.size) is some(value) {
-      expect value == :number(@values[call.scope[name]])
+      expect value == :number(@values[call.scope.values[name]])
     }
 
     if variable.changes { @assign(call, name) }
@@ -146,7 +193,7 @@ fn Machine.use_variables(edit self, call: Call) {
 
 fn Machine.assign(edit self, call: Call, name: Str) {
   @last_value += 1
-  @values[call.scope[name]] = @last_value
+  @values[call.scope.values[name]] = @last_value
   @store(@address(call, name), @size_of(name), :number(@last_value))
 }
 
@@ -227,6 +274,8 @@ pub fn check_summaries(model: Model, report: Str) {
   for name, function in printed.functions {
     expect Set.of(function.paths.keys())
       == model.free_variables(name).union(Set.of(model.declared_by(name)))
+    expect function.calls.map(call => call.0)
+      == model.functions.keys().filter(callee => model.functions[name].callees.has(callee))
   }
 }
 

@@ -1,6 +1,6 @@
 import ./model { read_model }
 import ./parse { parse }
-import ./samples { parse_lines, random_descriptions }
+import ./samples { parse_lines, random_description }
 
 fn needed_names(body: Str) -> List<Text> {
   program = parse_lines("fn top \{; var a 8; var b 8; {body}; }")
@@ -22,7 +22,7 @@ test "a function needs what a callee of its child does, but not that callee's ow
 }
 
 test "the needs are those that a slow reading of the text finds" (seed: u32) {
-  description = random_descriptions(seed)[each(0..2)]
+  description = random_description(seed, has_calls: each(false, true))
   meant = read_model(description)
   (names, expected) = (meant.variables.keys(), meant.needs().values())
   expect find_needs(parse(description)).items.map(ids => ids.map(id => names[Int(id)]))

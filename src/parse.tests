@@ -1,6 +1,6 @@
 import random
 import ./model { read_lines, read_model }
-import ./samples { parse_lines, random_description, random_descriptions }
+import ./samples { parse_lines, random_description }
 
 const nested = """
   # A comment, and then a blank line.
@@ -41,7 +41,7 @@ fn reading_of(input: [u8]) -> Reading {
 // The lines of a description, with some blank ones. Half the time, one is added that's a mistake
 // there or further down.
 fn random_lines(edit rng: random.Rng) -> List<Text> {
-  description = random_descriptions(u32(rng.below(1 << 32)))[rng.below(2)]
+  description = random_description(u32(rng.below(1 << 32)), has_calls: rng.chance(0.5))
   var lines = description.lines().map(line => "{line}")
   for _ in 0..rng.below(20) { lines.insert(rng.below(lines.size + 1), "") }
   if rng.chance(0.5) {
@@ -106,7 +106,7 @@ test "a variable hides an outer one, from its line to the end of its function" {
 }
 
 test "names mean what a slow reading of the text says" (seed: u32) {
-  description = random_descriptions(seed)[each(0..2)]
+  description = random_description(seed, has_calls: each(false, true))
   (parsed, meant) = (parse(description), read_model(description))
   names = meant.functions.keys()
   expect parsed.functions.map(function => function.name) == names

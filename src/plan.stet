@@ -20,8 +20,20 @@ pub data Location { record: RecordId, slot: u32 }
 // The variable is in `slot` of the environment, or of the record that the slot `via` points to.
 pub data Access { variable: VariableId, via: u32?, slot: u32 }
 
-// There's an access for each captured variable, in the order of their declarations.
-pub data Closure { environment: RecordId?, accesses: List<Access> }
+// Where a caller gets its callee's environment.
+pub type Handover =
+  | nothing
+  | own             // It's the caller's environment too.
+  | made(RecordId)  // The caller makes it.
+  | loaded(u32)     // This slot of the caller's environment points to it.
+
+pub data Call { callee: FunctionId, handover: Handover }
+
+pub data Closure {
+  environment: RecordId?,
+  accesses: List<Access>,  // One for each captured variable, in the order of their declarations.
+  calls: List<Call> = [],  // One for each callee, in the order of their `fn` lines.
+}
 
 pub fn Closure.access_to(self, variable: VariableId) -> Access? {
   claim if result is some(access) { @accesses.has(access) and access.variable == variable }

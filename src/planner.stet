@@ -5,7 +5,7 @@ import ./groups { find_groups }
 import ./guarantees { is_safe }
 import ./layout { Layout, pack, word_size }
 import ./placement { Placements, place_bundles }
-import ./plan { Access, Closure, Content, Location, Plan, Record, RecordId, Region }
+import ./plan { Access, Call, Closure, Content, Handover, Location, Plan, Record, RecordId, Region }
 import ./program { FunctionId, Program, VariableId }
 import ./safety { passes_check }
 import ./sharing { EnvironmentId, Sharing, share_environments }
@@ -89,23 +89,13 @@ fn assemble(
   }
 
   homes = find_homes(program, records)
-  var closures = SideTable<FunctionId, Closure>.filled(program.functions, Closure {
-    environment: none,
-    accesses: [],
+  closures = SideTable<FunctionId, Closure>.filled_by(sharing.by_function.items, used => {
+    Closure { environment: used.map(id => environments[id]), accesses: [] }
   })
 
-  var slots = Slots()
-  for id: EnvironmentId, environment in sharing.environments {
-    record = environments[id]
-    slots.clear()
-    for at, slot in records[Int(record)].layout.slots { slots[slot.content] = u32(at) }
-    for user in environment.users {
-      accesses = captures[user].map(variable => find_access(slots, variable, homes[variable]))
-      closures[user] = Closure { environment: record, accesses }
-    }
-  }
-
-  Plan { records, homes, closures }
+  var plan = Plan { records, homes, closures }
+  add_paths(program, captures, sharing, edit plan)
+  plan
 }
 
 fn cell_record(program: Program, bundle: Bundle) -> Record {
@@ -171,9 +161,43 @@ fn find_homes(program: Program, records: [Record]) -> SideTable<VariableId, Loca
 // Where each content is in one environment.
 type Slots = Map<Content, u32>
 
-fn find_access(slots: Slots, variable: VariableId, stored_at: Location?) -> Access {
-  home = stored_at else return Access { variable, via: none, slot: slots[:copy_of(variable)] }
+// This goes an environment at a time, so that each is only read once, however many users it has.
+fn add_paths(program: Program, captures: Captures, sharing: Sharing, edit plan: Plan) {
+  var slots = Slots()
+  for id: FunctionId, _ in program.functions {
+    if sharing.by_function[id] is none {
+      plan.closures[id].calls = find_calls(program, plan, slots, id)
+    }
+  }
+
+  for environment in sharing.environments {
+    record = plan.closures[environment.users[0]].environment else panic("a user has a record")
+    slots = Slots()
+    for at, slot in record.layout.slots { slots[slot.content] = u32(at) }
+    for user in environment.users {
+      plan.closures[user].accesses = captures[user].map(id => find_access(plan, slots, id))
+      plan.closures[user].calls = find_calls(program, plan, slots, user)
+    }
+  }
+}
+
+fn find_access(plan: Plan, slots: Slots, variable: VariableId) -> Access {
+  home = plan.homes[variable]
+    else return Access { variable, via: none, slot: slots[:copy_of(variable)] }
 
   // If the environment doesn't point to the variable's home, it's that home itself.
   Access { variable, via: slots.get(:pointer(home.record)), slot: home.slot }
+}
+
+fn find_calls(program: Program, plan: Plan, slots: Slots, caller: FunctionId) -> List<Call> {
+  caller.callees.map(callee => Call {
+    callee,
+    handover: find_handover(plan, slots, caller, callee),
+  })
+}
+
+fn find_handover(plan: Plan, slots: Slots, caller: FunctionId, callee: FunctionId) -> Handover {
+  record = plan.closures[callee].environment else return :nothing
+  if plan.closures[caller].environment == record { return :own }
+  if record.maker == caller { :made(record) } else { :loaded(slots[:pointer(record)]) }
 }

@@ -1,7 +1,7 @@
 // Prints a plan. README.md explains the notation.
 import ./estimate { bytes_each, estimate, total_bytes }
 import ./guarantees { is_safe }
-import ./plan { Access, Content, Plan, RecordId }
+import ./plan { Access, Closure, Content, Handover, Plan, RecordId }
 import ./program { FunctionId, Program, VariableId }
 
 // Passes the text to `add` in pieces, since it can be far larger than the description.
@@ -99,6 +99,12 @@ fn write_paths<E>(program: Program, plan: Plan, names: Names, add: fn([u8]) fail
         add("    {name} is local\n")
       }
     }
+
+    for call in closure.calls {
+      add(
+        "    calls {call.callee.name} with {describe_handover(plan, names, closure, call.handover)}\n"
+      )
+    }
   }
 }
 
@@ -107,6 +113,18 @@ fn address(plan: Plan, environment: RecordId, access: Access) -> Text {
   via = access.via else return "env+{slots[access.slot].offset}"
   :pointer(cell) = slots[via].content else panic("a path goes through a pointer")
   "[env+{slots[via].offset}]+{cell.layout.slots[access.slot].offset}"
+}
+
+fn describe_handover(plan: Plan, names: Names, caller: Closure, handover: Handover) -> Text {
+  match handover {
+    :nothing => "nothing"
+    :own => "env"
+    :made(record) => names.records[record]
+    :loaded(slot) => {
+      environment = caller.environment else panic("a pointer is loaded from an environment")
+      "[env+{environment.layout.slots[slot].offset}]"
+    }
+  }
 }
 
 fn write_estimate<E>(program: Program, plan: Plan, names: Names, add: fn([u8]) fails E) {

@@ -5,11 +5,11 @@ import ./guarantees {
   avoids_finished_frames, has_right_paths, has_right_sizes, can_be_built, can_be_created,
   can_be_filled, has_at_hand, is_handed, has_right_home, records_are_safe, stores_only_at_homes,
   variables_are_safe, is_safe, keeps_only_what_it_needs, leads_to_its_variable, needs_all_of,
-  outlasts, points_to, reaches, shares_changing_storage,
+  outlasts, points_to, reaches, shares_changing_storage, has_right_calls, hands_over_its_record,
 }
 import ./layout { word_size }
 import ./needs { find_needs }
-import ./plan { Access, Content, Location, Plan, Record, RecordId }
+import ./plan { Access, Call, Content, Location, Plan, Record, RecordId }
 import ./program { FunctionId, Program, VariableId }
 
 pub fn passes_check(program: Program, plan: Plan) -> Bool {
@@ -19,6 +19,7 @@ pub fn passes_check(program: Program, plan: Plan) -> Bool {
   captures = find_captures(program)
   targets = List.filled_by(plan.records.size, at => list_targets(plan, RecordId(at)))
   check_paths(program, plan, captures)
+    and check_calls(program, plan)
     and check_creators(program, plan, targets)
     and check_homes(program, plan)
     and check_records(program, plan, targets)
@@ -65,6 +66,37 @@ fn check_access(program: Program, plan: Plan, function: FunctionId, access: Acce
     }
     :copy_of(copied) => copied == id and not id.changes
     :pointer(_) => false
+  }
+}
+
+fn check_calls(program: Program, plan: Plan) -> Bool {
+  claim if result {
+    every function: FunctionId {
+      if Int(function) < program.functions.size { has_right_calls(program, plan, function) }
+    }
+  }
+
+  for id: FunctionId, function in program.functions {
+    calls = plan.closures[id].calls
+    if calls.map(call => call.callee) != function.callees { return false }
+    if not calls.all(call => check_call(plan, id, call)) { return false }
+  }
+
+  true
+}
+
+fn check_call(plan: Plan, caller: FunctionId, call: Call) -> Bool {
+  claim if result { hands_over_its_record(plan, caller, call) }
+
+  (own, wanted) = (plan.closures[caller].environment, plan.closures[call.callee].environment)
+  match call.handover {
+    :nothing => wanted is none
+    :own => wanted is not none and wanted == own
+    :made(record) => wanted == record and record.maker == caller
+    :loaded(slot) => {
+      environment = own else return false
+      environment.layout.slots.get(slot)?.content is some(:pointer(target)) and wanted == target
+    }
   }
 }
 

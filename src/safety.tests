@@ -1,5 +1,5 @@
 import ./layout { pack }
-import ./plan { Closure, Content, Record }
+import ./plan { Closure, Content, Handover, Record }
 import ./planner { make_plan }
 import ./samples { parse_lines, random_program }
 
@@ -200,4 +200,22 @@ test "a frame is caught anywhere along a chain from an escaping function" {
     chain = made.add_chain([:copy_of(step)])
     made.records[chain[at]].region = :stack
   })
+}
+
+// Each function has one callee, and each hands over its environment in another way.
+const callers = `fn top {; var x 8; var y 8; calls f; fn f {; reads x; calls g; };`
+  + `fn g {; reads y; calls g; }; fn h {; calls top; }; }`
+
+test "a call is caught if it's missing, or hands over anything else" {
+  (program, caller) = (parse_lines(callers), FunctionId(each(0..4)))
+  var made = make_plan(program, 4), handovers: List<Handover> = [:nothing, :own]
+  for at in 0..3 { handovers.extend([:made(RecordId(at)), :loaded(u32(at))]) }
+  right = made.closures[caller].calls[0].handover
+  for handover in handovers {
+    made.closures[caller].calls[0].handover = handover
+    expect passes_check(program, made) == (handover == right)
+  }
+
+  made.closures[caller].calls.clear()
+  expect not passes_check(program, made)
 }

@@ -8,17 +8,16 @@ import ./program { Program }
 pub fn parse_lines(lines: Str) -> Program { parse(lines.replace(";", "\n")) }
 
 pub fn random_program(seed: u32, has_calls: Bool = false) -> Program {
-  plain = random_description(seed)
-  parse(if has_calls { with_calls(plain, seed) } else { plain })
+  parse(random_description(seed, has_calls))
 }
 
 // Makes up about a dozen functions. Variables are declared in groups, which are usually used whole,
 // so that there's plenty to share. One description in three has sizes and counts near their limits.
-pub fn random_description(seed: u32) -> Text {
+pub fn random_description(seed: u32, has_calls: Bool = false) -> Text {
   var writer = Writer { rng: random.new(seed), is_extreme: seed % 3 == 2 }
   writer.function(depth: 0, groups: [])
   while writer.rng.chance(0.2) { writer.function(depth: 2, groups: []) }
-  writer.text
+  if has_calls { with_calls(writer.text, seed) } else { writer.text }
 }
 
 // Adds `calls` statements to a description, at the start or the end of some of its functions.
@@ -44,12 +43,6 @@ pub fn with_calls(description: Str, seed: u32) -> Text {
   }
 
   text
-}
-
-// A random description, and then the same with direct calls.
-pub fn random_descriptions(seed: u32) -> List<Text> {
-  plain = random_description(seed)
-  [plain, with_calls(plain, seed)]
 }
 
 type Writer {
