@@ -39,7 +39,7 @@ pub spec fn loads_of(program: Program, plan: Plan) -> Int {
   range_list(0, program.functions.size).sum(function => loads_by(program, plan, function))
 }
 
-// A call makes one extra load for each pointer that it reads or assigns through.
+// A call makes one extra load for each pointer that it reads or assigns through, or hands over.
 pub spec fn loads_by(program: Program, plan: Plan, function: Int) -> Int {
   slots = range_list(0, slot_count(plan, function))
   calls_of(program, function) * slots.count(slot => is_loaded(program, plan, function, slot))
@@ -53,9 +53,14 @@ pub spec fn slot_count(plan: Plan, function: Int) -> Int {
 
 pub spec fn is_loaded(program: Program, plan: Plan, function: Int, slot: Int) -> Bool {
   closure = plan.closures.items.get(function) else return false
-  any access in closure.accesses {
+  hands_over(plan, function, slot) or any access in closure.accesses {
     goes_through(access, slot) and is_used(program, function, access)
   }
+}
+
+pub spec fn hands_over(plan: Plan, function: Int, slot: Int) -> Bool {
+  closure = plan.closures.items.get(function) else return false
+  any call in closure.calls { call.handover is :loaded(pointer) and pointer == slot }
 }
 
 pub spec fn goes_through(access: Access, slot: Int) -> Bool {

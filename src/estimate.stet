@@ -1,7 +1,7 @@
 // Adds up what a plan costs over a whole run.
 import ./costs {
-  allocations_of, cost_each, heap_bytes_of, goes_through, is_loaded, is_used, loads_by, loads_of,
-  slot_count, stack_bytes_of, times_built,
+  allocations_of, cost_each, heap_bytes_of, goes_through, hands_over, is_loaded, is_used, loads_by,
+  loads_of, slot_count, stack_bytes_of, times_built,
 }
 import ./guarantees { has_one_path_each, is_safe }
 import ./layout { heap_header_size }
@@ -52,7 +52,7 @@ pub fn bytes_each(record: Record) -> Int {
   }
 }
 
-// Each call loads the pointer to each cell that it reads or assigns through, once.
+// Each call loads each pointer that it reads or assigns through, or hands over, once.
 fn count_loads(program: Program, plan: Plan) -> i128 {
   proved require is_safe(program, plan)
   claim result == loads_of(program, plan)
@@ -80,21 +80,17 @@ fn find_loaded(program: Program, plan: Plan) -> List<List<Bool>> {
       and every slot, flag in flags { flag == is_loaded(program, plan, function, slot) }
   }
 
-  var loaded = plan.closures.items.map(closure => {
-    List.filled(
-      if closure.environment is some(record) { record.layout.slots.size } else { 0 },
-      false,
-    )
-  })
-
+  var loaded = List.filled_by(plan.closures.items.size, function => find_handed(plan, function))
   for done in 0..program.variables.size {
     invariant every function, flags in loaded {
       flags.size == slot_count(plan, function) and every slot, flag in flags {
-        flag == any access in plan.closures.items[function].accesses {
-          Int(access.variable) < done
-            and goes_through(access, slot)
-            and is_used(program, function, access)
-        }
+        flag
+          == (hands_over(plan, function, slot)
+            or any access in plan.closures.items[function].accesses {
+              Int(access.variable) < done
+                and goes_through(access, slot)
+                and is_used(program, function, access)
+            })
       }
     }
 
@@ -102,6 +98,21 @@ fn find_loaded(program: Program, plan: Plan) -> List<List<Bool>> {
   }
 
   loaded
+}
+
+// Returns a flag for each slot of a function's environment, which says if a callee is handed it.
+fn find_handed(plan: Plan, function: Int) -> List<Bool> {
+  claim result.size == slot_count(plan, function)
+  claim every slot, flag in result { flag == hands_over(plan, function, slot) }
+
+  closure = plan.closures.items[function]
+  environment = closure.environment else return []
+  var flags = List.filled(environment.layout.slots.size, false)
+  for call in closure.calls {
+    if call.handover is :loaded(pointer) { flags[pointer] = true }
+  }
+
+  flags
 }
 
 // Sets the flag of each pointer through which a function reads or assigns this variable.

@@ -24,3 +24,9 @@ test "a pointer isn't loaded by a function that only passes it on" {
     + `fn g calls 100 {; reads y; fn h calls 7 {; reads x y; }; }; }`
   expect estimate_of(lines).extra_loads == 7
 }
+
+test "a pointer is loaded once, however many callees and variables it's for" {
+  lines = "fn top \{; var x 8; var y 8; fn f \{; assigns x; }; fn g \{; reads x; };"
+    + "fn h calls 7 \{; reads y {each("", "x")}; calls f g h; }; }"
+  expect estimate_of(lines).extra_loads == 7
+}

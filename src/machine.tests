@@ -329,6 +329,10 @@ fn expected_loads(model: Model, printed: Printed) -> i128 {
       if path.starts_with("[") { pointers.add(path.cut(']').0) }
     }
 
+    for (_, handed) in printed.functions[name].calls {
+      if handed.starts_with("[") { pointers.add(handed.cut(']').0) }
+    }
+
     loads += function.calls * pointers.size
   }
 

@@ -137,6 +137,64 @@ test "a CR doesn't separate the words of a statement" with scenarios {
   })
 }
 
+fn expect_plan(input: Str, expected: Str) {
+  with_tool(() => {
+    expect run_command("", input: input) == CommandResult { stdout: expected }
+  })
+}
+
+const parser: Str = embed "../examples/parser.txt"
+const parser_plan: Str = embed "../examples/parser.plan"
+
+test "helpers that call each other share an environment" with scenarios {
+  expect_plan(parser, parser_plan)
+}
+
+const recursion: Str = embed "../examples/recursion.txt"
+const recursion_plan: Str = embed "../examples/recursion.plan"
+
+test "a callee may be handed a cell, the caller's environment or nothing" with scenarios {
+  expect_plan(recursion, recursion_plan)
+}
+
+const chain: Str = embed "../examples/chain.txt"
+const chain_plan: Str = embed "../examples/chain.plan"
+
+test "an escaping function takes a chain of helpers to the heap" with scenarios {
+  expect_plan(chain, chain_plan)
+}
+
+const retry: Str = embed "../examples/retry.txt"
+const retry_plan: Str = embed "../examples/retry.plan"
+
+test "a function may call the one around it" with scenarios { expect_plan(retry, retry_plan) }
+
+const siblings: Str = embed "../examples/siblings.txt"
+const siblings_plan: Str = embed "../examples/siblings.plan"
+
+test "children point to each other's environments, apart from their parent's" with scenarios {
+  expect_plan(siblings, siblings_plan)
+}
+
+const deferred: Str = embed "../examples/deferred.txt"
+const deferred_plan: Str = embed "../examples/deferred.plan"
+
+test "a function that only calls a helper uses the helper's environment" with scenarios {
+  expect_plan(deferred, deferred_plan)
+}
+
+test "a bad callee is reported with its line, unless there's another kind of mistake"
+    with scenarios {
+  hidden = "fn a \{\n  calls b\n  calls hidden\n"
+    + "  fn b \{\n    fn hidden \{\n    }\n  }\n  calls nobody\n}\n"
+  nameless = "fn a \{\n  calls nobody\n  fn b \{\n    calls\n  }\n}\n"
+  with_tool(() => {
+    expect run_command("", input: hidden)
+      == refusal(3, "the function `hidden` is out of reach: it's local to another function")
+    expect run_command("", input: nameless) == refusal(4, "expected `calls NAME...`")
+  })
+}
+
 test "a reader that goes away ends the tool with 141" with scenarios {
   with_tool(() => {
     process = start_command("server.txt")
