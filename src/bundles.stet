@@ -11,6 +11,8 @@ pub data Bundle {
   variables: List<VariableId>,
   holders: List<EnvironmentId>,
   escapes: Bool,  // Whether any holder does.
+  // The environments that point to one with no other bundle, once for each such pointer.
+  referrers: List<EnvironmentId> = [],
 }
 
 pub data Bundles {
@@ -35,6 +37,9 @@ pub fn find_bundles(program: Program, captures: Captures, sharing: Sharing) -> B
   for id: EnvironmentId, environment in sharing.environments {
     only = bundles.find_only(bundles.by_environment[id], environment.links)
     bundles.only.push(only)
+    for link in environment.links {
+      if bundles.only[link] is some(bundle) { bundles.all[bundle].referrers.push(id) }
+    }
   }
 
   bundles

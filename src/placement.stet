@@ -4,7 +4,7 @@
 import ./bundles { Bundle, BundleId, Bundles }
 import ./layout { heap_header_size, word_size }
 import ./program { FunctionId, Program }
-import ./sharing { Sharing }
+import ./sharing { EnvironmentId, Sharing }
 
 pub type Placement = in_environments | in_cell
 pub type Placements = SideTable<BundleId, Placement>
@@ -16,15 +16,23 @@ pub fn place_bundles(
   bundles: Bundles,
   load_cost: u32,
 ) -> Placements {
-  Placements.filled_by(bundles.all, bundle => {
-    loads = extra_loads(program, sharing, bundles, bundle)
-    choose(
-      changes: bundle.variables.any(variable => variable.changes),
-      holder_count: bundle.holders.size,
-      copy_cost: bytes_in_environments(program, sharing, bundles, bundle),
-      cell_cost: bytes_in_cell(program, sharing, bundles, bundle) + loads * load_cost,
+  handings = find_handings(program, sharing, bundles)
+  var placements = Placements()
+  for id: BundleId, bundle in bundles.all {
+    copy_loads = loads_of_environments(program, sharing, handings[id])
+    cell_loads = loads_of_cell(program, sharing, bundles, bundle, handings[id])
+    placements.push(
+      choose(
+        changes: bundle.variables.any(variable => variable.changes),
+        holder_count: bundle.holders.size,
+        copy_cost: bytes_in_environments(program, sharing, bundles, bundle)
+          + copy_loads * load_cost,
+        cell_cost: bytes_in_cell(program, sharing, bundles, bundle) + cell_loads * load_cost,
+      )
     )
-  })
+  }
+
+  placements
 }
 
 fn choose(changes: Bool, holder_count: Size, copy_cost: i128, cell_cost: i128) -> Placement {
@@ -41,16 +49,24 @@ fn bytes_in_environments(
   bundle: Bundle,
 ) -> i128 {
   size = total_size(program, bundle)
-  bundle.holders.sum(holder => {
-    // An environment that holds other bundles pays for its header either way.
-    header = if holder.escapes and bundles.is_single(holder) { heap_header_size } else { 0 }
-    (size + header) * holder.maker.calls
+  copies = bundle.holders.sum(holder => size * holder.maker.calls)
+  pointers = bundle.referrers.sum(referrer => i128(referrer.maker.calls) * word_size)
+
+  // An environment that has other bundles pays for its header either way.
+  headers = affected_by(bundle).sum(id => {
+    if id.escapes and bundles.is_single(id) {
+      i128(id.maker.calls) * heap_header_size
+    } else {
+      i128(0)
+    }
   })
+
+  copies + pointers + headers
 }
 
 fn bytes_in_cell(program: Program, sharing: Sharing, bundles: Bundles, bundle: Bundle) -> i128 {
-  pointers = bundle.holders.sum(holder => {
-    if bundles.is_single(holder) { i128(0) } else { i128(holder.maker.calls) * word_size }
+  pointers = affected_by(bundle).sum(id => {
+    if bundles.is_single(id) { i128(0) } else { i128(id.maker.calls) * word_size }
   })
 
   // A cell on the stack is just the part of the frame that the variables would have had anyway.
@@ -58,9 +74,51 @@ fn bytes_in_cell(program: Program, sharing: Sharing, bundles: Bundles, bundle: B
   pointers + (total_size(program, bundle) + heap_header_size) * bundle.owner.calls
 }
 
-// A call loads the pointer to a cell once, however many of the cell's variables it uses.
-fn extra_loads(program: Program, sharing: Sharing, bundles: Bundles, bundle: Bundle) -> i128 {
-  var users = List<FunctionId>(), loads = i128(0)
+// The environments that would point to a bundle's cell, or be replaced by it.
+fn affected_by(bundle: Bundle) -> List<EnvironmentId> {
+  var affected = bundle.holders + bundle.referrers
+  affected.sort()
+  affected.dedup()
+  affected
+}
+
+// A function hands an environment to one or more of its callees.
+type Handing { caller: FunctionId, environment: EnvironmentId }
+
+// Lists them by bundle, for the environments that its cell would replace.
+fn find_handings(
+  program: Program,
+  sharing: Sharing,
+  bundles: Bundles,
+) -> SideTable<BundleId, List<Handing>> {
+  var handings = SideTable<BundleId, List<Handing>>.filled(bundles.all, [])
+  for caller: FunctionId, function in program.functions {
+    for environment in Set.of(function.callees.filter_map(callee => sharing.by_function[callee])) {
+      bundle = bundles.only[environment] else continue
+      handings[bundle].push(Handing { caller, environment })
+    }
+  }
+
+  handings
+}
+
+fn loads_of_environments(program: Program, sharing: Sharing, handings: [Handing]) -> i128 {
+  handings.sum(handing => {
+    Handing { caller, environment } = handing
+    is_at_hand = sharing.by_function[caller] == environment or environment.maker == caller
+    if is_at_hand { i128(0) } else { i128(caller.calls) }
+  })
+}
+
+// A call loads the pointer to a cell once, however many variables and callees it uses that for.
+fn loads_of_cell(
+  program: Program,
+  sharing: Sharing,
+  bundles: Bundles,
+  bundle: Bundle,
+  handings: [Handing],
+) -> i128 {
+  var users = handings.map(handing => handing.caller), loads = i128(0)
   for variable in bundle.variables { users.extend(variable.users) }
   users.sort()
   users.dedup()

@@ -43,3 +43,17 @@ test "a changing variable gets a cell at any cost, if two environments need it" 
 test "a changing variable that only one environment needs can live there" {
   expect first_placement(`fn top {; var x 8; fn f escapes {; assigns x; }; }`) == :in_environments
 }
+
+test "a cell costs a caller nothing if it has to load its callee's environment anyway" {
+  calls = each("", "calls f")
+  lines =
+    "fn top \{; var x 8; var y 8; fn f \{; reads x; }; fn g calls 99 \{; reads x y; {calls}; }; }"
+  expect (first_placement(lines, load_cost: 4) is :in_environments) == calls.is_empty()
+}
+
+test "a constant is copied if a caller would load a cell in place of a record that it makes" {
+  // The cell saves 16 bytes.
+  lines = `fn top {; var x 12; var y 8; fn f {; reads y; calls g; fn g {; reads x; }; }; }`
+  expect first_placement(lines, load_cost: 15) == :in_cell
+  expect first_placement(lines, load_cost: 16) == :in_environments
+}

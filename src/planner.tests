@@ -69,9 +69,10 @@ fn least_cost(program: Program, shared: Sharing, found: Bundles, load_cost: u32)
 }
 
 test "no other combination of copies and cells is cheaper" {
+  has_calls = each(false, true)
   var searched = 0
   for seed in 0..360 {
-    (program, load_cost) = (random_program(u32(seed)), u32([0, 1, 4, 100][seed % 4]))
+    (program, load_cost) = (random_program(u32(seed), has_calls), u32([0, 1, 4, 100][seed % 4]))
     chosen = make_choices(program, find_captures(program), load_cost)
     if chosen.bundles.all.size > 7 { continue }  // The search doubles with each bundle.
     expect cost_of(program, make_plan(program, load_cost), load_cost)
