@@ -1,4 +1,5 @@
 import ./estimate { bytes_each, estimate }
+import ./groups { Group, Groups }
 import ./samples { parse_lines, random_nest, random_program }
 
 fn contents_of(record: Record) -> List<Content> { record.layout.slots.map(slot => slot.content) }
@@ -149,9 +150,81 @@ test "no other way to share takes fewer heap allocations" {
   }
 }
 
+// Group n takes its parent's environment if it can, and bit n of `mask` is set.
+fn sharing_of_groups(program: Program, captured: Captures, found: Groups, mask: Int) -> Sharing {
+  var shared = Sharing { environments: [], by_function: SideTable.filled(program.functions, none) }
+  for at, group in found.all {
+    var used = EnvironmentId(shared.environments.size)
+    if (mask >> at) & 1 == 1 and group.outer is not none {
+      used = shared.by_function[group.maker] else panic("the outer group has an environment")
+    } else {
+      shared.environments.push(sharing.Environment {
+        maker: group.maker,
+        users: [],
+        escapes: false,
+      })
+    }
+
+    shared.environments[used].users.extend(group.users)
+    for user in group.users { shared.by_function[user] = used }
+  }
+
+  shared = sharing.link_environments(program, captured, shared)
+  for at in reverse 0..shared.environments.size {
+    if shared.environments[at].users.any(user => user.escapes) {
+      shared.environments[at].escapes = true
+    }
+
+    if not shared.environments[at].escapes { continue }
+    for link in copy shared.environments[at].links { shared.environments[link].escapes = true }
+  }
+
+  shared
+}
+
+fn Plan.has_on_heap(self, group: Group) -> Bool {
+  @closures[group.users[0]].environment is some(record) and @records[record].region is :heap
+}
+
+// With calls, functions can capture the same variables and still be unable to share.
+fn spread_over_families(program: Program, captured: Captures, found: Groups) -> List<VariableId> {
+  List.filled_by(program.variables.size, at => VariableId(at)).filter(id => {
+    holders = found.all.filter(group => group.users.any(user => captured[user].has(id)))
+    Set.of(holders.map(group => group.family)).size > 1
+  })
+}
+
+// Nor is a plan compared if it has other bundles, or keeps a callee from another family off the
+// heap. Finding those would take a search of the whole program.
+test "no other way to share takes fewer heap allocations, with direct calls" {
+  for seed in 0..1500 {
+    (program, load_cost) = (random_nest(u32(seed), has_calls: true), u32([0, 4, 100][seed % 3]))
+    (captured, found) = (find_captures(program), find_groups(program))
+    spread = spread_over_families(program, captured, found)
+    made = make_plan(program, load_cost)
+    bundled = make_choices(program, captured, load_cost).bundles.all.map(bundle => bundle.variables)
+    helpers = found.all.filter(group => made.has_on_heap(group)).flat_map(group => {
+      group.links.map(link => found.all[link]).filter(callee => callee.family != group.family)
+    })
+
+    for mask in 0..1 << found.all.size by 2 {
+      shared = sharing_of_groups(program, captured, found, mask)
+      chosen = choices_for(program, captured, shared, load_cost)
+      other = assemble(program, captured, chosen.sharing, chosen.bundles, chosen.placements)
+      if spread.all(id => made.has_cell_for(id) == other.has_cell_for(id))
+          and chosen.bundles.all.map(bundle => bundle.variables) == bundled
+          and helpers.all(group => other.has_on_heap(group)) {
+        expect allocations(program, made) <= allocations(program, other)
+      }
+    }
+  }
+}
+
 test "the order of the functions changes no total" {
+  has_calls = each(false, true)
   for seed in 0..2000 {
-    (program, reversed) = (random_nest(u32(seed)), random_nest(u32(seed), is_reversed: true))
+    program = random_nest(u32(seed), is_reversed: false, has_calls: has_calls)
+    reversed = random_nest(u32(seed), is_reversed: true, has_calls: has_calls)
     load_cost = u32([0, 4, 100][seed % 3])
     expect estimate(program, make_plan(program, load_cost))
       == estimate(reversed, make_plan(reversed, load_cost))
@@ -160,21 +233,24 @@ test "the order of the functions changes no total" {
 
 // The check would pass a plan that put everything on the heap.
 test "a record is on the heap only if an escaping function can reach it" {
+  has_calls = each(false, true)
   for seed in 0..500 {
-    for program in [random_program(u32(seed)), random_nest(u32(seed))] {
+    for program in [
+      random_program(u32(seed), has_calls),
+      random_nest(u32(seed), has_calls: has_calls),
+    ] {
       made = make_plan(program, u32(seed % 5))
       var reached = Set<RecordId>()
       for at, closure in made.closures.items {
         environment = closure.environment else continue
-        if not program.functions[at].escapes { continue }
-        reached.add(environment)
-        for content in contents_of(made.records[environment]) {
-          if content is :pointer(cell) { reached.add(cell) }
-        }
+        if program.functions[at].escapes { reached.add(environment) }
       }
 
-      for id: RecordId, record in made.records {
+      for id: RecordId, record in reverse made.records {
         expect (record.region is :heap) == reached.has(id)
+        for content in contents_of(record) {
+          if reached.has(id) and content is :pointer(target) { reached.add(target) }
+        }
       }
     }
   }

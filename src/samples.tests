@@ -1,6 +1,6 @@
 // Programs for the other modules' tests.
 import random
-import ./model { read_model }
+import ./model { Model, read_model }
 import ./parse { parse }
 import ./program { Program }
 
@@ -20,29 +20,36 @@ pub fn random_description(seed: u32, has_calls: Bool = false) -> Text {
   if has_calls { with_calls(writer.text, seed) } else { writer.text }
 }
 
-// Adds `calls` statements to a description, at the start or the end of some of its functions.
-pub fn with_calls(description: Str, seed: u32) -> Text {
+// Adds `calls` statements to a description, at the start or the end of some of its functions. They
+// don't depend on the order of the functions.
+fn with_calls(description: Str, seed: u32) -> Text {
   meant = read_model(description)
   var rng = random.new(seed), text = "", open = List<Text>()
   density = [0.1, 0.2, 0.4][rng.below(3)]
+  at_start = random_calls(meant, density, edit rng)
+  at_end = random_calls(meant, density, edit rng)
   for line in description.lines() {
-    words = line.words().list()
-    if words is not ["}"] { text.add("{line}\n") }
-    if words is ["fn", name, ..] { open.push(name) } else if words is not ["}"] { continue }
-
-    if rng.chance(density) {
-      names = meant.functions.keys().filter(name => meant.may_call(open[open.size - 1], name))
-      callees = List.filled_by(1 + rng.below(2), _ => names[rng.below(names.size)])
-      text.add("calls {callees.join(" ")}\n")
-    }
-
-    if words is ["}"] {
-      text.add("}\n")
-      _ = open.pop()
+    match line.words().list() {
+      ["fn", name, ..] => {
+        open.push(name)
+        text.add("{line}\n{at_start[name]}")
+      }
+      ["}"] => text.add(at_end[open.pop() else panic("the braces match")] + "}\n")
+      else => text.add("{line}\n")
     }
   }
 
   text
+}
+
+// A `calls` statement for each function, or no text.
+fn random_calls(meant: Model, density: F64, edit rng: random.Rng) -> Map<Text, Text> {
+  names = meant.functions.keys().sorted()
+  Map.of(names, caller => {
+    in_reach = names.filter(name => meant.may_call(caller, name))
+    callees = List.filled_by(1 + rng.below(2), _ => in_reach[rng.below(in_reach.size)])
+    (caller, if rng.chance(density) { "calls {callees.join(" ")}\n" } else { "" })
+  })
 }
 
 type Writer {
@@ -127,7 +134,12 @@ fn Writer.new_name(edit self, prefix: Str) -> Text {
 
 // Makes up a few functions that mostly need the same variables, so that parents and children have
 // many ways to share. If `is_reversed`, it's the same program with all siblings in reverse order.
-pub fn random_nest(seed: u32, is_reversed: Bool = false) -> Program {
+pub fn random_nest(seed: u32, is_reversed: Bool = false, has_calls: Bool = false) -> Program {
+  description = nest_description(seed, is_reversed)
+  parse(if has_calls { with_calls(description, seed) } else { description })
+}
+
+fn nest_description(seed: u32, is_reversed: Bool) -> Text {
   var writer = Writer { rng: random.new(seed), is_extreme: seed % 5 == 4 }
   var body = ""
   for name in ["x", "y", "z"] {
@@ -136,7 +148,7 @@ pub fn random_nest(seed: u32, is_reversed: Bool = false) -> Program {
   }
 
   body.add(writer.nest(count: 7, is_reversed))
-  parse_lines("fn top calls {writer.pick([12], huge_counts)} \{; {body} }")
+  "fn top calls {writer.pick([12], huge_counts)} \{; {body} }".replace(";", "\n")
 }
 
 const nest_uses: List<Text> = ["x y", "x y", "x y", "x y", "x y z", "y"]

@@ -3,7 +3,7 @@
 import graph { Graph }
 import ./calls { find_outside_calls }
 import ./captures { Captures }
-import ./groups { GroupId, Groups }
+import ./groups { Group, GroupId, Groups }
 import ./program { FunctionId, Program, VariableId }
 
 pub type EnvironmentId = index of Sharing.environments
@@ -27,7 +27,8 @@ pub fn share_environments(
   groups: Groups,
   boxed: [VariableId] = [],
 ) -> Sharing {
-  wants_heap = choose_heap(program, groups, find_box_savers(program, captures, groups, boxed))
+  wants_heap =
+    choose_heap(program, captures, groups, find_box_savers(program, captures, groups, boxed))
   by_function = SideTable<FunctionId, EnvironmentId?>.filled(program.functions, none)
   var sharing = Sharing { environments: [], by_function }
   for at: GroupId, group in groups.all {
@@ -125,6 +126,7 @@ fn find_box_savers(
 // would take between them, since they can all use it.
 fn choose_heap(
   program: Program,
+  captures: Captures,
   groups: Groups,
   box_savers: Set<GroupId>,
 ) -> SideTable<GroupId, Bool> {
@@ -134,14 +136,18 @@ fn choose_heap(
   var inside = SideTable<GroupId, i128?>.filled(groups.all, none)
   for id in weighing_order(groups) {
     group = groups.all[id]
-    own = i128(group.maker.calls)
-    fewest = if group.escapes or wants_heap[id] or box_savers.has(id) {
-      own
+    own = if is_only_a_pointer(captures, groups, group) { i128(0) } else { i128(group.maker.calls) }
+    var fewest = own
+    if group.escapes or wants_heap[id] or box_savers.has(id) {
+      wants_heap[id] = true
     } else {
-      min(own, inside[id] else continue)
+      apart = inside[id] else continue
+
+      // One that points outward in its own family can't be on the heap unless that group is too.
+      wants_heap[id] = own <= apart and group.links.all(link => link.family != group.family)
+      if not wants_heap[id] { fewest = apart }
     }
 
-    wants_heap[id] = fewest == own
     if wants_heap[id] {
       for link in group.links { wants_heap[link] = true }
     }
@@ -150,6 +156,12 @@ fn choose_heap(
   }
 
   wants_heap
+}
+
+// Whether a group that went to the heap by itself would just use its callees' environment.
+fn is_only_a_pointer(captures: Captures, groups: Groups, group: Group) -> Bool {
+  captures_nothing(captures, group.users)
+    and group.links.all(link => link.family == group.links[0].family)
 }
 
 // A group is weighed after those inside it, and after those that could take it to the heap.

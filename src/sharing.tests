@@ -98,3 +98,15 @@ test "a helper is weighed as if it escaped, however it comes to be on the heap" 
   expect environments_in("fn f calls 9 \{; var c 8; {body}; }")[..2]
     == ["top stack: f", "f heap: h"]
 }
+
+test "a child that would only point to a callee's environment costs nothing apart" {
+  inner = `fn g calls 99 {; reads a; fn i escapes {; calls h; }; }`
+  expect environments_in("fn h \{; reads a; }; fn f \{; reads b; {inner}; }")
+    == ["top heap: h i", "top stack: f ->0", "f stack: g ->0"]
+}
+
+test "a function that calls its parent doesn't go to the heap alone for a child's sake" {
+  expect environments_in(
+    `fn f calls 2 {; fn g calls 5 {; calls f; fn h escapes {; reads a; }; }; }`
+  ) == ["top stack: f g", "g heap: h"]
+}
