@@ -279,6 +279,45 @@ pub fn check_summaries(model: Model, report: Str) {
   }
 }
 
+// Checks who shares each record, and what it points to, against the rules in README.md.
+pub fn check_layouts(model: Model, report: Str) {
+  (printed, needs) = (read_report(report), model.needs())
+  for name, function in printed.functions {
+    expect (function.environment is none) == needs[name].is_empty()
+    for sibling in model.children(model.functions[name].parent) {
+      expect (printed.functions[sibling].environment == function.environment)
+        == (needs[sibling] == needs[name])
+    }
+  }
+
+  for name, _ in printed.records {
+    if name.starts_with("env") { check_pointers(model, printed, name) }
+  }
+}
+
+fn check_pointers(model: Model, printed: Printed, environment: Text) {
+  users =
+    printed.functions.keys().filter(name => printed.functions[name].environment == environment)
+  captured = users.flat_map(user => model.free_variables(user).keys())
+  callees = users.flat_map(user => model.outside_callees(user))
+  others = printed.records.keys().filter(name => name != environment)
+  cells = others.filter(name => {
+    name.starts_with("cell") and captured.has(printed.records[name].slots[0].name)
+  })
+
+  for_callees = others.filter(name => {
+    not cells.has(name) and callees.any(callee => printed.functions[callee].environment == name)
+  })
+
+  slots = printed.records[environment].slots
+  aligned = slots.filter(slot => slot.is_pointer or model.variables[slot.name].size % 8 == 0)
+  expect aligned.last_items(for_callees.size).map(slot => slot.name) == for_callees
+  expect slots.filter(slot => slot.is_pointer).map(slot => slot.name).sorted()
+    == (cells + for_callees).sorted()
+  expect slots.all(slot => slot.is_pointer or captured.has(slot.name))
+  expect slots.size > 1 or not slots[0].is_pointer
+}
+
 fn expected_variables(model: Model, printed: Printed) -> Text {
   var text = ""
   for name, variable in model.variables {

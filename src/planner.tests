@@ -296,6 +296,43 @@ test "every small program gets a plan" {
   }
 }
 
+// Each function has three bits of `callees`, which say whether it calls a, b and c.
+fn with_small_calls(lines: Str, callees: Int) -> Text {
+  var changed = ""
+  for line in lines.split(';') {
+    changed.add("{line};")
+    caller = ["fn a ", "fn b ", "fn c "].find_where(start => line.starts_with(start)) else continue
+    for at, name in ["a", "b", "c"] {
+      if (callees >> (3 * caller + at)) & 1 == 1 { changed.add("calls {name};") }
+    }
+  }
+
+  changed
+}
+
+test "every small program with one or two direct calls gets a plan" {
+  set_time_limit(120s)
+  var planned = 0
+  for nesting in nestings {
+    for callees in 1..512 {
+      if callees.count_ones() > 2 { continue }
+      for choices in 0..512 {
+        lines = small_program(nesting, choices, "var x 1; var y 8; assigns y", "")
+        program = parse_lines(with_small_calls(lines, callees)) catch mistake {
+          expect mistake.problem is :out_of_reach(_)
+          break
+        }
+
+        expect make_plan(program, 0).closures.items.size == 4
+        planned += 1
+      }
+    }
+  }
+
+  // One of the nine calls is out of reach in three of the nestings.
+  expect planned == (2 * 45 + 3 * 36) * 512
+}
+
 test "a child shares with its parent if keeping apart would box a variable" {
   for x in ["var x 8; assigns x", "var x 256"] {
     program = parse_lines(

@@ -12,6 +12,7 @@ fn run_random_program(seed: u32, load_cost: u32, has_calls: Bool = false) -> Tex
   report = printed.utf8_lossy()
   machine.run(meant, report, seed)
   machine.check_summaries(meant, report)
+  machine.check_layouts(meant, report)
   report
 }
 

@@ -68,3 +68,46 @@ awk 'BEGIN {
   }
 }' > in
 expect_heap_bytes limits 79228162661838290178925395960000
+
+# 100,000 helpers each call the next, and the last assigns both variables. With a step of 99,999
+# they're written backward, and with 7,919 they're scattered. Whether or not the last calls the
+# first, they all need the same, and so share one environment of two words.
+for step in 1 99999 7919; do
+  for is_ring in 0 1; do
+    awk -v step=$step -v is_ring=$is_ring 'BEGIN {
+      print "fn top {\nvar x 8\nvar y 8\nfn start escapes {\ncalls h0\n}"
+      for (at = 0; at < 100000; at++) {
+        i = at * step % 100000
+        print "fn h" i " {"
+        if (i < 99999 || is_ring) print "calls h" (i + 1) % 100000
+        if (i == 99999) print "assigns x y"
+        print "}"
+      }
+      print "}"
+    }' > in
+    expect_heap_bytes "helpers_${step}_$is_ring" 24
+  done
+done
+
+# Each level has a helper that copies x and points to the environment of the helper above it. The
+# last escapes, which takes that whole chain to the heap. The first helper only copies z.
+awk 'BEGIN {
+  print "fn top {\nvar x 1\nvar y 8\nvar z 8\nfn h0 {\nreads z\n}"
+  for (i = 1; i <= 100000; i++) {
+    print "fn f" i " {\nreads y\nfn h" i (i == 100000 ? " escapes" : "") " {"
+    print "reads x\ncalls h" (i - 1) "\n}"
+  }
+  for (i = 0; i <= 100000; i++) print "}"
+}' > in
+expect_heap_bytes linked 2400016
+
+# The innermost function calls every level, so there are five billion pairs of a function and an
+# outside callee. They all share one environment.
+awk 'BEGIN {
+  print "fn top {\nvar x 8\nfn f0 {\nassigns x"
+  for (i = 1; i < 100000; i++) print "fn f" i " {"
+  print "fn last escapes {"
+  for (i = 0; i < 100000; i++) print "calls f" i
+  for (i = 0; i <= 100001; i++) print "}"
+}' > in
+expect_heap_bytes deep_calls 16
