@@ -5,7 +5,10 @@ import ./guarantees {
   reaches,
 }
 import ./plan { Plan, RecordId }
-import ./program { FunctionId, Program, VariableId, is_captured, is_inside, parent_of }
+import ./program {
+  FunctionId, Program, VariableId, calls_directly, inside_is_transitive, is_captured, is_inside,
+  parent_of,
+}
 
 // Writing all the bytes of one variable or pointer never touches another, or leaves the record.
 pub proof fn contents_never_overlap(program: Program, plan: Plan, id: RecordId) {
@@ -108,17 +111,6 @@ spec fn is_made_around(
   function: FunctionId,
 ) -> Bool {
   plan.records.get(Int(record))?.maker is some(maker) and is_inside(program, function, maker)
-}
-
-proof fn inside_is_transitive(program: Program, inner: FunctionId, middle: FunctionId) {
-  decreases Int(inner)
-  claim every outer: FunctionId {
-    if is_inside(program, inner, middle) and is_inside(program, middle, outer) {
-      is_inside(program, inner, outer)
-    }
-  }
-
-  if parent_of(program, inner) is some(parent) { inside_is_transitive(program, parent, middle) }
 }
 
 proof fn nothing_escapes_within(

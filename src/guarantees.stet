@@ -147,6 +147,7 @@ pub spec fn outlasts(program: Program, plan: Plan, id: RecordId, function: Funct
 // Whether a function is inside `outer`, and neither it nor any function between them escapes.
 pub spec fn ends_within(program: Program, function: FunctionId, outer: FunctionId) -> Bool {
   decreases Int(function)
+  claim if result { outer < function }
 
   parent = parent_of(program, function) else return false
   program.functions.get(Int(function))?.escapes == false
@@ -258,7 +259,7 @@ spec fn content_at(plan: Plan, record: RecordId, slot: Int) -> Content? {
   (try plan.records.get(Int(record))).layout.slots.get(slot)?.content
 }
 
-spec fn environment_of(plan: Plan, function: FunctionId) -> RecordId? {
+pub spec fn environment_of(plan: Plan, function: FunctionId) -> RecordId? {
   (try plan.closures.get(function)).environment
 }
 

@@ -96,3 +96,14 @@ pub spec fn parent_of(program: Program, function: FunctionId) -> FunctionId? {
 
   (try program.functions.get(Int(function))).parent
 }
+
+pub proof fn inside_is_transitive(program: Program, inner: FunctionId, middle: FunctionId) {
+  decreases Int(inner)
+  claim every outer: FunctionId {
+    if is_inside(program, inner, middle) and is_inside(program, middle, outer) {
+      is_inside(program, inner, outer)
+    }
+  }
+
+  if parent_of(program, inner) is some(parent) { inside_is_transitive(program, parent, middle) }
+}

@@ -6,11 +6,12 @@ import ./guarantees {
   can_be_filled, has_at_hand, is_handed, has_right_home, records_are_safe, stores_only_at_homes,
   variables_are_safe, is_safe, keeps_only_what_it_needs, leads_to_its_variable, needs_all_of,
   outlasts, points_to, reaches, shares_changing_storage, has_right_calls, hands_over_its_record,
+  environment_of, ends_within,
 }
 import ./layout { word_size }
 import ./needs { find_needs }
 import ./plan { Access, Call, Content, Location, Plan, Record, RecordId }
-import ./program { FunctionId, Program, VariableId }
+import ./program { FunctionId, Program, VariableId, is_needed, parent_of }
 
 pub fn passes_check(program: Program, plan: Plan) -> Bool {
   claim if result { is_safe(program, plan) }
@@ -123,21 +124,39 @@ fn check_frames(program: Program, plan: Plan) -> Bool {
     }
   }
 
+  if not check_regions(program, plan) { return false }
+
+  prove every function: FunctionId {
+    if Int(function) < program.functions.size { avoids_finished_frames(program, plan, function) }
+  } by {
+    prove every record: RecordId {
+      every hops: u32 {
+        if reaches(plan, function, record, hops) { outlasts(program, plan, record, function) }
+      }
+    } by {
+      reached_outlasts(program, plan, function, record, hops)
+    }
+  }
+
+  true
+}
+
+fn check_regions(program: Program, plan: Plan) -> Bool {
+  claim if result { has_right_regions(program, plan) }
+
   for id: FunctionId, function in program.functions {
     environment = plan.closures[id].environment else continue
     if function.escapes and environment.region is :stack { return false }
   }
 
-  for record in plan.records {
-    if record.region is :stack { continue }
-    if record.layout.slots.any(
-      slot => slot.content is :pointer(target) and target.region is :stack
-    ) {
-      return false
-    }
-  }
+  plan.records.all(record => record.region is :stack or points_only_to_heap(plan, record))
+}
 
-  true
+fn points_only_to_heap(plan: Plan, record: Record) -> Bool {
+  record.layout.slots.all(slot => match slot.content {
+    :storage(_) | :copy_of(_) => true
+    :pointer(target) => target.region is :heap
+  })
 }
 
 fn check_needs(program: Program, plan: Plan) -> Bool {
@@ -145,23 +164,54 @@ fn check_needs(program: Program, plan: Plan) -> Bool {
     every function: FunctionId { keeps_only_what_it_needs(program, plan, function) }
   }
 
-  // Each record's list is made from those before it, so a long chain is only followed once.
-  var kept = List<List<VariableId>>()
-  for record in plan.records { kept.push(list_kept_alive(record, kept)) }
-
+  kept = find_kept_alive(plan)
   needs = find_needs(program)
   for at, closure in plan.closures.items {
+    invariant every function: FunctionId {
+      if Int(function) < at and environment_of(plan, function) is some(start) {
+        Int(start) < kept.size and every id in kept[Int(start)] { is_needed(program, function, id) }
+      }
+    }
+
     environment = closure.environment else continue
     if kept[Int(environment)] != needs[FunctionId(at)] { return false }
+  }
+
+  prove every function: FunctionId { keeps_only_what_it_needs(program, plan, function) } by {
+    prove every hops: u32 {
+      every record: RecordId {
+        if reaches(plan, function, record, hops) { needs_all_of(program, plan, function, record) }
+      }
+    } by {
+      chains_stay_inside(plan, kept, function, hops)
+    }
   }
 
   true
 }
 
+// Each record's list is made from those before it, so a long chain is only followed once.
+fn find_kept_alive(plan: Plan) -> List<List<VariableId>> {
+  claim result.size == plan.records.size and lists_all_kept(plan, result)
+
+  var kept = List<List<VariableId>>()
+  for at, record in plan.records {
+    invariant kept.size == at and lists_all_kept(plan, kept)
+
+    kept.push(list_kept_alive(record, kept))
+  }
+
+  kept
+}
+
 // Returns the variables that a record holds or leads to, given those of the records before it.
 fn list_kept_alive(record: Record, earlier: [List<VariableId>]) -> List<VariableId> {
+  claim every slot in record.layout.slots { is_listed(slot.content, earlier, result) }
+
   var kept = List<VariableId>()
-  for slot in record.layout.slots {
+  for at, slot in record.layout.slots {
+    invariant every done in record.layout.slots[..at] { is_listed(done.content, earlier, kept) }
+
     match slot.content {
       :storage(variable) | :copy_of(variable) => kept.push(variable)
       :pointer(target) => kept.extend(earlier[Int(target)])
@@ -299,4 +349,105 @@ spec fn lists_only_targets(plan: Plan, targets: [List<RecordId>]) -> Bool {
 
 spec fn can_all_be_created(program: Program, plan: Plan) -> Bool {
   every function: FunctionId { can_be_created(program, plan, function) }
+}
+
+spec fn is_on_heap(plan: Plan, record: RecordId) -> Bool {
+  plan.records.get(Int(record))?.region is some(:heap)
+}
+
+spec fn has_right_regions(program: Program, plan: Plan) -> Bool {
+  (every function: FunctionId {
+    if program.functions.get(Int(function))?.escapes == true
+        and environment_of(plan, function) is some(record) {
+      is_on_heap(plan, record)
+    }
+  })
+    and every source: RecordId {
+      every target: RecordId {
+        if is_on_heap(plan, source) and points_to(plan, source, target) { is_on_heap(plan, target) }
+      }
+    }
+}
+
+// Whether `variables` has a slot's variable, or all that's listed for the record that it points to.
+spec fn is_listed(content: Content, kept: [List<VariableId>], variables: [VariableId]) -> Bool {
+  match content {
+    :storage(id) | :copy_of(id) => variables.has(id)
+    :pointer(target) => {
+      Int(target) < kept.size and every id in kept[Int(target)] { variables.has(id) }
+    }
+  }
+}
+
+spec fn lists_all_kept(plan: Plan, kept: [List<VariableId>]) -> Bool {
+  kept.size <= plan.records.size and every at, variables in kept {
+    every slot in plan.records[at].layout.slots { is_listed(slot.content, kept, variables) }
+  }
+}
+
+proof fn chains_stay_inside(plan: Plan, kept: [List<VariableId>], function: FunctionId, hops: Int) {
+  require lists_all_kept(plan, kept)
+  require if environment_of(plan, function) is some(start) { Int(start) < kept.size }
+  decreases hops
+  claim every record: RecordId {
+    if reaches(plan, function, record, hops) {
+      environment_of(plan, function) is some(start)
+        and Int(record) < kept.size
+        and every id in kept[Int(record)] { kept[Int(start)].has(id) }
+    }
+  }
+
+  if hops > 0 { chains_stay_inside(plan, kept, function, hops - 1) }
+}
+
+proof fn reached_outlasts(
+  program: Program,
+  plan: Plan,
+  function: FunctionId,
+  record: RecordId,
+  hops: u32,
+) {
+  require records_are_safe(program, plan), can_all_be_created(program, plan)
+  require has_right_regions(program, plan), reaches(plan, function, record, hops)
+  decreases (Int(function), Int(hops))
+  claim outlasts(program, plan, record, function)
+
+  // The record is at hand for the function's parent, or for the maker of one that points to it.
+  prove every holder: FunctionId {
+    if ends_within(program, function, holder) and has_at_hand(plan, holder, record) {
+      outlasts(program, plan, record, function)
+    }
+  } by {
+    if is_handed(plan, holder, record) {
+      ending_is_transitive(program, function, holder)
+      reached_outlasts(
+        program,
+        plan,
+        holder,
+        record,
+        if reaches(plan, holder, record, 0) { 0 } else { 1 },
+      )
+    }
+  }
+
+  if hops == 0 { return }
+
+  prove every before: RecordId {
+    if reaches(plan, function, before, hops - 1) and points_to(plan, before, record) {
+      outlasts(program, plan, record, function)
+    }
+  } by {
+    reached_outlasts(program, plan, function, before, hops - 1)
+  }
+}
+
+proof fn ending_is_transitive(program: Program, inner: FunctionId, middle: FunctionId) {
+  decreases Int(inner)
+  claim every outer: FunctionId {
+    if ends_within(program, inner, middle) and ends_within(program, middle, outer) {
+      ends_within(program, inner, outer)
+    }
+  }
+
+  if parent_of(program, inner) is some(parent) { ending_is_transitive(program, parent, middle) }
 }
