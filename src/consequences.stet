@@ -1,8 +1,8 @@
 // The harms that a plan mustn't do, in a user's terms. Each is proved from `is_safe` alone, so a
 // hole in those definitions would show here.
 import ./guarantees {
-  accesses_of, bytes_of, destination, ends_within, has_at_hand, is_handed, is_safe, points_to,
-  reaches,
+  accesses_of, bytes_of, destination, ends_within, environment_of, hands_over_its_record, outlasts,
+  has_at_hand, is_handed, is_safe, points_to, reaches,
 }
 import ./plan { Plan, RecordId }
 import ./program {
@@ -102,6 +102,78 @@ pub proof fn frames_stay_behind(
   if plan.records.get(Int(id)) is some(record) {
     nothing_escapes_within(program, function, escaping, record.maker)
   }
+}
+
+// No callee is left without its record. And all that it reaches from there is on the heap, in its
+// caller's frame, or in a frame that its caller never outlives.
+pub proof fn callees_get_live_records(
+  program: Program,
+  plan: Plan,
+  caller: FunctionId,
+  callee: FunctionId,
+  record: RecordId,
+  hops: u32,
+) {
+  require is_safe(program, plan), calls_directly(program, caller, callee)
+  claim plan.closures.get(caller) is some(closure) and any call in closure.calls {
+    call.callee == callee and hands_over_its_record(plan, caller, call)
+  }
+
+  claim if reaches(plan, callee, record, hops) {
+    plan.records.get(Int(record))?.maker == caller or outlasts(program, plan, record, caller)
+  }
+
+  if reaches(plan, callee, record, hops) {
+    holder_reaches_it_too(program, plan, caller, callee, record, hops)
+  }
+}
+
+// The limit on `hops` leaves room for one more, since a pointer leads to an earlier record.
+spec fn makes_or_reaches(plan: Plan, function: FunctionId, record: RecordId) -> Bool {
+  plan.records.get(Int(record))?.maker == function or any hops: u32 {
+    reaches(plan, function, record, hops) and hops + Int(record) <= u32.max_value()
+  }
+}
+
+proof fn holder_reaches_it_too(
+  program: Program,
+  plan: Plan,
+  holder: FunctionId,
+  function: FunctionId,
+  record: RecordId,
+  hops: u32,
+) {
+  require is_safe(program, plan), reaches(plan, function, record, hops)
+  require environment_of(plan, function) is some(start) and has_at_hand(plan, holder, start)
+  decreases Int(hops)
+  claim makes_or_reaches(plan, holder, record)
+
+  if is_handed(plan, holder, record) {
+    chain_shows_reach(plan, holder, record, if reaches(plan, holder, record, 0) { 0 } else { 1 })
+  }
+
+  if hops == 0 { return }
+
+  prove every before: RecordId {
+    if reaches(plan, function, before, hops - 1) and points_to(plan, before, record) {
+      makes_or_reaches(plan, holder, record)
+    }
+  } by {
+    holder_reaches_it_too(program, plan, holder, function, before, hops - 1)
+    prove record < before
+    prove every earlier: u32 {
+      if reaches(plan, holder, before, earlier) and earlier + Int(before) <= u32.max_value() {
+        makes_or_reaches(plan, holder, record)
+      }
+    } by {
+      chain_shows_reach(plan, holder, record, earlier + 1)
+    }
+  }
+}
+
+proof fn chain_shows_reach(plan: Plan, function: FunctionId, record: RecordId, hops: u32) {
+  require reaches(plan, function, record, hops), hops + Int(record) <= u32.max_value()
+  claim makes_or_reaches(plan, function, record)
 }
 
 spec fn is_made_around(

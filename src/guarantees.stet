@@ -127,6 +127,7 @@ pub spec fn keeps_only_what_it_needs(program: Program, plan: Plan, function: Fun
 // Whether following this many pointers from a function's environment can lead to the record.
 pub spec fn reaches(plan: Plan, function: FunctionId, record: RecordId, hops: Int) -> Bool {
   decreases hops
+  claim if result { environment_of(plan, function) is not none }
 
   if hops <= 0 { return environment_of(plan, function) == record }
   any before: RecordId {
