@@ -1,14 +1,9 @@
-import ./groups { find_groups }
-import ./samples { parse_lines }
+import ./samples { first_sharing, parse_lines }
 
 fn bundles_in(body: Str) -> List<Text> {
   program = parse_lines("fn top \{; var a 8; var b 8; var c 8; var unused 8; {body}; }")
   captured = captures.find_captures(program)
-  bundles = find_bundles(
-    program,
-    captured,
-    sharing.share_environments(program, captured, find_groups(program)),
-  )
+  bundles = find_bundles(program, captured, first_sharing(program))
   bundles.all.map(bundle => {
     names = bundle.variables.map(id => program.variables[id].name).join(" ")
     "{names}: {bundle.holders.map(id => Int(id))}{if bundle.escapes { " escapes" } else { "" }}"

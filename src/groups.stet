@@ -1,7 +1,7 @@
 // A group is the siblings with equal needs, which always share an environment. A family is a group
 // and those inside it that could share it too.
 import ./calls { find_outside_calls }
-import ./needs { find_needs }
+import ./needs { Needs }
 import ./program { FunctionId, Program, VariableId }
 
 pub type GroupId = index of Groups.all
@@ -22,8 +22,8 @@ pub data Groups {
   by_function: SideTable<FunctionId, GroupId?>,  // It's none if nothing is needed.
 }
 
-pub fn find_groups(program: Program) -> Groups {
-  var groups = group_siblings(program)
+pub fn find_groups(program: Program, needs: Needs) -> Groups {
+  var groups = group_siblings(program, needs)
 
   // A parent's environment is built before any of its children's, so it can't point to one.
   for (source, target) in find_links(program, groups) {
@@ -44,8 +44,7 @@ pub fn find_groups(program: Program) -> Groups {
   groups
 }
 
-fn group_siblings(program: Program) -> Groups {
-  needs = find_needs(program)
+fn group_siblings(program: Program, needs: Needs) -> Groups {
   var groups = Groups { all: [], by_function: SideTable.filled(program.functions, none) }
   var ids = Map<(FunctionId, List<VariableId>), GroupId>()
   for id: FunctionId, function in program.functions {

@@ -1,8 +1,8 @@
 // Finds the variables that each function needs: those that it captures, and all that its outside
 // callees need.
 import ./program {
-  FunctionId, Program, Steps, VariableId, calls_directly, is_inside, is_needed, is_needed_within,
-  is_outside_callee, inside_is_transitive, is_between, parent_of,
+  FunctionId, Program, Steps, VariableId, calls_directly, is_captured, is_inside, is_needed,
+  is_needed_within, is_outside_callee, inside_is_transitive, is_between, parent_of,
 }
 
 // Each function's variables, in the order of their declarations.
@@ -185,6 +185,16 @@ proof fn outside_callee_passes_it(
   } by {
     prove is_needed_within(program, callee, id, max(chain.count, 0))
     chain_shows_need(program, function, id, Steps { count: max(chain.count, 0) + 1 })
+  }
+}
+
+pub proof fn captures_are_needed(program: Program) {
+  claim every function: FunctionId {
+    every id: VariableId {
+      if is_captured(program, function, id) { is_needed(program, function, id) }
+    }
+  } by {
+    chain_shows_need(program, function, id, Steps { count: 0 })
   }
 }
 

@@ -1,11 +1,10 @@
 import ./captures
-import ./groups { find_groups }
-import ./samples { parse_lines }
+import ./samples { first_sharing, parse_lines }
 
 fn first_placement(lines: Str, load_cost: u32 = 0) -> Placement {
   program = parse_lines(lines)
   captured = captures.find_captures(program)
-  shared = sharing.share_environments(program, captured, find_groups(program))
+  shared = first_sharing(program)
   place_bundles(
     program,
     shared,

@@ -4,11 +4,12 @@ import ./captures { Captures, find_captures }
 import ./groups { find_groups }
 import ./guarantees { is_safe }
 import ./layout { Layout, pack, word_size }
+import ./needs { find_needs }
 import ./placement { Placements, place_bundles }
 import ./plan { Access, Call, Closure, Content, Handover, Location, Plan, Record, RecordId, Region }
 import ./program { FunctionId, Program, VariableId }
 import ./safety { passes_check }
-import ./sharing { EnvironmentId, Sharing, share_environments }
+import ./sharing { EnvironmentId, Sharing, choose_heap, share_environments }
 
 // `load_cost` is how many allocated bytes are as bad as one extra load.
 pub fn make_plan(program: Program, load_cost: u32) -> Plan {
@@ -26,11 +27,19 @@ data Choices { sharing: Sharing, bundles: Bundles, placements: Placements }
 // Keeping a child apart from its parent can get a variable boxed, so the sharing is decided again
 // once the cells are known.
 fn make_choices(program: Program, captures: Captures, load_cost: u32) -> Choices {
-  groups = find_groups(program)
-  first = choices_for(program, captures, share_environments(program, captures, groups), load_cost)
-  sharing = share_environments(program, captures, groups, first.boxed_variables())
-  if sharing == first.sharing { return first }
-  choices_for(program, captures, sharing, load_cost)
+  // Without direct calls, a function needs just what it captures.
+  groups = if program.has_calls() {
+    find_groups(program, find_needs(program))
+  } else {
+    find_groups(program, captures)
+  }
+
+  first_heap = choose_heap(program, captures, groups)
+  first_sharing = share_environments(program, captures, groups, first_heap)
+  first = choices_for(program, captures, first_sharing, load_cost)
+  heap = choose_heap(program, captures, groups, first.boxed_variables())
+  if heap == first_heap { return first }
+  choices_for(program, captures, share_environments(program, captures, groups, heap), load_cost)
 }
 
 fn choices_for(

@@ -199,7 +199,7 @@ fn spread_over_families(program: Program, captured: Captures, found: Groups) -> 
 test "no other way to share takes fewer heap allocations, with direct calls" {
   for seed in 0..1500 {
     (program, load_cost) = (random_nest(u32(seed), has_calls: true), u32([0, 4, 100][seed % 3]))
-    (captured, found) = (find_captures(program), find_groups(program))
+    (captured, found) = (find_captures(program), find_groups(program, find_needs(program)))
     spread = spread_over_families(program, captured, found)
     made = make_plan(program, load_cost)
     bundled = make_choices(program, captured, load_cost).bundles.all.map(bundle => bundle.variables)

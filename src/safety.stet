@@ -9,7 +9,7 @@ import ./guarantees {
   environment_of, ends_within,
 }
 import ./layout { word_size }
-import ./needs { find_needs }
+import ./needs { Needs, are_all_needed, captures_are_needed, find_needs }
 import ./plan { Access, Call, Content, Location, Plan, Record, RecordId }
 import ./program { FunctionId, Program, VariableId, is_needed, parent_of }
 
@@ -18,6 +18,7 @@ pub fn passes_check(program: Program, plan: Plan) -> Bool {
 
   if plan.closures.items.size != program.functions.size { return false }
   captures = find_captures(program)
+  proof captures_are_needed(program)
   targets = List.filled_by(plan.records.size, at => list_targets(plan, RecordId(at)))
   check_paths(program, plan, captures)
     and check_calls(program, plan)
@@ -25,7 +26,11 @@ pub fn passes_check(program: Program, plan: Plan) -> Bool {
     and check_homes(program, plan)
     and check_records(program, plan, targets)
     and check_frames(program, plan)
-    and check_needs(program, plan)
+    and if program.has_calls() {
+      check_needs(program, plan, find_needs(program))
+    } else {
+      check_needs(program, plan, captures)
+    }
 }
 
 fn check_paths(program: Program, plan: Plan, captures: Captures) -> Bool {
@@ -159,13 +164,13 @@ fn points_only_to_heap(plan: Plan, record: Record) -> Bool {
   })
 }
 
-fn check_needs(program: Program, plan: Plan) -> Bool {
+fn check_needs(program: Program, plan: Plan, needs: Needs) -> Bool {
+  proved require are_all_needed(program, needs)
   claim if result {
     every function: FunctionId { keeps_only_what_it_needs(program, plan, function) }
   }
 
   kept = find_kept_alive(plan)
-  needs = find_needs(program)
   for at, closure in plan.closures.items {
     invariant every function: FunctionId {
       if Int(function) < at and environment_of(plan, function) is some(start) {

@@ -1,11 +1,21 @@
 // Programs for the other modules' tests.
 import random
+import ./captures { find_captures }
+import ./groups { find_groups }
 import ./model { Model, read_model }
+import ./needs { find_needs }
 import ./parse { parse }
 import ./program { Program }
+import ./sharing { Sharing, choose_heap, share_environments }
 
 // Reads a description that has a semicolon for each line break.
 pub fn parse_lines(lines: Str) -> Program { parse(lines.replace(";", "\n")) }
+
+// The sharing before any cells are known.
+pub fn first_sharing(program: Program) -> Sharing {
+  (captured, found) = (find_captures(program), find_groups(program, find_needs(program)))
+  share_environments(program, captured, found, choose_heap(program, captured, found))
+}
 
 pub fn random_program(seed: u32, has_calls: Bool = false) -> Program {
   parse(random_description(seed, has_calls))

@@ -20,15 +20,15 @@ pub data Sharing {
   by_function: SideTable<FunctionId, EnvironmentId?>,  // It's none if nothing is needed.
 }
 
-// `boxed` has the variables that ended up in a cell on the heap after a first call without it.
+// Which groups should put their environment on the heap, if they aren't handed one there.
+pub type HeapChoices = SideTable<GroupId, Bool>
+
 pub fn share_environments(
   program: Program,
   captures: Captures,
   groups: Groups,
-  boxed: [VariableId] = [],
+  wants_heap: HeapChoices,
 ) -> Sharing {
-  wants_heap =
-    choose_heap(program, captures, groups, find_box_savers(program, captures, groups, boxed))
   by_function = SideTable<FunctionId, EnvironmentId?>.filled(program.functions, none)
   var sharing = Sharing { environments: [], by_function }
   for at: GroupId, group in groups.all {
@@ -107,6 +107,7 @@ fn find_box_savers(
   groups: Groups,
   boxed: [VariableId],
 ) -> Set<GroupId> {
+  if boxed.is_empty() { return Set() }
   var holders = SideTable<VariableId, List<GroupId>>.filled(program.variables, [])
   for id: GroupId, group in groups.all {
     if group.outer is not none { continue }
@@ -120,17 +121,19 @@ fn find_box_savers(
   Set.of(boxed.filter_map(variable => if holders[variable] is [only] { only } else { none }))
 }
 
-// Says which groups should put their environment on the heap, if they aren't handed one there.
-// Those that escape have to, and so do those that one on the heap points to. Those that save a box
-// lose nothing by it. Another does if that takes no more allocations than the groups inside it
-// would take between them, since they can all use it.
-fn choose_heap(
+// Groups that escape have to be on the heap, and so do those that one on the heap points to. Those
+// that save a box lose nothing by it. Another goes there if that takes no more allocations than the
+// groups inside it would take between them, since they can all use it.
+//
+// `boxed` has the variables that ended up in a cell on the heap after a first call without it.
+pub fn choose_heap(
   program: Program,
   captures: Captures,
   groups: Groups,
-  box_savers: Set<GroupId>,
-) -> SideTable<GroupId, Bool> {
-  var wants_heap = SideTable<GroupId, Bool>.filled(groups.all, false)
+  boxed: [VariableId] = [],
+) -> HeapChoices {
+  box_savers = find_box_savers(program, captures, groups, boxed)
+  var wants_heap = HeapChoices.filled(groups.all, false)
 
   // The fewest allocations for the groups inside each one. It's none if none of them escapes.
   var inside = SideTable<GroupId, i128?>.filled(groups.all, none)

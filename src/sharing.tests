@@ -1,10 +1,9 @@
-import ./samples { parse_lines }
+import ./samples { first_sharing, parse_lines }
 
 // Describes the environments of the functions in `body`, which is inside ten calls of `top`.
 fn environments_in(body: Str) -> List<Text> {
   program = parse_lines("fn top calls 10 \{; var a 8; var b 8; {body}; }")
-  shared = share_environments(program, captures.find_captures(program), groups.find_groups(program))
-  shared.environments.map(environment => {
+  first_sharing(program).environments.map(environment => {
     users = environment.users.map(user => program.functions[user].name).join(" ")
     region = if environment.escapes { "heap" } else { "stack" }
     links = environment.links.map(link => " ->{Int(link)}").join("")
