@@ -27,7 +27,8 @@ None.
 - A loop body that has new variables on each pass is described as a function.
 - Sharing goes by heap allocations, and then boxing by bytes and loads, with no search over the whole program. So a child that keeps apart can tip a constant that other functions need too into a cell, and take more allocations than sharing would. Saving allocations can also cost bytes.
 - The choice between copies and a cell leaves padding out. If 17 closures each need a word of their own and the same 9-byte constant, copies are chosen and take 544 bytes, where a cell would take 432.
+- With direct calls, functions that need the same variables may capture different ones, so sharing can change the bundles. That isn't weighed.
 - If copies and a cell cost the same, the copies win.
 - If a function could share with its parent or with its children, but not both, and each takes as many allocations, it shares with its children.
-- Only the first mistake in a description is reported, with its line, and then no plan is printed. A callee that doesn't exist or is out of reach only counts if there's no other kind of mistake.
+- Only the first mistake in a description is reported, with its line, and then no plan is printed. A bad callee only counts if there's no other kind of mistake, and of several on one line, the first is named.
 - LF, CR LF and a CR alone each count as one line end in a mistake's line number. So LF CR is two, and so is CR CR LF.

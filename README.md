@@ -1,6 +1,6 @@
 # envplan
 
-Lays out the captured variables of nested functions. It decides what to copy, what needs a shared cell and which environments can be shared, and prints the layouts, an access path for every variable and the bytes that a run would allocate.
+Lays out the captured variables of nested functions. It decides what to copy, what needs a shared cell and which environments can be shared, and prints the layouts, an access path for every variable, the environment for every direct call and the bytes that a run would allocate.
 
     stet build -o tmp/envplan
     tmp/envplan examples/server.txt
@@ -42,6 +42,9 @@ There's one statement on each line, with spaces between its words. `#` begins a 
 | `var NAME BYTES` | Declares a variable. From this line to the end of its function, it hides any outer one of that name. |
 | `reads NAME...` | The function reads these variables. |
 | `assigns NAME...` | The function changes them, and may read them too. A variable that nothing assigns is constant. |
+| `calls NAME...` | The function calls these functions directly. It may name any function at the top, its own children, or a child of any function around it, including itself and those written later. Variables never hide functions, repeats change nothing, and call counts stay as written. |
+
+A callee that doesn't exist or is out of reach is reported only if there's no other kind of mistake. A helper needs no `escapes` for being called by an escaping function. One that's kept in a variable still does.
 
 ## The plan
 
@@ -104,30 +107,53 @@ Each call of a function gives its variables their first values, and builds the r
 
 A path is an address. `env` is the record that the function uses, and brackets load a pointer, so `[env+8]+0` is offset 0 of the record that `env+8` points to. No path goes through more than one pointer. A function also has paths for what it only passes on, as `handle` does for `config`.
 
+After a function's variables comes a line for each function that it calls itself, in the order of their `fn` lines, such as `calls peek with [env+8]`. The last word is the environment to hand over, and is the first of these that fits:
+- `nothing`, if the callee has none
+- `env`, if it's the caller's own
+- a record's name, such as `env2` or `cell1`, if the caller makes it
+- `[env+8]`, the pointer at that offset
+
+examples/ has descriptions with direct calls, each beside its plan. Start with parser.txt.
+
 ## How it decides
 
-1. **Sharing.** Siblings that need exactly the same variables share an environment. So do a parent and its child, unless that would take more heap allocations. That counts the environments of all the functions that could share with them, and a cell for variables that only those need, but no other cell. An environment is on the heap if any of its users escapes.
-2. **Bundling.** Variables that exactly the same environments need are kept together, since whoever needs one needs them all.
-3. **Copying or boxing.** A bundle goes into each of its environments, or into one cell that they point to, whichever costs less. It has to be a cell if a variable changes and several environments need it. The cell is *boxed* on the heap if an escaping function needs it, and otherwise *lent from the frame*. A function that needs only one cell uses that as its environment. A changing variable with no cell is *moved into* its one environment.
+A function *captures* the outside variables that it, or a function inside it, reads or assigns, and has paths to just those and its own. Its *outside callees* are the functions outside it that it, or one inside it, calls. It *needs* what it captures and all that its outside callees need, through chains and cycles.
 
-The cost is the bytes allocated, padding aside, plus `--load-cost` bytes (4 by default) for each extra load. A call makes one extra load for each pointer that it reads or assigns through. With `--load-cost 0`, only bytes count. The estimate does include padding, so a choice that costs less can still print more bytes.
+1. **Sharing.** Siblings that need exactly the same variables share an environment. So do a parent and its child, unless that would take more heap allocations. That counts the environments of all the functions that could share with them, and a cell for variables that only those need, but no other cell. Children keep apart from their parent if their environment has to point to a sibling's.
+2. **Bundling.** An environment holds what any of its users captures. Variables that exactly the same environments hold are kept together, since whoever needs one needs them all.
+3. **Copying or boxing.** A bundle goes into each of its environments, or into one cell that they point to, whichever costs less. It has to be a cell if a variable changes and several environments hold it. The cell is *boxed* if it's on the heap, and otherwise *lent from the frame*. A function that needs only one cell uses that as its environment. A changing variable with no cell is *moved into* its one environment.
+4. **Pointing to callees.** An environment also points to the environment of each of its users' outside callees, but never to itself or twice to one record. Those pointers follow the other slots that are aligned to 8, in the order that their records are printed. An environment that would hold just one pointer isn't made, and its users use the record that it would point to.
+
+A record is on the heap exactly if an escaping function can reach it, by any chain of pointers.
+
+The cost is the bytes allocated, padding aside, plus `--load-cost` bytes (4 by default) for each extra load. A call makes one extra load for each pointer that it reads or assigns through or hands over, however often it does. With `--load-cost 0`, only bytes count. The estimate does include padding, so a choice that costs less can still print more bytes.
 
 Pointers take 8 bytes, records are whole 8-byte words, and a heap allocation has an 8-byte header. A variable is aligned to the largest of 8, 4, 2 and 1 that divides its size. Frames aren't counted, so a cell that's lent from one is free.
 
-Time and memory grow about in step with the input and the output. 300,000 functions take about a second.
+Direct calls leave these choices, which are made with no search over the whole program:
+- **Order.** Cells are printed first. Environments follow in the order of their first users, except that those which one points to are moved up in front of it, in that same order.
+- **A helper is weighed as if it escaped** whenever an environment on the heap points to its own, even if that one is only there for a sibling or a child of the caller.
+- **Sharing doesn't count other helpers.** When a parent's environment moves to the heap for a child, the environments that it points to go too. They're only counted if they could share with it. So sharing can take more allocations in all than keeping apart would.
+- **Children that only call cost nothing apart,** if they capture nothing and their outside callees could all share one environment, since they'd just use that.
+- **Children that call a sibling with fewer needs keep apart** from their parent, even if that sibling turns out to use a cell. A sibling that needs nothing doesn't count.
+- **Copying or boxing counts the callers too.** If a cell would take the place of callees' environments, a caller needs just one pointer and one load for all of them and its own use of the cell.
+
+Time and memory grow about in step with the input and the output. 300,000 functions take about a second, and a chain or a ring of 100,000 helpers over a few variables takes less. But each function's needs are listed, though they aren't printed. So a chain whose helpers each add a variable of their own grows with the square of its length: 10,000 take 3 seconds and 500 MB.
 
 ## What's proved, checked and tested
 
-Apart from finding where a line ends, the proofs start from the parsed description and end at the plan and its estimate, so reading statements and printing text are outside them. They're about calls that return, and don't show that the program never stops with a panic. They also trust the description, and don't know what a variable holds. If an `escapes` or an `assigns` is missing, the plan may be unsafe, with no warning.
+Apart from finding where a line ends, the proofs start from the parsed description and end at the plan and its estimate, so reading statements and printing text are outside them. They're about calls that return, and don't show that the program never stops with a panic. They also trust the description, and don't know what a variable holds. If an `escapes`, an `assigns` or a `calls` is missing, the plan may be unsafe, with no warning.
 
 **Proved** for every input:
 - A line is cut at its first CR or LF, and exactly one line end is skipped after it. Counting the lines and dropping their comments are only tested.
-- The variables found for a function are exactly the outside ones that it, or a function inside it, reads or assigns.
+- The variables that a function is found to capture are exactly the outside ones that it, or a function inside it, reads or assigns.
+- A function does need each variable that it's found to need. That none is missed through its callees is only tested.
 - Packing gives each variable or pointer one slot, of the size that's asked for. A record's slots are aligned, lie inside it and never overlap.
 - The estimate is exactly what the plan's records, paths and call counts add up to: each record's bytes, and all four totals. src/costs.stet defines them. A total beyond 2^127, which would take billions of slots, would stop the program and not wrap.
 
 **Checked on every run,** before anything is printed. The check is proved to pass only plans that keep these rules, which src/guarantees.stet defines, and it's proved that only such a plan is given to the printer. A plan that failed it would be a bug, and would stop the program.
-- Every outside variable that a function needs has exactly one path, which leads to it.
+- Every outside variable that a function captures has exactly one path, which leads to it.
+- Every direct call hands over the record that its callee uses, or nothing if that has none.
 - Every path to a changing variable ends at the storage that its owner uses.
 - The owner's own path is right for every variable. It's either a local, of which records hold only copies, or is stored once, in a record that its owner makes. A variable that nothing captures is a local.
 - No chain of pointers from a function's environment leads to a stack frame that the function can outlive.
@@ -135,19 +161,21 @@ Apart from finding where a line ends, the proofs start from the parsed descripti
 - Each slot has its variable's size, or 8 bytes for a pointer.
 - The plan can be built. A closure's creator has its environment, a record's maker has the values and pointers that go in it, and a record comes after those that it points to. Only constants are copied, and a cell holds no copies or pointers.
 
-src/consequences.stet proves from those rules alone that variables never overlap at their real sizes, that a function which needs a changing variable has a path to its owner's storage, that every record a function reaches is made by a function around it, and that neither an escaping function nor one inside it reaches the frame of a function around the escaping one.
+src/consequences.stet proves from those rules alone that variables never overlap at their real sizes, that a function which captures a changing variable has a path to its owner's storage, that every record a function reaches is made by a function around it, and that neither an escaping function nor one inside it reaches the frame of a function around the escaping one. It also proves that all that a callee reaches is on the heap, in its caller's frame, or in a frame that its caller never outlives.
 
 **Only tested:**
-- Reading the description. On random ones, which hide names, declare variables late and have several functions at the top, the parser is compared with a slow reader that shares no code with it.
+- Reading the description. On random ones, which hide names, declare variables late and have several functions at the top, the parser is compared with a slow reader that shares no code with it. That includes which functions a `calls` may name.
   - Line ends and comments change neither what's read nor a mistake and its line, on random descriptions.
   - A `fn` line that has the word `escapes` is either refused or marks its function, by trying each order of a name, a count and the keywords.
-- That the planner's plans always pass the check, on random programs and on 30,720 small ones that cover each way to nest three functions in a fourth.
+- That the planner's plans always pass the check, on random programs and on 30,720 small ones that cover each way to nest three functions in a fourth. Another 101,376 add each choice of one or two direct calls among the three.
 - The printed text. Random programs, with sizes and counts up to their limits, are run on a toy machine that has only the printed plan and the slow reader's result. The printed decisions and estimate are compared with the printed layouts and paths.
+  - The machine makes the direct calls too, and checks that each hands over the very block that its callee was created with, even in a recursion.
+  - Siblings share just if they need the same variables. An environment has just the pointers that the rules give it, once each, with its callees' in order, and is never one pointer alone.
 - That the rules above ask enough. Plans are damaged at random, and the toy machine runs each one that still passes the check.
 - That a plan is cheap. The rules above are about safety, and would pass a plan that boxed every captured variable.
   - Only the last word of a record is padded, and a record is on the heap only if an escaping function can reach it.
   - No other way to copy or box the same bundles costs less, by trying them all on small programs.
-  - No other way for children to share with their parents takes fewer heap allocations, by trying them all on small programs, and the order of the functions changes no total. One case is left out: if functions with different needs use the same constant, a change in sharing can change whether it's boxed.
-- Which siblings share an environment, and which variables are bundled, on examples.
+  - No other way for children to share with their parents takes fewer heap allocations, by trying them all on small programs, and the order of the functions changes no total. One case is left out: if functions with different needs use the same constant, a change in sharing can change whether it's boxed. With direct calls, that goes for any functions that can't share. A sharing that changes the bundles, or keeps another helper off the heap, is left out too.
+- Which children have to keep apart, which variables are bundled and the order of the records, on examples.
 
-A plan isn't always the cheapest there is. Another bundling or sharing may take fewer bytes, and in the case that's left out above, fewer allocations.
+A plan isn't always the cheapest there is. Another bundling or sharing may take fewer bytes, and in the cases that are left out above, fewer allocations.

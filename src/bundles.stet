@@ -72,7 +72,8 @@ fn group_by_holders(
   groups
 }
 
-// If such an environment's bundle has a cell, the cell serves as the environment.
+// Whether an environment holds or leads to just one bundle. If that has a cell, the cell serves as
+// the environment.
 pub fn Bundles.is_single(self, environment: EnvironmentId) -> Bool {
   @only[environment] is not none
 }

@@ -125,7 +125,7 @@ fn environment_contents(
       continue
     }
 
-    // A changing variable has no cell only if this is the one environment that needs it.
+    // A changing variable has no cell only if this is the one environment that holds it.
     for variable in bundle.variables {
       contents.push(if variable.changes { :storage(variable) } else { :copy_of(variable) })
     }
