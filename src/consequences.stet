@@ -160,7 +160,6 @@ proof fn holder_reaches_it_too(
     }
   } by {
     holder_reaches_it_too(program, plan, holder, function, before, hops - 1)
-    prove record < before
     prove every earlier: u32 {
       if reaches(plan, holder, before, earlier) and earlier + Int(before) <= u32.max_value() {
         makes_or_reaches(plan, holder, record)

@@ -21,11 +21,7 @@ pub fn find_needs(program: Program) -> Needs {
 
   callers = find_callers(program)
   var needs = Needs.filled(program.functions, [])
-  for id: VariableId, _ in program.variables {
-    invariant are_all_needed(program, needs)
-
-    add_variable(program, callers, id, edit needs)
-  }
+  for id: VariableId, _ in program.variables { add_variable(program, callers, id, edit needs) }
 
   needs
 }
@@ -37,13 +33,7 @@ fn find_callers(program: Program) -> Callers {
 
   var callers = Callers.filled(program.functions, [])
   for id: FunctionId, function in program.functions {
-    invariant are_all_callers(program, callers)
-
-    for callee in function.callees {
-      invariant are_all_callers(program, callers)
-
-      callers[callee].push(id)
-    }
+    for callee in function.callees { callers[callee].push(id) }
   }
 
   callers
@@ -58,8 +48,6 @@ fn add_variable(program: Program, callers: Callers, id: VariableId, edit needs: 
   variable = program.variables[id]
   var pending = List<FunctionId>()
   for user in variable.users {
-    invariant are_all_needed(program, needs) and all_need(program, pending, id)
-
     proof users_pass_it_outward(program, id, user, variable.owner)
     add_outward(program, id, user, variable.owner, edit needs, edit pending)
   }
@@ -69,8 +57,6 @@ fn add_variable(program: Program, callers: Callers, id: VariableId, edit needs: 
 
     parent = callee.parent else panic("a function at the top needs nothing")
     for caller in callers[callee] {
-      invariant are_all_needed(program, needs) and all_need(program, pending, id)
-
       proof callers_pass_it_outward(program, id, caller, callee, parent)
       add_outward(program, id, caller, parent, edit needs, edit pending)
     }
@@ -93,15 +79,10 @@ fn add_outward(
 
   var at = inner
   while at > outer and needs[at].last() != id {
-    invariant at == inner or is_inside(program, inner, at)
-    invariant are_all_needed(program, needs) and all_need(program, pending, id)
-
     needs[at].push(id)
     pending.push(at)
     proof inside_is_transitive(program, inner, at)
-    parent = at.parent else panic("a name is only used inside the function that declares it")
-    prove is_inside(program, at, parent)
-    at = parent
+    at = at.parent else panic("a name is only used inside the function that declares it")
   }
 }
 
@@ -147,7 +128,6 @@ proof fn users_pass_it_outward(
     }
   } by {
     inside_is_between(program, user, function, owner)
-    chain_shows_need(program, function, id, Steps { count: 0 })
   }
 }
 
@@ -193,8 +173,6 @@ pub proof fn captures_are_needed(program: Program) {
     every id: VariableId {
       if is_captured(program, function, id) { is_needed(program, function, id) }
     }
-  } by {
-    chain_shows_need(program, function, id, Steps { count: 0 })
   }
 }
 

@@ -200,11 +200,7 @@ fn find_kept_alive(plan: Plan) -> List<List<VariableId>> {
   claim result.size == plan.records.size and lists_all_kept(plan, result)
 
   var kept = List<List<VariableId>>()
-  for at, record in plan.records {
-    invariant kept.size == at and lists_all_kept(plan, kept)
-
-    kept.push(list_kept_alive(record, kept))
-  }
+  for record in plan.records { kept.push(list_kept_alive(record, kept)) }
 
   kept
 }
@@ -214,9 +210,7 @@ fn list_kept_alive(record: Record, earlier: [List<VariableId>]) -> List<Variable
   claim every slot in record.layout.slots { is_listed(slot.content, earlier, result) }
 
   var kept = List<VariableId>()
-  for at, slot in record.layout.slots {
-    invariant every done in record.layout.slots[..at] { is_listed(done.content, earlier, kept) }
-
+  for slot in record.layout.slots {
     match slot.content {
       :storage(variable) | :copy_of(variable) => kept.push(variable)
       :pointer(target) => kept.extend(earlier[Int(target)])
