@@ -1,21 +1,23 @@
 # Notes
 
 ## Open questions
-None.
+- Should a one-word environment that a changing variable is moved into be by value? The request for `--by-value` makes no exception for it, but each holder would then have its own copy of the variable, and a counter would lose its count. That breaks rule 2, so such an environment stays on the heap or the stack, as it is without the option. That goes for a changing variable of 0 bytes too, which rule 2 doesn't let off.
 
 ## Rules that always hold
 1. A function has an access path to each outside variable that it, or a function inside it, reads or assigns, and to each variable that it declares. The path leads to that variable.
 2. Functions that capture the same changing variable reach the same storage, and so does the function that declares it.
 3. No escaping function refers to a finished stack frame, and nor does a function inside one. An escaping function is taken to outlive every function around it, though that may box a variable that could have stayed in an outer frame.
 4. An environment keeps no variable alive that its user cannot need, even if that user doesn't escape. A function needs the outside variables that it, or a function inside it, reads or assigns, and all that its outside callees need. Those are the functions outside it that it, or one inside it, calls.
-5. The slots of a record have the sizes of their variables, or 8 bytes for a pointer. They're aligned, lie inside it and never overlap.
+5. The slots of a record have the sizes of their variables, or 8 bytes for a pointer or an environment's value. They're aligned, lie inside it and never overlap.
 6. The estimate is exactly what the printed layouts and the call counts add up to.
 7. A plan can be built in the order printed: each function has the values and pointers for the records that it makes, and the environments for the closures that it creates. No record points to itself, or twice to one record.
 8. A description gets the same plan, or the same mistake on the same line, whichever line ends it's written with.
 9. A comment never hides anything beyond its own line.
-10. Every direct call hands over the very record that its callee uses, and nothing that the callee reaches from it is in a finished frame.
-11. A record is on the heap exactly if an escaping function can reach it, by any chain of pointers.
+10. Every direct call hands over the very record that its callee uses, or its bytes if it's by value, and nothing that the callee reaches from it is in a finished frame.
+11. A record that isn't by value is on the heap exactly if an escaping function can reach it, by any chain of pointers and environments' values.
 12. The rules for direct calls change neither the plan nor a mistake's line for a description that has no `calls` statement.
+13. A record is by value exactly if `--by-value` is given, and it's an environment of 8 bytes or fewer that no changing variable is moved into. A cell never is.
+14. `--by-value` changes nothing in a plan but which records are by value and what those cost. No total is higher with it than without it.
 
 ## Other rules
 - A size is from 0 to 2^32 - 1, as is `--load-cost`, and a count is from 0 to 2^64 - 1, so that totals are exact. Nothing limits the depth of nesting.
