@@ -25,7 +25,8 @@ pub proof fn contents_never_overlap(program: Program, plan: Plan, id: RecordId) 
   }
 }
 
-// No function misses another's assignment: it has a path, and the path ends where the owner's does.
+// No function misses another's assignment: it has a path, and the path ends where the owner's does,
+// in a record that's never copied.
 pub proof fn assignments_are_seen(
   program: Program,
   plan: Plan,
@@ -38,6 +39,7 @@ pub proof fn assignments_are_seen(
     access.variable == id
       and destination(plan, function, access) == home.record
       and access.slot == home.slot
+      and plan.records.get(Int(home.record))?.region is some(:stack | :heap)
   }
 }
 
@@ -97,15 +99,15 @@ pub proof fn frames_stay_behind(
   require function == escaping or is_inside(program, function, escaping)
   require reaches(plan, function, id, hops)
   claim plan.records.get(Int(id)) is some(record)
-    and (record.region is :heap or not is_inside(program, escaping, record.maker))
+    and (record.region is not :stack or not is_inside(program, escaping, record.maker))
 
   if plan.records.get(Int(id)) is some(record) {
     nothing_escapes_within(program, function, escaping, record.maker)
   }
 }
 
-// No callee is left without its record. And all that it reaches from there is on the heap, in its
-// caller's frame, or in a frame that its caller never outlives.
+// No callee is left without its record. And all that it reaches from there is by value, on the
+// heap, in its caller's frame, or in a frame that its caller never outlives.
 pub proof fn callees_get_live_records(
   program: Program,
   plan: Plan,

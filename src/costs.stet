@@ -4,8 +4,9 @@ import ./plan { Access, Plan, Record }
 import ./program { Program }
 
 // A heap allocation has a header of 8 bytes. Frames aren't counted, nor a cell that's lent from
-// one.
+// one, nor a record that's by value.
 pub spec fn cost_each(record: Record) -> Int {
+  if record.region is :by_value { return 0 }
   if record.region is :heap { return 8 + record.layout.size }
   if record.kind is :environment { record.layout.size } else { 0 }
 }

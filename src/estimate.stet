@@ -30,6 +30,7 @@ pub fn estimate(program: Program, plan: Plan) -> Estimate {
         heap_allocations += record.maker.calls
       }
       :stack => stack_bytes += total_bytes(program, record)
+      :by_value => {}
     }
   }
 
@@ -49,6 +50,7 @@ pub fn bytes_each(record: Record) -> Int {
     (:heap, _) => heap_header_size + record.layout.size
     (:stack, :environment) => record.layout.size
     (:stack, :cell) => 0  // Its variables would have been in the frame anyway.
+    (:by_value, _) => 0   // It takes the place of a pointer.
   }
 }
 

@@ -34,6 +34,7 @@ pub spec fn records_are_safe(program: Program, plan: Plan) -> Bool {
       has_right_sizes(program, record)
         and stores_only_at_homes(plan, id)
         and can_be_built(program, plan, id)
+        and if record.region is :by_value { can_be_by_value(record) }
     }
   }
 }
@@ -124,7 +125,8 @@ pub spec fn keeps_only_what_it_needs(program: Program, plan: Plan, function: Fun
   }
 }
 
-// Whether following this many pointers from a function's environment can lead to the record.
+// Whether following this many pointers from a function's environment can lead to the record. The
+// value of an environment counts as a pointer to it.
 pub spec fn reaches(plan: Plan, function: FunctionId, record: RecordId, hops: Int) -> Bool {
   decreases hops
   claim if result { environment_of(plan, function) is not none }
@@ -142,7 +144,7 @@ pub spec fn points_to(plan: Plan, source: RecordId, target: RecordId) -> Bool {
 
 pub spec fn outlasts(program: Program, plan: Plan, id: RecordId, function: FunctionId) -> Bool {
   record = plan.records.get(Int(id)) else return false
-  record.region is :heap or ends_within(program, function, record.maker)
+  record.region is not :stack or ends_within(program, function, record.maker)
 }
 
 // Whether a function is inside `outer`, and neither it nor any function between them escapes.
@@ -184,6 +186,14 @@ pub spec fn stores_only_at_homes(plan: Plan, id: RecordId) -> Bool {
       plan.homes.get(variable) is some(some(home)) and home.record == id and home.slot == at
     }
   }
+}
+
+// Each holder of a record that's by value has its own copy, in one word. So no variable can live
+// there.
+pub spec fn can_be_by_value(record: Record) -> Bool {
+  record.kind is :environment
+    and record.layout.size <= 8
+    and every slot in record.layout.slots { slot.content is not :storage(_) }
 }
 
 // The function that creates a closure has the environment to give it.
@@ -244,11 +254,12 @@ pub spec fn bytes_of(program: Program, content: Content) -> u32? {
   }
 }
 
-// The record in which an access ends.
+// The record in which an access ends. It can't go through a value, which isn't an address.
 pub spec fn destination(plan: Plan, function: FunctionId, access: Access) -> RecordId? {
   environment = try environment_of(plan, function)
   via = access.via else return environment
-  if content_at(plan, environment, via) is some(:pointer(target)) { target } else { none }
+  some(:pointer(target)) = content_at(plan, environment, via) else return none
+  if plan.records.get(Int(target))?.region is some(:by_value) { none } else { target }
 }
 
 spec fn holds(plan: Plan, record: RecordId, slot: Int, variable: VariableId) -> Bool {

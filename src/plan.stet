@@ -1,5 +1,5 @@
 // What the planner hands to a compiler: the records to build, and how to reach each variable.
-import ./layout { Layout }
+import ./layout { Layout, word_size }
 import ./program { FunctionId, VariableId }
 
 pub type RecordId = index of Plan.records
@@ -7,13 +7,25 @@ pub type RecordId = index of Plan.records
 pub type Content =
   | storage(VariableId)  // The variable itself.
   | copy_of(VariableId)  // Its value at the time when the record is built.
-  | pointer(RecordId)
+  | pointer(RecordId)    // Its address, or its bytes if it's by value.
 
 pub type Kind = environment | cell
-pub type Region = stack | heap
+
+pub type Region =
+  | stack
+  | heap
+  | by_value  // Whoever would hold a pointer to it has its bytes in that word.
 
 // Each call of the maker builds one. If it's on the stack, it ends with that call.
 pub data Record { kind: Kind, maker: FunctionId, region: Region, layout: Layout<Content> }
+
+// An environment of one word can be, unless a variable was moved into it: its owner and its users
+// would each change their own copy.
+pub fn Record.can_be_by_value(self) -> Bool {
+  @kind is :environment
+    and @layout.size <= word_size
+    and not @layout.slots.any(slot => slot.content is :storage(_))
+}
 
 pub data Location { record: RecordId, slot: u32 }
 

@@ -1,7 +1,7 @@
 // Prints a plan. README.md explains the notation.
 import ./estimate { bytes_each, estimate, total_bytes }
 import ./guarantees { is_safe }
-import ./plan { Access, Closure, Content, Handover, Plan, RecordId }
+import ./plan { Access, Closure, Content, Handover, Plan, RecordId, Region }
 import ./program { FunctionId, Program, VariableId }
 
 // Passes the text to `add` in pieces, since it can be far larger than the description.
@@ -57,22 +57,32 @@ fn describe_decision(program: Program, plan: Plan, names: Names, id: VariableId)
   match (home.record.kind, home.record.region) {
     (:cell, :heap) => "boxed in {record}"
     (:cell, :stack) => "lent from the frame in {record}"
-    (:environment, _) => "moved into {record}"
+    (:environment, :heap | :stack) => "moved into {record}"
+    (_, :by_value) => panic("no variable is stored in a record that's by value")
   }
 }
 
 fn write_layouts<E>(program: Program, plan: Plan, names: Names, add: fn([u8]) fails E) {
   for id: RecordId, record in plan.records {
-    size = bytes(record.layout.size)
-    add("  {names.records[id]}: {size} on the {record.region.name}, made by {record.maker.name}\n")
+    (size, region) = (bytes(record.layout.size), describe_region(record.region))
+    add("  {names.records[id]}: {size} {region}, made by {record.maker.name}\n")
     for slot in record.layout.slots {
       match slot.content {
         :storage(variable) => add("    +{slot.offset} {names.variables[variable]}\n")
         :copy_of(variable) => add("    +{slot.offset} copy of {names.variables[variable]}\n")
+        :pointer(target) if target.region is :by_value => {
+          add("    +{slot.offset} value of {names.records[target]}\n")
+        }
         :pointer(target) => add("    +{slot.offset} pointer to {names.records[target]}\n")
       }
     }
   }
+}
+
+table describe_region(region: Region) -> Str {
+  :stack    => "on the stack"
+  :heap     => "on the heap"
+  :by_value => "by value"
 }
 
 fn write_paths<E>(program: Program, plan: Plan, names: Names, add: fn([u8]) fails E) {

@@ -59,6 +59,7 @@ fn check_access(program: Program, plan: Plan, function: FunctionId, access: Acce
   var record = plan.closures[function].environment else return false
   if access.via is some(via) {
     some(:pointer(target)) = record.layout.slots.get(via)?.content else return false
+    if target.region is :by_value { return false }
     record = target
   }
 
@@ -120,7 +121,7 @@ fn list_targets(plan: Plan, source: RecordId) -> List<RecordId> {
 }
 
 // A function only gets records that its parent makes or can reach. So one on the stack is safe if
-// it's never handed to a function that escapes, and nothing on the heap points to it.
+// no function that escapes is handed a record that leads to it.
 fn check_frames(program: Program, plan: Plan) -> Bool {
   proved require records_are_safe(program, plan), can_all_be_created(program, plan)
   claim if result {
@@ -129,7 +130,8 @@ fn check_frames(program: Program, plan: Plan) -> Bool {
     }
   }
 
-  if not check_regions(program, plan) { return false }
+  needs_frame = find_frame_needs(plan)
+  if not check_regions(program, plan, needs_frame) { return false }
 
   prove every function: FunctionId {
     if Int(function) < program.functions.size { avoids_finished_frames(program, plan, function) }
@@ -139,29 +141,42 @@ fn check_frames(program: Program, plan: Plan) -> Bool {
         if reaches(plan, function, record, hops) { outlasts(program, plan, record, function) }
       }
     } by {
-      reached_outlasts(program, plan, function, record, hops)
+      reached_outlasts(program, plan, needs_frame, function, record, hops)
     }
   }
 
   true
 }
 
-fn check_regions(program: Program, plan: Plan) -> Bool {
-  claim if result { has_right_regions(program, plan) }
+// Returns a flag for each record, which says if it's on the stack or leads to one that is.
+fn find_frame_needs(plan: Plan) -> List<Bool> {
+  claim result.size == plan.records.size and flags_all_frames(plan, result)
+
+  var flags = List<Bool>()
+  for record in plan.records {
+    flags.push(
+      record.region is :stack or record.layout.slots.any(slot => {
+        slot.content is :pointer(target) and flags[Int(target)]
+      })
+    )
+  }
+
+  flags
+}
+
+fn check_regions(program: Program, plan: Plan, needs_frame: [Bool]) -> Bool {
+  claim if result { no_frame_escapes(program, plan, needs_frame) }
 
   for id: FunctionId, function in program.functions {
     environment = plan.closures[id].environment else continue
-    if function.escapes and environment.region is :stack { return false }
+    if function.escapes and needs_frame[Int(environment)] { return false }
   }
 
-  plan.records.all(record => record.region is :stack or points_only_to_heap(plan, record))
-}
+  for at, record in plan.records {
+    if record.region is :heap and needs_frame[at] { return false }
+  }
 
-fn points_only_to_heap(plan: Plan, record: Record) -> Bool {
-  record.layout.slots.all(slot => match slot.content {
-    :storage(_) | :copy_of(_) => true
-    :pointer(target) => target.region is :heap
-  })
+  true
 }
 
 fn check_needs(program: Program, plan: Plan, needs: Needs) -> Bool {
@@ -277,6 +292,7 @@ fn check_records(program: Program, plan: Plan, targets: [List<RecordId>]) -> Boo
   for id: RecordId, record in plan.records {
     if not check_sizes(program, record) or not check_storage(plan, id) { return false }
     if Int(record.maker) >= program.functions.size { return false }
+    if record.region is :by_value and not record.can_be_by_value() { return false }
     if not record.layout.slots.all(slot => check_source(program, plan, targets, id, slot.content)) {
       return false
     }
@@ -350,22 +366,27 @@ spec fn can_all_be_created(program: Program, plan: Plan) -> Bool {
   every function: FunctionId { can_be_created(program, plan, function) }
 }
 
-spec fn is_on_heap(plan: Plan, record: RecordId) -> Bool {
-  plan.records.get(Int(record))?.region is some(:heap)
+spec fn is_flagged(flags: [Bool], record: RecordId) -> Bool { flags.get(Int(record)) == true }
+
+// A record is flagged if it's on the stack, or points to one that's flagged.
+spec fn flags_all_frames(plan: Plan, flags: [Bool]) -> Bool {
+  flags.size <= plan.records.size and every at, flag in flags {
+    (flag or plan.records[at].region is not :stack)
+      and every slot in plan.records[at].layout.slots {
+        if slot.content is :pointer(target) {
+          flag or (Int(target) < at and not is_flagged(flags, target))
+        }
+      }
+  }
 }
 
-spec fn has_right_regions(program: Program, plan: Plan) -> Bool {
-  (every function: FunctionId {
+spec fn no_frame_escapes(program: Program, plan: Plan, needs_frame: [Bool]) -> Bool {
+  every function: FunctionId {
     if program.functions.get(Int(function))?.escapes == true
         and environment_of(plan, function) is some(record) {
-      is_on_heap(plan, record)
+      not is_flagged(needs_frame, record)
     }
-  })
-    and every source: RecordId {
-      every target: RecordId {
-        if is_on_heap(plan, source) and points_to(plan, source, target) { is_on_heap(plan, target) }
-      }
-    }
+  }
 }
 
 // Whether `variables` has a slot's variable, or all that's listed for the record that it points to.
@@ -402,19 +423,21 @@ proof fn chains_stay_inside(plan: Plan, kept: [List<VariableId>], function: Func
 proof fn reached_outlasts(
   program: Program,
   plan: Plan,
+  needs_frame: [Bool],
   function: FunctionId,
   record: RecordId,
   hops: u32,
 ) {
   require records_are_safe(program, plan), can_all_be_created(program, plan)
-  require has_right_regions(program, plan), reaches(plan, function, record, hops)
+  require needs_frame.size == plan.records.size, flags_all_frames(plan, needs_frame)
+  require no_frame_escapes(program, plan, needs_frame), reaches(plan, function, record, hops)
   decreases (Int(function), Int(hops))
-  claim outlasts(program, plan, record, function)
+  claim outlasts_if_flagged(program, plan, needs_frame, record, function)
 
   // The record is at hand for the function's parent, or for the maker of one that points to it.
   prove every holder: FunctionId {
     if ends_within(program, function, holder) and has_at_hand(plan, holder, record) {
-      outlasts(program, plan, record, function)
+      outlasts_if_flagged(program, plan, needs_frame, record, function)
     }
   } by {
     if is_handed(plan, holder, record) {
@@ -422,6 +445,7 @@ proof fn reached_outlasts(
       reached_outlasts(
         program,
         plan,
+        needs_frame,
         holder,
         record,
         if reaches(plan, holder, record, 0) { 0 } else { 1 },
@@ -433,11 +457,23 @@ proof fn reached_outlasts(
 
   prove every before: RecordId {
     if reaches(plan, function, before, hops - 1) and points_to(plan, before, record) {
-      outlasts(program, plan, record, function)
+      outlasts_if_flagged(program, plan, needs_frame, record, function)
     }
   } by {
-    reached_outlasts(program, plan, function, before, hops - 1)
+    reached_outlasts(program, plan, needs_frame, function, before, hops - 1)
   }
+}
+
+// The record exists, and if it's flagged, the function never outlives the call that made it.
+spec fn outlasts_if_flagged(
+  program: Program,
+  plan: Plan,
+  needs_frame: [Bool],
+  id: RecordId,
+  function: FunctionId,
+) -> Bool {
+  record = plan.records.get(Int(id)) else return false
+  not is_flagged(needs_frame, id) or ends_within(program, function, record.maker)
 }
 
 proof fn ending_is_transitive(program: Program, inner: FunctionId, middle: FunctionId) {

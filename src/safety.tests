@@ -1,5 +1,5 @@
 import ./layout { pack }
-import ./plan { Closure, Content, Handover, Record }
+import ./plan { Closure, Content, Handover, Record, Region }
 import ./planner { make_plan }
 import ./samples { parse_lines, random_program }
 
@@ -218,4 +218,58 @@ test "a call is caught if it's missing, or hands over anything else" {
 
   made.closures[caller].calls.clear()
   expect not passes_check(program, made)
+}
+
+test "a record is caught by value if it's a cell, is over a word or has a variable moved into it" {
+  (declared, is_safe_by_value) = each(
+    ("var x 8", true),
+    ("var x 0", true),
+    ("var x 9", false),
+    ("var x 8; assigns x", false),
+    ("var x 0; assigns x", false),
+  )
+
+  program = parse_lines("fn top \{; {declared}; fn f escapes \{; reads x; }; }")
+  var made = make_plan(program, 0)
+  expect made.records.map(record => record.kind) == [:environment]
+  made.records[0].region = :by_value
+  expect passes_check(program, made) == is_safe_by_value
+
+  expect is_caught(damaged => {
+    record = damaged.add_record(top, [])
+    damaged.records[record].kind = :cell
+    damaged.records[record].region = :by_value
+  })
+}
+
+test "a frame that an escaping function can reach is caught behind environments' values" {
+  at = each(0..3)
+  region = each(Region.stack, Region.heap)
+  expect (region is :stack) == is_caught(made => {
+    chain = made.add_chain([:copy_of(step)])
+    for record in chain { made.records[record].region = :by_value }
+    made.records[chain[at]].region = region
+  })
+}
+
+test "an escaping function's own word is caught if it points to a frame" {
+  program = parse_lines(
+    `fn top {; var x 8; var unit 0; fn f {; assigns x; }; fn g escapes {; reads x unit; }; }`
+  )
+  var made = make_plan(program, 0)
+  made.records[environment].region = :by_value
+  expect passes_check(program, made)
+  made.records[cell].region = :stack
+  expect not passes_check(program, made)
+}
+
+test "a path that takes an environment's value for an address is caught" {
+  region = each(Region.heap, Region.by_value)
+  expect (region is :by_value) == is_caught(made => {
+    inner = made.add_record(top, [:copy_of(step)])
+    made.records[inner].region = region
+    outer = made.add_record(top, [:pointer(cell), :pointer(inner)])
+    made.closures[next].environment = outer
+    made.closures[next].accesses[1] = Access { variable: step, via: 1, slot: 0 }
+  })
 }
