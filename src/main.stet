@@ -1,4 +1,4 @@
-// envplan [--load-cost BYTES] [FILE]
+// envplan [--load-cost BYTES] [--by-value] [FILE]
 //
 // Exits with 1 for a mistake in the description, 2 for a wrong option or unreadable input, and 3 if
 // output was lost.
@@ -13,6 +13,7 @@ import ./report { write_report }
 data Options {
   file: cli.FileOrDash?,
   load_cost: u32 = 4,  // how many allocated bytes are as bad as one extra load
+  by_value: Bool,      // pass environments of one word by value
 }
 
 Options is cli.Cli { file as "FILE", load_cost as "--load-cost BYTES" }
@@ -27,7 +28,7 @@ fn main() -> u8 {
     return report_error(1, "line {mistake.line}: {mistake.problem.message()}")
   }
 
-  plan = make_plan(program, options.load_cost)
+  plan = make_plan(program, options.load_cost, options.by_value)
   io.with_stdout(add => write_report(program, plan, add)) catch e {
     return report_error(3, "the output is incomplete: {e}")
   }

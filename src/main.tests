@@ -1,5 +1,5 @@
 // These tests run the real main on a simulated machine.
-import server/scenarios { CommandResult, run_command, start_command }
+import server/scenarios { CommandResult, run_command, start_command, write_file }
 
 const server: Str = embed "../examples/server.txt"
 const server_plan: Str = embed "../examples/server.plan"
@@ -137,9 +137,9 @@ test "a CR doesn't separate the words of a statement" with scenarios {
   })
 }
 
-fn expect_plan(input: Str, expected: Str) {
+fn expect_plan(input: Str, expected: Str, options: Str = "") {
   with_tool(() => {
-    expect run_command("", input: input) == CommandResult { stdout: expected }
+    expect run_command(options, input: input) == CommandResult { stdout: expected }
   })
 }
 
@@ -192,6 +192,93 @@ test "a bad callee is reported with its line, unless there's another kind of mis
     expect run_command("", input: hidden)
       == refusal(3, "the function `hidden` is out of reach: it's local to another function")
     expect run_command("", input: nameless) == refusal(4, "expected `calls NAME...`")
+  })
+}
+
+const bind: Str = embed "../examples/by_value/bind.txt"
+const bind_plan: Str = embed "../examples/by_value/bind.plan"
+
+test "a closure over one word takes no allocation with --by-value" with scenarios {
+  expect_plan(bind, bind_plan, "--by-value")
+}
+
+test "without --by-value, a closure over one word is on the heap" with scenarios {
+  expected = """
+    variables
+      bind.self: 8 bytes, constant, copied
+
+    layouts
+      env1: 8 bytes on the heap, made by bind
+        +0 copy of bind.self
+
+    paths
+      bind: no environment
+        bind.self is local
+      method: uses env1
+        bind.self at env+0
+
+    estimate
+      env1: 1000 x 16 = 16000 bytes
+      heap bytes: 16000
+      heap allocations: 1000
+      stack bytes: 0
+      extra loads: 0
+
+    """
+  expect_plan(bind, expected)
+}
+
+const grid: Str = embed "../examples/by_value/grid.txt"
+const grid_plan: Str = embed "../examples/by_value/grid.plan"
+
+test "an environment of 0 to 8 bytes is by value, and one of 9 isn't" with scenarios {
+  expect_plan(grid, grid_plan, "--by-value")
+}
+
+const open_file: Str = embed "../examples/by_value/open.txt"
+const open_file_plan: Str = embed "../examples/by_value/open.plan"
+
+test "a caller's environment holds the value of its callee's" with scenarios {
+  expect_plan(open_file, open_file_plan, "--by-value")
+}
+
+const sort: Str = embed "../examples/by_value/sort.txt"
+const sort_plan: Str = embed "../examples/by_value/sort.plan"
+
+test "an environment on the stack goes by value too, but a cell doesn't" with scenarios {
+  expect_plan(sort, sort_plan, "--by-value")
+}
+
+const table_rows: Str = embed "../examples/by_value/table.txt"
+const table_rows_plan: Str = embed "../examples/by_value/table.plan"
+
+test "a cell of one word stays, though a function uses it as its environment" with scenarios {
+  expect_plan(table_rows, table_rows_plan, "--by-value")
+}
+
+const small_server: Str = embed "../examples/by_value/server.txt"
+const small_server_plan: Str = embed "../examples/by_value/server.plan"
+
+test "--by-value goes with a load cost and a file" with scenarios {
+  with_tool(() => {
+    write_file("server.txt", small_server)
+    expect run_command("--load-cost 0 --by-value server.txt")
+      == CommandResult { stdout: small_server_plan }
+  })
+}
+
+test "a counter that's moved into one word isn't by value, or it would lose its count"
+    with scenarios {
+  input = "fn make \{\n  var n 8\n  fn next escapes \{\n    assigns n\n  }\n}\n"
+  expect_plan(input, counter_plan("make", "n", "next"), "--by-value")
+}
+
+test "--by-value takes no argument" with scenarios {
+  with_tool(() => {
+    expect run_command("--by-value=yes server.txt") == CommandResult {
+      exit_code: 2,
+      stderr: "envplan: --by-value doesn't take a value (see --help)\n",
+    }
   })
 }
 

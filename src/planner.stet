@@ -11,15 +11,23 @@ import ./program { FunctionId, Program, VariableId }
 import ./safety { passes_check }
 import ./sharing { EnvironmentId, Sharing, choose_heap, share_environments }
 
-// `load_cost` is how many allocated bytes are as bad as one extra load.
-pub fn make_plan(program: Program, load_cost: u32) -> Plan {
+// `load_cost` is how many allocated bytes are as bad as one extra load. No choice depends on
+// `by_value`, which only changes where the finished records are.
+pub fn make_plan(program: Program, load_cost: u32, by_value: Bool = false) -> Plan {
   claim is_safe(program, result)
 
   captures = find_captures(program)
   choices = make_choices(program, captures, load_cost)
-  plan = assemble(program, captures, choices.sharing, choices.bundles, choices.placements)
+  var plan = assemble(program, captures, choices.sharing, choices.bundles, choices.placements)
+  if by_value { pass_by_value(edit plan) }
   if not passes_check(program, plan) { panic("the planner made an unsafe plan") }
   plan
+}
+
+fn pass_by_value(edit plan: Plan) {
+  for edit record in plan.records {
+    if record.can_be_by_value() { record.region = :by_value }
+  }
 }
 
 data Choices { sharing: Sharing, bundles: Bundles, placements: Placements }
