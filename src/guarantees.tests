@@ -9,11 +9,12 @@ import ./plan { Handover, Location }
 import ./planner { make_plan }
 import ./report { write_report }
 import ./safety { passes_check }
-import ./samples { random_description }
+import ./samples { random_description, with_small_sizes }
 
 type Damage =
   | maker
   | region
+  | passing
   | kind
   | content
   | slot_size
@@ -34,6 +35,7 @@ fn damage(program: Program, edit made: Plan, kind: Damage, edit rng: random.Rng)
   match kind {
     :maker => made.records[id].maker = function
     :region => made.records[id].region = if rng.chance(0.5) { :stack } else { :heap }
+    :passing => made.records[id].region = :by_value
     :kind => made.records[id].kind = if rng.chance(0.5) { :cell } else { :environment }
     :content => {
       contents[at] = match rng.below(3) {
@@ -99,9 +101,12 @@ fn swapped(id: RecordId, a: RecordId, b: RecordId) -> RecordId {
 
 // Returns the kinds of damage that changed the plan and still passed.
 fn run_damaged_plans(seed: u32, has_calls: Bool) -> List<Damage> {
-  description = random_description(seed, has_calls)
+  damage_and_run(random_description(seed, has_calls), seed, by_value: false)
+}
+
+fn damage_and_run(description: Str, seed: u32, by_value: Bool) -> List<Damage> {
   (program, meant) = (parse(description), read_model(description))
-  sound = make_plan(program, seed % 5)
+  sound = make_plan(program, seed % 5, by_value)
   var rng = random.new(seed), passed = List<Damage>()
   if sound.records.is_empty() { return passed }
   for kind in Damage.all {
@@ -121,8 +126,15 @@ test "a damaged plan is refused, or still does what the program means" (seed: u3
   _ = run_damaged_plans(seed, has_calls: each(false, true))
 }
 
+test "a damaged plan of small records is refused, or still does what it means" (seed: u32) {
+  description = with_small_sizes(random_description(seed, has_calls: each(false, true)), seed)
+  _ = damage_and_run(description, seed, by_value: each(false, true))
+}
+
 test "some damage is harmless, so the machine does run plans that the planner wouldn't make" {
   has_calls = each(false, true)
   passed = List.filled_by(200, seed => run_damaged_plans(u32(seed), has_calls)).flatten()
-  for kind in [Damage.region, :kind, :order] { expect passed.count(each => each == kind) >= 5 }
+  for kind in [Damage.region, :passing, :kind, :order] {
+    expect passed.count(each => each == kind) >= 5
+  }
 }

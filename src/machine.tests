@@ -4,8 +4,16 @@
 import random
 import ./model { Model, number }
 
-data PrintedSlot { offset: Int, name: Text, is_pointer: Bool, is_copy: Bool }
-data PrintedRecord { size: Int, is_on_heap: Bool, maker: Text, slots: List<PrintedSlot> = [] }
+// An environment's value counts as a pointer too.
+data PrintedSlot { offset: Int, name: Text, is_pointer: Bool, is_value: Bool, is_copy: Bool }
+
+data PrintedRecord {
+  size: Int,
+  is_on_heap: Bool,
+  is_by_value: Bool,
+  maker: Text,
+  slots: List<PrintedSlot> = [],
+}
 
 data PrintedFunction {
   environment: Text?,
@@ -22,10 +30,12 @@ fn read_report(report: Str) -> Printed {
   var printed = Printed {}, current = ""
   for line in report.replace(":", "").replace(",", "").lines() {
     match line.words().list() {
-      [name, size, _, "on", "the", region, "made", "by", maker] => {
+      [name, size, _, "on", "the", region, "made", "by", maker]
+          | [name, size, _, "by", region, "made", "by", maker] => {
         printed.records[name] = PrintedRecord {
           size: number(size),
           is_on_heap: region == "heap",
+          is_by_value: region == "value",
           maker,
         }
 
@@ -45,7 +55,8 @@ fn read_report(report: Str) -> Printed {
         slot = PrintedSlot {
           offset: number(offset),
           name,
-          is_pointer: first == "pointer",
+          is_pointer: first == "pointer" or first == "value",
+          is_value: first == "value",
           is_copy: first == "copy",
         }
 
@@ -58,10 +69,19 @@ fn read_report(report: Str) -> Printed {
   printed
 }
 
-// A block keeps only the spans that were stored, since it may be gigabytes long.
-type Value = number(Int) | pointer(Int)
+// A block keeps only the spans that were stored, since it may be gigabytes long. A record
+// that's by value gets a new block each time it's stored or handed over, and its maker's own ends
+// with the frame.
+type Value = number(Int) | pointer(Int) | word(Int)
 data Span { start: Int, end: Int, value: Value }
-data Block { record: Text, size: Int, spans: List<Span> = [], is_alive: Bool = true }
+
+data Block {
+  record: Text,
+  size: Int,
+  original: Int,  // The block that the maker built, which is this one unless it's a copy.
+  spans: List<Span> = [],
+  is_alive: Bool = true,
+}
 
 data Scope {
   values: Map<Text, Int> = Map(),        // Which of the machine's values each variable should have.
@@ -107,7 +127,8 @@ pub fn run(model: Model, report: Str, seed: u32) {
 }
 
 fn Machine.call(edit self, closure: Closure) {
-  var call = Call { name: closure.function, environment: closure.environment, scope: closure.scope }
+  var call = Call { name: closure.function, environment: none, scope: closure.scope }
+  if closure.environment is some(block) { call.environment = @pass(block) }
   expect @kept_alive(call.environment) == @needs[call.name]
   @enter(edit call)
   @use_variables(call)
@@ -129,11 +150,24 @@ fn Machine.call(edit self, closure: Closure) {
 fn Machine.call_directly(edit self, call: Call) {
   for (callee, handed) in copy @printed.functions[call.name].calls {
     environment = @hand_over(call, handed)
-    expect environment == call.scope.environments.get(callee)
+    expect @original(environment) == @original(call.scope.environments.get(callee))
     if not @followed.add((call.name, callee)) { continue }
     @call(Closure { function: callee, environment, scope: call.scope })
     @use_variables(call)
   }
+}
+
+fn Machine.original(self, block: Int?) -> Int? { block.map(at => @blocks[at].original) }
+
+// What a closure or a call gets for its environment: the block itself, or a copy if it's by value.
+fn Machine.pass(edit self, block: Int) -> Int {
+  if @printed.records[@blocks[block].record].is_by_value { @copy_word(block) } else { block }
+}
+
+fn Machine.copy_word(edit self, block: Int) -> Int {
+  expect @blocks[block].is_alive and @blocks[block].size <= 8
+  @blocks.push(@blocks[block])
+  @blocks.size - 1
 }
 
 fn Machine.hand_over(self, call: Call, handed: Str) -> Int? {
@@ -151,7 +185,7 @@ fn Machine.enter(edit self, edit call: Call) {
   made = @printed.records.filter((_, record) => record.maker == call.name)
   for name, record in made {
     @allocate(edit call, name, record.size)
-    for slot in record.slots.filter(each => each.is_pointer) {
+    for slot in record.slots.filter(each => each.is_pointer and not each.is_value) {
       @store((call.blocks[name], slot.offset), 8, :pointer(@find(call, slot.name)))
     }
   }
@@ -172,11 +206,16 @@ fn Machine.enter(edit self, edit call: Call) {
       value = @load(@address(call, slot.name), size) else continue
       @store((call.blocks[name], slot.offset), size, value)
     }
+
+    for slot in record.slots.filter(each => each.is_value) {
+      word = @copy_word(@find(call, slot.name))
+      @store((call.blocks[name], slot.offset), 8, :word(word))
+    }
   }
 
   for child in @model.children(call.name) {
     record = @printed.functions[child].environment else continue
-    call.scope.environments[child] = @find(call, record)
+    call.scope.environments[child] = @pass(@find(call, record))
   }
 }
 
@@ -203,7 +242,10 @@ fn Machine.address(self, call: Call, name: Str) -> (Int, Int) {
   match (path.split('+').list(), call.environment) {
     (["local"], _) => (call.blocks[name], 0)
     (["env", offset], some(block)) => (block, number(offset))
-    (["[env", via, offset], some(block)) => (@follow(block, number(via)), number(offset))
+    (["[env", via, offset], some(block)) => {
+      some(:pointer(target)) = @load((block, number(via)), 8) else panic("expected an address")
+      (target, number(offset))
+    }
     ([record, offset], _) => (call.blocks[record], number(offset))
     else => panic("the path can't be followed")
   }
@@ -236,7 +278,7 @@ fn Machine.kept_alive(self, start: Int?) -> Set<Text> {
 
 fn Machine.allocate(edit self, edit call: Call, record: Str, size: Int) {
   call.blocks[record] = @blocks.size
-  @blocks.push(Block { record, size })
+  @blocks.push(Block { record, size, original: @blocks.size })
 }
 
 // A store destroys each span that it touches, so slots that overlap spoil each other.
@@ -259,7 +301,8 @@ fn Machine.load(self, address: (Int, Int), size: Int) -> Value? {
 }
 
 fn Machine.follow(self, block: Int, offset: Int) -> Int {
-  some(:pointer(target)) = @load((block, offset), 8) else panic("expected a pointer")
+  some(:pointer(target) | :word(target)) =
+    @load((block, offset), 8) else panic("expected a pointer or an environment's value")
   target
 }
 
@@ -345,6 +388,7 @@ fn expected_estimate(model: Model, printed: Printed) -> Text {
     calls = model.functions[record.maker].calls
     var size = record.size
     if record.is_on_heap { size += 8 } else if name.starts_with("cell") { size = 0 }
+    if record.is_by_value { size = 0 }
     text.add("  {name}: {calls} x {size} = {bytes(calls * size)}\n")
     if record.is_on_heap {
       heap += calls * size

@@ -2,13 +2,16 @@ import ./machine
 import ./model { read_model }
 import ./parse { parse }
 import ./planner { make_plan }
-import ./samples { random_description }
+import ./samples { random_description, with_small_sizes }
 
 fn run_random_program(seed: u32, load_cost: u32, has_calls: Bool = false) -> Text {
-  description = random_description(seed, has_calls)
+  run_program(random_description(seed, has_calls), seed, load_cost, by_value: false)
+}
+
+fn run_program(description: Str, seed: u32, load_cost: u32, by_value: Bool) -> Text {
   (program, meant) = (parse(description), read_model(description))
   var printed = List<u8>()
-  write_report(program, make_plan(program, load_cost), piece => printed.extend(piece))
+  write_report(program, make_plan(program, load_cost, by_value), piece => printed.extend(piece))
   report = printed.utf8_lossy()
   machine.run(meant, report, seed)
   machine.check_summaries(meant, report)
@@ -39,5 +42,44 @@ test "the programs that are run reach the largest size and count" {
   descriptions = List.filled_by(300, seed => random_description(u32(seed)))
   for limit in [" 4294967295\n", " 18446744073709551615 "] {
     expect descriptions.count(description => description.contains(limit)) >= 20
+  }
+}
+
+test "a program does what it means with environments by value" (seed: u32, load_cost: u32) {
+  description = random_description(seed, has_calls: each(false, true))
+  _ = run_program(description, seed, load_cost, by_value: true)
+  _ = run_program(with_small_sizes(description, seed), seed, load_cost, by_value: true)
+}
+
+// Whether a record whose first line has `heading` has a slot with `content`.
+fn has_record(report: Str, heading: Str, content: Str) -> Bool {
+  var is_inside = false
+  for line in report.lines() {
+    if not line.starts_with("    +") {
+      is_inside = line.contains(heading)
+    } else if is_inside and line.contains(content) {
+      return true
+    }
+  }
+
+  false
+}
+
+test "the programs that are run have values in every kind of environment, and pointers in values" {
+  set_time_limit(120s)
+  reports = List.filled_by(1000, at => {
+    seed = u32(at)
+    description = with_small_sizes(random_description(seed, has_calls: true), seed)
+    run_program(description, seed, load_cost: seed % 5, by_value: true)
+  })
+
+  for (heading, content) in [
+    ("on the heap", "value of"),
+    ("on the stack", "value of"),
+    ("by value", "value of"),
+    ("by value", "pointer to"),
+    (" 0 bytes by value", "copy of"),
+  ] {
+    expect reports.count(report => has_record(report, heading, content)) >= 10
   }
 }

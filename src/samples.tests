@@ -30,6 +30,24 @@ pub fn random_description(seed: u32, has_calls: Bool = false) -> Text {
   if has_calls { with_calls(writer.text, seed) } else { writer.text }
 }
 
+// Gives each variable a word at most, so that many environments could be by value. Many get no
+// bytes, since only those can share a word with a pointer.
+pub fn with_small_sizes(description: Str, seed: u32) -> Text {
+  var rng = random.new(seed), text = ""
+  empty_share = [0.2, 0.7, 1.0][rng.below(3)]
+  for line in description.lines() {
+    match line.words().list() {
+      ["var", name, _] => {
+        size = if rng.chance(empty_share) { 0 } else { [1, 2, 3, 4, 8][rng.below(5)] }
+        text.add("var {name} {size}\n")
+      }
+      else => text.add("{line}\n")
+    }
+  }
+
+  text
+}
+
 // Adds `calls` statements to a description, at the start or the end of some of its functions. They
 // don't depend on the order of the functions.
 fn with_calls(description: Str, seed: u32) -> Text {
