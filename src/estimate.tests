@@ -1,5 +1,6 @@
+import ./parse { parse }
 import ./planner { make_plan }
-import ./samples { parse_lines }
+import ./samples { parse_lines, random_description, with_small_sizes }
 
 fn estimate_of(lines: Str) -> Estimate {
   program = parse_lines(lines)
@@ -29,4 +30,16 @@ test "a pointer is loaded once, however many callees and variables it's for" {
   lines = "fn top \{; var x 8; var y 8; fn f \{; assigns x; }; fn g \{; reads x; };"
     + "fn h calls 7 \{; reads y {each("", "x")}; calls f g h; }; }"
   expect estimate_of(lines).extra_loads == 7
+}
+
+test "no total is higher with environments by value" (seed: u32, load_cost: u32) {
+  drawn = random_description(seed, has_calls: each(false, true))
+  for program in [parse(drawn), parse(with_small_sizes(drawn, seed))] {
+    usual = estimate(program, make_plan(program, load_cost))
+    passed = estimate(program, make_plan(program, load_cost, by_value: true))
+    expect passed.heap_bytes <= usual.heap_bytes
+    expect passed.heap_allocations <= usual.heap_allocations
+    expect passed.stack_bytes <= usual.stack_bytes
+    expect passed.extra_loads == usual.extra_loads
+  }
 }

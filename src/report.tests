@@ -1,5 +1,5 @@
 import ./machine
-import ./model { read_model }
+import ./model { number, read_model }
 import ./parse { parse }
 import ./planner { make_plan }
 import ./samples { random_description, with_small_sizes }
@@ -9,14 +9,18 @@ fn run_random_program(seed: u32, load_cost: u32, has_calls: Bool = false) -> Tex
 }
 
 fn run_program(description: Str, seed: u32, load_cost: u32, by_value: Bool) -> Text {
-  (program, meant) = (parse(description), read_model(description))
-  var printed = List<u8>()
-  write_report(program, make_plan(program, load_cost, by_value), piece => printed.extend(piece))
-  report = printed.utf8_lossy()
+  (meant, report) = (read_model(description), print_plan(description, load_cost, by_value))
   machine.run(meant, report, seed)
   machine.check_summaries(meant, report)
   machine.check_layouts(meant, report)
   report
+}
+
+fn print_plan(description: Str, load_cost: u32, by_value: Bool) -> Text {
+  program = parse(description)
+  var printed = List<u8>()
+  write_report(program, make_plan(program, load_cost, by_value), piece => printed.extend(piece))
+  printed.utf8_lossy()
 }
 
 test "a program that follows the printed plan does what it means" (seed: u32, load_cost: u32) {
@@ -81,5 +85,40 @@ test "the programs that are run have values in every kind of environment, and po
     (" 0 bytes by value", "copy of"),
   ] {
     expect reports.count(report => has_record(report, heading, content)) >= 10
+  }
+}
+
+// What --by-value should make of the text that's printed without it, up to the totals.
+fn rewritten_by_value(report: Str) -> Text {
+  var text = "", by_value = Set<Text>()
+  for line in before_totals(report).lines() {
+    match line.replace(":", "").words().list() {
+      [name, size, "bytes", "on", "the", _, "made", "by", maker]
+          if name.starts_with("env")
+            and number(size) <= 8
+            and not report.contains("moved into {name}\n") => {
+        by_value.add(name)
+        text.add("  {name}: {size} bytes by value, made by {maker}\n")
+      }
+      [offset, "pointer", "to", name] if by_value.has(name) => {
+        text.add("    {offset} value of {name}\n")
+      }
+      [name, calls, "x", ..] if by_value.has(name) => text.add("  {name}: {calls} x 0 = 0 bytes\n")
+      else => text.add("{line}\n")
+    }
+  }
+
+  text
+}
+
+fn before_totals(report: Str) -> Str { report.cut_text("  heap bytes: ").0 }
+
+test "--by-value changes only the lines about one-word environments" (seed: u32, load_cost: u32) {
+  drawn = random_description(seed, has_calls: each(false, true))
+  for description in [with_small_sizes(drawn, seed), drawn] {
+    usual = print_plan(description, load_cost, by_value: false)
+    passed = print_plan(description, load_cost, by_value: true)
+    expect not usual.contains("value")
+    expect before_totals(passed) == rewritten_by_value(usual)
   }
 }

@@ -2,9 +2,9 @@
 # Runs descriptions that are large in each direction, and checks totals that were worked out by hand.
 set -eu
 
-# Plans the file `in`, and checks the heap bytes in its estimate.
+# Plans the file `in`, with an option if there's a third argument, and checks its heap bytes.
 expect_heap_bytes() {
-  "$PROGRAM" in > out
+  "$PROGRAM" ${3:-} in > out
   tail -n 4 out | grep -qx "  heap bytes: $2" || { echo "$1: expected $2"; tail -n 4 out; exit 1; }
 }
 
@@ -30,6 +30,9 @@ awk 'BEGIN {
   for (i = 0; i <= 300000; i++) print "}"
 }' > in
 expect_heap_bytes deep 16
+
+# It's one word, but the variable was moved into it and changes, so it isn't by value.
+expect_heap_bytes deep_by_value 16 --by-value
 
 # A closure for each function would be cheap, but one environment for them all is cheaper. Each call
 # of top builds it, with two words and a header, and a cell of one word and a header.
@@ -100,6 +103,14 @@ awk 'BEGIN {
   for (i = 0; i <= 100000; i++) print "}"
 }' > in
 expect_heap_bytes linked 2400016
+
+# By value, only the first helper's word and its header are saved.
+expect_heap_bytes linked_by_value 2400000 --by-value
+
+# If x has no bytes, each helper's word is just the value of the one above it.
+sed 's/^var x 1$/var x 0/' in > with_empty
+mv with_empty in
+expect_heap_bytes linked_words 0 --by-value
 
 # The innermost function calls every level, so there are five billion pairs of a function and an
 # outside callee. They all share one environment.
