@@ -9,22 +9,43 @@ import ./placement { Placements, place_bundles }
 import ./plan { Access, Call, Closure, Content, Handover, Location, Plan, Record, RecordId, Region }
 import ./program { FunctionId, Program, VariableId }
 import ./safety { passes_check }
+import ./savings { costs_no_more, differs_by_value, words_cost_no_more }
 import ./sharing { EnvironmentId, Sharing, choose_heap, share_environments }
 
 // `load_cost` is how many allocated bytes are as bad as one extra load. No choice depends on
 // `by_value`, which only changes where the finished records are.
 pub fn make_plan(program: Program, load_cost: u32, by_value: Bool = false) -> Plan {
   claim is_safe(program, result)
+  claim if by_value {
+    differs_by_value(draft_plan(program, load_cost), result)
+      and costs_no_more(program, draft_plan(program, load_cost), result)
+  } else {
+    result == draft_plan(program, load_cost)
+  }
 
-  captures = find_captures(program)
-  choices = make_choices(program, captures, load_cost)
-  var plan = assemble(program, captures, choices.sharing, choices.bundles, choices.placements)
-  if by_value { pass_by_value(edit plan) }
+  var plan = draft_plan(program, load_cost)
+  if by_value {
+    spec usual = plan
+    pass_by_value(edit plan)
+    proof words_cost_no_more(program, usual, plan)
+  }
+
   if not passes_check(program, plan) { panic("the planner made an unsafe plan") }
   plan
 }
 
+// The plan without `--by-value`, before it's checked.
+fn draft_plan(program: Program, load_cost: u32) -> Plan {
+  claim every record in result.records { record.region is not :by_value }
+
+  captures = find_captures(program)
+  choices = make_choices(program, captures, load_cost)
+  assemble(program, captures, choices.sharing, choices.bundles, choices.placements)
+}
+
 fn pass_by_value(edit plan: Plan) {
+  claim differs_by_value(old plan, plan)
+
   for edit record in plan.records {
     if record.can_be_by_value() { record.region = :by_value }
   }
@@ -79,6 +100,8 @@ fn assemble(
   bundles: Bundles,
   placements: Placements,
 ) -> Plan {
+  claim every record in result.records { record.region is not :by_value }
+
   var records = List<Record>(), cells = Cells.filled(bundles.all, none)
   for id: BundleId, bundle in bundles.all {
     if placements[id] is :in_cell {
