@@ -21,7 +21,11 @@ pub fn estimate(program: Program, plan: Plan) -> Estimate {
   for at, record in plan.records {
     // Each total is right for the records so far.
     invariant heap_bytes == heap_bytes_of(program, plan.records[..at])
+
+    // A record that's by value counts as no allocation,
     invariant heap_allocations == allocations_of(program, plan.records[..at])
+
+    // and as no bytes of the stack.
     invariant stack_bytes == stack_bytes_of(program, plan.records[..at])
 
     match record.region {

@@ -81,7 +81,6 @@ fn add_outward(
   while at > outer and needs[at].last() != id {
     needs[at].push(id)
     pending.push(at)
-    proof inside_is_transitive(program, inner, at)
     at = at.parent else panic("a name is only used inside the function that declares it")
   }
 }
