@@ -5,6 +5,7 @@ Lays out the captured variables of nested functions. It decides what to copy, wh
     stet build -o tmp/envplan
     tmp/envplan examples/server.txt
     tmp/envplan --load-cost 1000 < examples/server.txt
+    tmp/envplan --by-value examples/by_value/open.txt
 
 It exits with 1 for a mistake in the description, 2 for a wrong option or unreadable input, and 3 if output was lost.
 
@@ -115,6 +116,25 @@ After a function's variables comes a line for each function that it calls itself
 
 examples/ has descriptions with direct calls, each beside its plan. Start with parser.txt.
 
+### Environments by value
+
+With `--by-value`, an environment of 8 bytes or fewer is *by value*: whoever would hold a pointer to it, or be handed one, gets its bytes in that word. It's neither on the heap nor on the stack, even if an escaping function reaches it.
+
+    layouts
+      env1: 8 bytes by value, made by open
+        +0 copy of open.log
+      env2: 24 bytes on the heap, made by open
+        +0 copy of open.name
+        +16 value of env1
+
+A `value of` slot takes 8 bytes, and holds the environment's bytes and not their address. Paths and `calls` lines read as usual, but for its users `env` stands for the word itself, so `env+4` is offset 4 in that word. Such an environment adds nothing to the heap bytes, heap allocations or stack bytes, and extra loads are counted as if its value were a pointer.
+
+Two kinds of record stay where they are, however small:
+- A cell, even if a function uses it as its environment.
+- An environment that a changing variable is *moved into*, even one of 0 bytes. By value, the variable's owner and each call of its users would have their own copy, and would miss each other's assignments.
+
+Sharing, bundling and boxing are decided as they are without the option, and don't weigh this saving. So a constant of one word may still be boxed, where copies by value would have been free. Records keep their names, order and offsets, and every other record stays where it was. examples/by_value/ has more plans.
+
 ## How it decides
 
 A function *captures* the outside variables that it, or a function inside it, reads or assigns, and has paths to just those and its own. Its *outside callees* are the functions outside it that it, or one inside it, calls. It *needs* what it captures and all that its outside callees need, through chains and cycles.
@@ -124,7 +144,7 @@ A function *captures* the outside variables that it, or a function inside it, re
 3. **Copying or boxing.** A bundle goes into each of its environments, or into one cell that they point to, whichever costs less. It has to be a cell if a variable changes and several environments hold it. The cell is *boxed* if it's on the heap, and otherwise *lent from the frame*. A function that needs only one cell uses that as its environment. A changing variable with no cell is *moved into* its one environment.
 4. **Pointing to callees.** An environment also points to the environment of each of its users' outside callees, but never to itself or twice to one record. Those pointers follow the other slots that are aligned to 8, in the order that their records are printed. An environment that would hold just one pointer isn't made, and its users use the record that it would point to.
 
-A record is on the heap exactly if an escaping function can reach it, by any chain of pointers.
+A record that isn't by value is on the heap exactly if an escaping function can reach it, by any chain of pointers and environments' values.
 
 The cost is the bytes allocated, padding aside, plus `--load-cost` bytes (4 by default) for each extra load. A call makes one extra load for each pointer that it reads or assigns through or hands over, however often it does. With `--load-cost 0`, only bytes count. The estimate does include padding, so a choice that costs less can still print more bytes.
 
@@ -150,8 +170,9 @@ Apart from finding where a line ends, the proofs start from the parsed descripti
 - A function does need each variable that it's found to need. That none is missed through its callees is only tested.
 - Packing gives each variable or pointer one slot, of the size that's asked for. A record's slots are aligned, lie inside it and never overlap.
 - The estimate is exactly what the plan's records, paths and call counts add up to: each record's bytes, and all four totals. src/costs.stet defines them. A total beyond 2^127, which would take billions of slots, would stop the program and not wrap.
+- `--by-value` passes by value just the environments of 8 bytes or fewer that no variable is moved into, and changes nothing else in the plan. It raises no total, and leaves the extra loads the same. Without it, no record is by value. src/savings.stet defines the comparison.
 
-**Checked on every run,** before anything is printed. The check is proved to pass only plans that keep these rules, which src/guarantees.stet defines, and it's proved that only such a plan is given to the printer. A plan that failed it would be a bug, and would stop the program.
+**Checked on every run,** before anything is printed. The check is proved to pass only plans that keep these rules, which src/guarantees.stet defines, and it's proved that only such a plan is given to the printer. A plan that failed it would be a bug, and would stop the program. In these rules, an environment's value counts as a pointer to it.
 - Every outside variable that a function captures has exactly one path, which leads to it.
 - Every direct call hands over the record that its callee uses, or nothing if that has none.
 - Every path to a changing variable ends at the storage that its owner uses.
@@ -159,9 +180,10 @@ Apart from finding where a line ends, the proofs start from the parsed descripti
 - No chain of pointers from a function's environment leads to a stack frame that the function can outlive.
 - No such chain leads to a variable that the function doesn't need.
 - Each slot has its variable's size, or 8 bytes for a pointer.
+- A record that's by value is an environment of 8 bytes or fewer, no variable is stored in it, and no path takes its value for an address.
 - The plan can be built. A closure's creator has its environment, a record's maker has the values and pointers that go in it, and a record comes after those that it points to. Only constants are copied, and a cell holds no copies or pointers.
 
-src/consequences.stet proves from those rules alone that variables never overlap at their real sizes, that a function which captures a changing variable has a path to its owner's storage, that every record a function reaches is made by a function around it, and that neither an escaping function nor one inside it reaches the frame of a function around the escaping one. It also proves that all that a callee reaches is on the heap, in its caller's frame, or in a frame that its caller never outlives.
+src/consequences.stet proves from those rules alone that variables never overlap at their real sizes, that a function which captures a changing variable has a path to its owner's storage, which is never by value, that every record a function reaches is made by a function around it, and that neither an escaping function nor one inside it reaches the frame of a function around the escaping one. It also proves that all that a callee reaches is by value, on the heap, in its caller's frame, or in a frame that its caller never outlives.
 
 **Only tested:**
 - Reading the description. On random ones, which hide names, declare variables late and have several functions at the top, the parser is compared with a slow reader that shares no code with it. That includes which functions a `calls` may name.
@@ -170,6 +192,7 @@ src/consequences.stet proves from those rules alone that variables never overlap
 - That the planner's plans always pass the check, on random programs and on 30,720 small ones that cover each way to nest three functions in a fourth. Another 101,376 add each choice of one or two direct calls among the three.
 - The printed text. Random programs, with sizes and counts up to their limits, are run on a toy machine that has only the printed plan and the slow reader's result. The printed decisions and estimate are compared with the printed layouts and paths.
   - The machine makes the direct calls too, and checks that each hands over the very block that its callee was created with, even in a recursion.
+  - With `--by-value`, the machine copies an environment's word each time that it's stored or handed over. The text differs from that without the option only in the totals and the lines about those environments.
   - Siblings share just if they need the same variables. An environment has just the pointers that the rules give it, once each, with its callees' in order, and is never one pointer alone.
 - That the rules above ask enough. Plans are damaged at random, and the toy machine runs each one that still passes the check.
 - That a plan is cheap. The rules above are about safety, and would pass a plan that boxed every captured variable.
