@@ -133,7 +133,7 @@ Two kinds of record stay where they are, however small:
 - A cell, even if a function uses it as its environment.
 - An environment that a changing variable is *moved into*, even one of 0 bytes. By value, the variable's owner and each call of its users would have their own copy, and would miss each other's assignments.
 
-Sharing, bundling and boxing are decided as they are without the option, and don't weigh this saving. So a constant of one word may still be boxed, where copies by value would have been free. Records keep their names, order and offsets, and every other record stays where it was. examples/by_value/ has more plans.
+Sharing, bundling and boxing are decided as they are without the option, and don't weigh this saving. So a constant of one word may still be boxed, where copies by value would have cost less. Records keep their names, order and offsets, and every other record stays where it was. examples/by_value/ has more plans.
 
 ## How it decides
 
