@@ -2,7 +2,7 @@
 // callees need.
 import ./program {
   FunctionId, Program, Steps, VariableId, calls_directly, is_captured, is_inside, is_needed,
-  is_needed_within, is_outside_callee, inside_is_transitive, is_between, parent_of,
+  is_needed_within, is_outside_callee, is_between, parent_of,
 }
 
 // Each function's variables, in the order of their declarations.
