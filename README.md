@@ -162,28 +162,37 @@ Time and memory grow about in step with the input and the output. 300,000 functi
 
 ## What's proved, checked and tested
 
-Apart from finding where a line ends, the proofs start from the parsed description and end at the plan and its estimate, so reading statements and printing text are outside them. They're about calls that return, and don't show that the program never stops with a panic. They also trust the description, and don't know what a variable holds. If an `escapes`, an `assigns` or a `calls` is missing, the plan may be unsafe, with no warning.
+All the proofs share these gaps:
+- They start from the parsed description, and end at the plan and its estimate. Reading the options and statements, and printing the text, are only tested, apart from finding where a line ends.
+- They trust the description, and don't know what a variable holds. If an `escapes`, an `assigns` or a `calls` is missing, the plan may be unsafe, with no warning.
+- They know a record only by its name in the plan, such as `env1`, though each call of its maker builds a new one. That a function gets the one from the right call, as in a recursion, is only tested.
+- They don't show that every description gets a plan, since the program could stop with a panic.
 
 **Proved** for every input:
 - A line is cut at its first CR or LF, and exactly one line end is skipped after it. Counting the lines and dropping their comments are only tested.
-- The variables that a function is found to capture are exactly the outside ones that it, or a function inside it, reads or assigns.
-- A function does need each variable that it's found to need. That none is missed through its callees is only tested.
-- Packing gives each variable or pointer one slot, of the size that's asked for. A record's slots are aligned, lie inside it and never overlap.
+- The planner finds exactly the variables that each function captures: the outside ones that it, or a function inside it, reads or assigns.
+- The planner never takes a function to need a variable that it doesn't. That it finds all that a function needs through its callees is only tested.
+- Each variable or pointer that goes in a record gets one slot there. A record's slots are aligned, lie inside it and never overlap.
 - The estimate is exactly what the plan's records, paths and call counts add up to: each record's bytes, and all four totals. src/costs.stet defines them. A total beyond 2^127, which would take billions of slots, would stop the program and not wrap.
-- `--by-value` passes by value just the environments of 8 bytes or fewer that no variable is moved into, and changes nothing else in the plan. It raises no total, and leaves the extra loads the same. Without it, no record is by value. src/savings.stet defines the comparison.
+- With `--by-value`, a record is by value exactly if it has 8 bytes or fewer, isn't a cell, and has no variable moved into it. The option changes nothing else in the plan, raises no total, and leaves the extra loads the same. Without it, no record is by value. src/savings.stet defines the comparison.
 
 **Checked on every run,** before anything is printed. The check is proved to pass only plans that keep these rules, which src/guarantees.stet defines, and it's proved that only such a plan is given to the printer. A plan that failed it would be a bug, and would stop the program. In these rules, an environment's value counts as a pointer to it.
 - Every outside variable that a function captures has exactly one path, which leads to it.
 - Every direct call hands over the record that its callee uses, or nothing if that has none.
+- The function that declares a variable, its *owner*, has the right path to it. Either the variable is a local, and records hold only copies of it, or it's stored once, in a record that its owner makes. A variable that nothing captures is a local.
 - Every path to a changing variable ends at the storage that its owner uses.
-- The owner's own path is right for every variable. It's either a local, of which records hold only copies, or is stored once, in a record that its owner makes. A variable that nothing captures is a local.
 - No chain of pointers from a function's environment leads to a stack frame that the function can outlive.
 - No such chain leads to a variable that the function doesn't need.
 - Each slot has its variable's size, or 8 bytes for a pointer.
 - A record that's by value is an environment of 8 bytes or fewer, no variable is stored in it, and no path takes its value for an address.
 - The plan can be built. A closure's creator has its environment, a record's maker has the values and pointers that go in it, and a record comes after those that it points to. Only constants are copied, and a cell holds no copies or pointers.
 
-src/consequences.stet proves from those rules alone that variables never overlap at their real sizes, that a function which captures a changing variable has a path to its owner's storage, which is never by value, that every record a function reaches is made by a function around it, and that neither an escaping function nor one inside it reaches the frame of a function around the escaping one. It also proves that all that a callee reaches is by value, on the heap, in its caller's frame, or in a frame that its caller never outlives.
+From those rules alone, src/consequences.stet proves that:
+- Variables in a record never overlap, at their real sizes.
+- A function that captures a changing variable has a path to its owner's storage, which is never by value.
+- Every record that a function reaches from its environment is made by a function around it.
+- Neither an escaping function nor one inside it reaches the frame of a function around the escaping one.
+- All that a callee reaches from its environment is by value, on the heap, in its caller's frame, or in a frame that its caller never outlives.
 
 **Only tested:**
 - Reading the description. On random ones, which hide names, declare variables late and have several functions at the top, the parser is compared with a slow reader that shares no code with it. That includes which functions a `calls` may name.
@@ -198,7 +207,9 @@ src/consequences.stet proves from those rules alone that variables never overlap
 - That a plan is cheap. The rules above are about safety, and would pass a plan that boxed every captured variable.
   - Only the last word of a record is padded, and a record is on the heap only if an escaping function can reach it.
   - No other way to copy or box the same bundles costs less, by trying them all on small programs.
-  - No other way for children to share with their parents takes fewer heap allocations, by trying them all on small programs, and the order of the functions changes no total. One case is left out: if functions with different needs use the same constant, a change in sharing can change whether it's boxed. With direct calls, that goes for any functions that can't share. A sharing that changes the bundles, or keeps another helper off the heap, is left out too.
+  - No other way for children to share with their parents takes fewer heap allocations, by trying them all on small programs, and the order of the functions changes no total. That comparison leaves out:
+    - A constant that's used by functions that can't share, since a change in sharing can change whether it's boxed.
+    - A sharing that changes the bundles, or keeps another helper off the heap.
 - Which children have to keep apart, which variables are bundled and the order of the records, on examples.
 
 A plan isn't always the cheapest there is. Another bundling or sharing may take fewer bytes, and in the cases that are left out above, fewer allocations.
