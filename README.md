@@ -172,7 +172,7 @@ All the proofs share these gaps:
 - A line is cut at its first CR or LF, and exactly one line end is skipped after it. Counting the lines and dropping their comments are only tested.
 - The planner finds exactly the variables that each function captures: the outside ones that it, or a function inside it, reads or assigns.
 - The planner never takes a function to need a variable that it doesn't. That it finds all that a function needs through its callees is only tested.
-- Each variable or pointer that goes in a record gets one slot there. A record's slots are aligned, lie inside it and never overlap.
+- Packing a record drops none of its variables or pointers, and adds none. A record's slots are aligned, lie inside it and never overlap.
 - The estimate is exactly what the plan's records, paths and call counts add up to: each record's bytes, and all four totals. src/costs.stet defines them. A total beyond 2^127, which would take billions of slots, would stop the program and not wrap.
 - With `--by-value`, a record is by value exactly if it has 8 bytes or fewer, isn't a cell, and has no variable moved into it. The option changes nothing else in the plan, raises no total, and leaves the extra loads the same. Without it, no record is by value. src/savings.stet defines the comparison.
 
