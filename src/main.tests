@@ -282,6 +282,28 @@ test "--by-value takes no argument" with scenarios {
   })
 }
 
+const order: Str = embed "../examples/order.txt"
+const order_plan: Str = embed "../examples/order.plan"
+
+test "a function that uses an environment in place of a lone pointer can be its first user"
+    with scenarios {
+  expect_plan(order, order_plan)
+}
+
+const value_order: Str = embed "../examples/by_value/order.txt"
+const value_order_plan: Str = embed "../examples/by_value/order.plan"
+
+test "environments' values are in the order of their first users too" with scenarios {
+  expect_plan(value_order, value_order_plan, "--by-value")
+}
+
+const order_early: Str = embed "../examples/order_early.txt"
+const order_early_plan: Str = embed "../examples/order_early.plan"
+
+test "a helper that's written before its callers is its environment's first user" with scenarios {
+  expect_plan(order_early, order_early_plan)
+}
+
 test "a reader that goes away ends the tool with 141" with scenarios {
   with_tool(() => {
     process = start_command("server.txt")
