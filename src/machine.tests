@@ -322,7 +322,7 @@ pub fn check_summaries(model: Model, report: Str) {
   }
 }
 
-// Checks who shares each record, and what it points to, against the rules in README.md.
+// Checks who shares each record, what it points to and its place, against the rules in README.md.
 pub fn check_layouts(model: Model, report: Str) {
   (printed, needs) = (read_report(report), model.needs())
   for name, function in printed.functions {
@@ -336,6 +336,29 @@ pub fn check_layouts(model: Model, report: Str) {
   for name, _ in printed.records {
     if name.starts_with("env") { check_pointers(model, printed, name) }
   }
+
+  check_order(printed)
+}
+
+fn check_order(printed: Printed) {
+  cells = printed.records.keys().filter(name => name.starts_with("cell"))
+  used = Set.of(printed.functions.values().filter_map(function => function.environment))
+  by_first_user = used.keys().filter(name => name.starts_with("env"))
+  var environments = List<Text>()
+  for name in by_first_user { add_after_targets(printed, by_first_user, name, edit environments) }
+  expect printed.records.keys() == cells + environments
+  expect environments == List.filled_by(environments.size, at => "env{at + 1}")
+}
+
+fn add_after_targets(printed: Printed, by_first_user: [Text], name: Text, edit order: List<Text>) {
+  if order.has(name) { return }
+  for target in by_first_user {
+    if printed.records[name].slots.any(slot => slot.name == target) {
+      add_after_targets(printed, by_first_user, target, edit order)
+    }
+  }
+
+  order.push(name)
 }
 
 fn check_pointers(model: Model, printed: Printed, environment: Text) {

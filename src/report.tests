@@ -2,7 +2,7 @@ import ./machine
 import ./model { number, read_model }
 import ./parse { parse }
 import ./planner { make_plan }
-import ./samples { random_description, with_small_sizes }
+import ./samples { random_description, random_helpers, with_small_sizes }
 
 fn run_random_program(seed: u32, load_cost: u32, has_calls: Bool = false) -> Text {
   run_program(random_description(seed, has_calls), seed, load_cost, by_value: false)
@@ -25,6 +25,15 @@ fn print_plan(description: Str, load_cost: u32, by_value: Bool) -> Text {
 
 test "a program that follows the printed plan does what it means" (seed: u32, load_cost: u32) {
   _ = run_random_program(seed, load_cost, has_calls: each(false, true))
+}
+
+test "helpers that mostly call get the documented pointers, in the documented order" {
+  set_time_limit(120s)
+  for seed in 0..1000 {
+    description = random_helpers(u32(seed))
+    report = print_plan(description, u32([0, 4, 100][seed % 3]), by_value: seed % 2 == 0)
+    machine.check_layouts(read_model(description), report)
+  }
 }
 
 test "the programs that are run meet every kind of decision" {

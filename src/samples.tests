@@ -202,3 +202,40 @@ fn Writer.nest(edit self, count: Int, is_reversed: Bool) -> Text {
   if is_reversed { siblings.reverse() }
   siblings.join("")
 }
+
+// Makes up a dozen functions over a few variables. Many of them do nothing but call, so there are
+// plenty of pointers between environments, and of lone ones.
+pub fn random_helpers(seed: u32) -> Text {
+  var writer = Writer { rng: random.new(seed), is_extreme: false }
+  var body = ""
+  for name in ["x", "y", "z"] { body.add("var {name} {writer.pick(sizes, [])};") }
+  body.add(writer.helpers(count: 12))
+  description = "fn top calls 6 \{; {body} }".replace(";", "\n")
+  meant = read_model(description)
+  calls = random_calls(meant, 0.9, edit writer.rng)
+  var text = ""
+  for line in description.lines() {
+    text.add("{line}\n")
+    ["fn", name, ..] = line.words().list() else continue
+    if meant.functions[name].uses.is_empty() or writer.rng.chance(0.2) { text.add(calls[name]) }
+  }
+
+  text
+}
+
+const helper_uses: List<Text> = ["reads x", "reads y", "reads z", "assigns z", "reads x y"]
+
+fn Writer.helpers(edit self, count: Int) -> Text {
+  var text = "", left = count
+  while left > 0 {
+    inside = if @rng.chance(0.5) { 0 } else { @rng.below(left) }
+    left -= inside + 1
+    name = @new_name("f")
+    calls = @pick(nest_counts, [])
+    escapes = if @rng.chance(0.2) { "escapes" } else { "" }
+    used = if @rng.chance(0.5) { "" } else { helper_uses[@rng.below(helper_uses.size)] }
+    text.add("fn {name} calls {calls} {escapes} \{; {used}; {@helpers(inside)} };")
+  }
+
+  text
+}
