@@ -345,7 +345,10 @@ fn check_order(printed: Printed) {
   used = Set.of(printed.functions.values().filter_map(function => function.environment))
   by_first_user = used.keys().filter(name => name.starts_with("env"))
   var environments = List<Text>()
-  for name in by_first_user { add_after_targets(printed, by_first_user, name, edit environments) }
+  for name in by_first_user {
+    add_after_targets(printed, by_first_user, name, edit environments)
+  }
+
   expect printed.records.keys() == cells + environments
   expect environments == List.filled_by(environments.size, at => "env{at + 1}")
 }

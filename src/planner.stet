@@ -5,6 +5,7 @@ import ./groups { find_groups }
 import ./guarantees { is_safe }
 import ./layout { Layout, pack, word_size }
 import ./needs { find_needs }
+import ./order { order_environments }
 import ./placement { Placements, place_bundles }
 import ./plan { Access, Call, Closure, Content, Handover, Location, Plan, Record, RecordId, Region }
 import ./program { FunctionId, Program, VariableId }
@@ -110,16 +111,17 @@ fn assemble(
     }
   }
 
-  var environments = SideTable<EnvironmentId, RecordId>()
-  for id: EnvironmentId, environment in sharing.environments {
+  var environments = SideTable<EnvironmentId, RecordId>.filled(sharing.environments, RecordId(0))
+  for id in order_environments(sharing) {
     if bundles.only[id] is some(bundle) and cells[bundle] is some(cell) {
-      environments.push(cell)
+      environments[id] = cell
       continue
     }
 
+    environment = sharing.environments[id]
     var contents = environment_contents(program, bundles, cells, bundles.by_environment[id])
     add_pointers(edit contents, environment.links.map(link => environments[link]))
-    environments.push(RecordId(records.size))
+    environments[id] = RecordId(records.size)
     records.push(Record {
       kind: :environment,
       maker: environment.maker,
