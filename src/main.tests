@@ -304,6 +304,13 @@ test "a helper that's written before its callers is its environment's first user
   expect_plan(order_early, order_early_plan)
 }
 
+const ring: Str = embed "../examples/ring.txt"
+const ring_plan: Str = embed "../examples/ring.plan"
+
+test "a ring of helpers shares one environment, which points to their leaves'" with scenarios {
+  expect_plan(ring, ring_plan)
+}
+
 test "a reader that goes away ends the tool with 141" with scenarios {
   with_tool(() => {
     process = start_command("server.txt")
