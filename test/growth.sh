@@ -7,17 +7,21 @@ if ! /usr/bin/time -f %M true 2> /dev/null; then
   exit 0
 fi
 
-# Plans the file `in` within this many megabytes. Each takes a few seconds at most, so the limit on
-# CPU time leaves room for a slow machine.
-expect_within() {
+# Plans the file `in`, under this name. Each takes a few seconds at most, so the limit on CPU time
+# leaves room for a slow machine.
+plan() {
+  name=$1
   (ulimit -t 20; /usr/bin/time -o peak -f %M "$PROGRAM" in > out) \
-    || { echo "$1: no plan within 20 seconds"; exit 1; }
+    || { echo "$name: no plan within 20 seconds"; exit 1; }
+}
+
+expect_megabytes() {
   used=$(($(cat peak) / 1000))
-  [ "$used" -le "$2" ] || { echo "$1: took $used MB, which is over $2"; exit 1; }
+  [ "$used" -le "$1" ] || { echo "$name: took $used MB, which is over $1"; exit 1; }
 }
 
 expect_line() {
-  grep -qxF "  $1" out || { echo "expected '$1'"; tail -n 4 out; exit 1; }
+  grep -qxF "  $1" out || { echo "$name: expected '$1'"; tail -n 4 out; exit 1; }
 }
 
 # Writes the file `in`, by an awk program that may call these functions. `below` draws the same
@@ -50,7 +54,8 @@ describe 'BEGIN {
   }
   print "}"
 }'
-expect_within module 500
+plan module
+expect_megabytes 500
 
 # The helpers share one environment, from which each loads the pointer for its leaf.
 describe 'BEGIN {
@@ -61,5 +66,59 @@ describe 'BEGIN {
   }
   print "}"
 }'
-expect_within ring 300
+plan ring
+expect_megabytes 300
 expect_line "extra loads: 100000"
+
+# Draws a pattern of three functions by the seed $1, and repeats it $2 times. Each function may use
+# a variable, have a child, and call a leaf or functions of the pattern, in any repeat that's in
+# reach. A last function may call one from every repeat.
+describe_pattern() {
+  describe 'function draw_body(text, j) {
+    text = use[1 + below(6)]
+    for (j = below(3); j > 0; j--) {
+      text = text "\ncalls " (below(3) ? "f" below(3) "_" : "leaf") repeat[1 + below(6)]
+    }
+    return text
+  }
+  function draw_head(name) {
+    return "fn " name "_THIS calls " below(4) (below(3) ? "" : " escapes") " {\n"
+  }
+  BEGIN {
+    state = '"$1"' * 7919; n = '"$2"'
+    split("reads v0,reads v1,assigns v2,reads v0 v1,,", use, ",")
+    split("THIS,THIS,PREVIOUS,NEXT,HALF,1", repeat, ",")
+    for (f = 0; f < 3; f++) {
+      pattern = pattern draw_head("f" f)
+      pattern = pattern draw_body() "\n"
+      if (below(3) == 0) {
+        pattern = pattern draw_head("child" f)
+        pattern = pattern draw_body() "\n}\n"
+      }
+      pattern = pattern "}\n"
+    }
+    called_by_last = below(4)
+
+    top(17)
+    for (i = 1; i <= n; i++) leaf(i)
+    for (i = 1; i <= n; i++) {
+      text = pattern
+      gsub("THIS", i, text)
+      gsub("PREVIOUS", i > 1 ? i - 1 : 1, text)
+      gsub("NEXT", i % n + 1, text)
+      gsub("HALF", int((i + 1) / 2), text)
+      print text
+    }
+    print "fn last {"
+    for (i = 1; i <= n && called_by_last < 3; i++) print "calls f" called_by_last "_" i
+    print "}\n}"
+  }'
+}
+
+# Memory has to be in step with the input and the output. At this size, even one byte for each pair
+# of repeats is far too much.
+for seed in $(seq 40); do
+  describe_pattern "$seed" 25000
+  plan "pattern $seed"
+  expect_megabytes $((20 + 5 * $(cat in out | wc -c) / 1000000))
+done
