@@ -3,7 +3,7 @@ import ./costs {
   allocations_of, cost_each, heap_bytes_of, goes_through, hands_over, is_loaded, is_used, loads_by,
   loads_of, slot_count, stack_bytes_of, times_built,
 }
-import ./guarantees { has_one_path_each, is_safe }
+import ./guarantees { has_one_path_each, has_right_calls, has_right_paths, is_safe }
 import ./layout { heap_header_size }
 import ./plan { Plan, Record }
 import ./program { FunctionId, Program, VariableId }
@@ -68,29 +68,42 @@ fn count_loads(program: Program, plan: Plan) -> i128 {
   for at, function in program.functions {
     invariant loads == range_list(0, at).sum(each => loads_by(program, plan, each))
 
-    count = loaded[at].count(is_set => is_set)
-    prove count
-      == range_list(0, slot_count(plan, at)).count(slot => is_loaded(program, plan, at, slot))
-    loads += i128(count) * function.calls
+    loads += i128(count_loaded(program, plan, FunctionId(at), loaded[at])) * function.calls
   }
 
   loads
 }
 
-// Returns a flag for each slot of each function's environment, which says if the function loads it.
-fn find_loaded(program: Program, plan: Plan) -> List<List<Bool>> {
+fn count_loaded(program: Program, plan: Plan, function: FunctionId, take slots: List<Int>) -> Size {
+  proved require has_right_paths(program, plan, function), has_right_calls(program, plan, function)
+  proved require every slot: Int {
+    slots.has(slot) == is_loaded(program, plan, Int(function), slot)
+  }
+
+  claim result == range_list(0, slot_count(plan, Int(function)))
+    .count(slot => is_loaded(program, plan, Int(function), slot))
+
+  slots.sort()
+  slots.dedup()
+  proof loaded_slots_exist(program, plan, function)
+  proof rising_slots_count_once(slots, slot_count(plan, Int(function)))
+  slots.size
+}
+
+// Lists the slots of its environment that each function loads, perhaps more than once. A flag for
+// each slot would take far more, since an environment can have many slots and many users.
+fn find_loaded(program: Program, plan: Plan) -> List<List<Int>> {
   proved require is_safe(program, plan)
   claim result.size == plan.closures.items.size
-  claim every function, flags in result {
-    flags.size == slot_count(plan, function)
-      and every slot, flag in flags { flag == is_loaded(program, plan, function, slot) }
+  claim every function, slots in result {
+    every slot: Int { slots.has(slot) == is_loaded(program, plan, function, slot) }
   }
 
   var loaded = List.filled_by(plan.closures.items.size, function => find_handed(plan, function))
   for done in 0..program.variables.size {
-    invariant every function, flags in loaded {
-      flags.size == slot_count(plan, function) and every slot, flag in flags {
-        flag
+    invariant every function, slots in loaded {
+      every slot: Int {
+        slots.has(slot)
           == (hands_over(plan, function, slot)
             or any access in plan.closures.items[function].accesses {
               Int(access.variable) < done
@@ -100,51 +113,49 @@ fn find_loaded(program: Program, plan: Plan) -> List<List<Bool>> {
       }
     }
 
-    mark_loads(program, plan, VariableId(done), edit loaded)
+    add_loads(program, plan, VariableId(done), edit loaded)
   }
 
   loaded
 }
 
-// Returns a flag for each slot of a function's environment, which says if a callee is handed it.
-fn find_handed(plan: Plan, function: Int) -> List<Bool> {
-  claim result.size == slot_count(plan, function)
-  claim every slot, flag in result { flag == hands_over(plan, function, slot) }
+// Lists the slots of a function's environment that it hands to its callees.
+fn find_handed(plan: Plan, function: Int) -> List<Int> {
+  claim every slot: Int { result.has(slot) == hands_over(plan, function, slot) }
 
-  closure = plan.closures.items[function]
-  environment = closure.environment else return []
-  var flags = List.filled(environment.layout.slots.size, false)
-  for call in closure.calls {
-    if call.handover is :loaded(pointer) { flags[pointer] = true }
+  var slots = List<Int>()
+  for call in plan.closures.items[function].calls {
+    if call.handover is :loaded(pointer) { slots.push(pointer) }
   }
 
-  flags
+  slots
 }
 
-// Sets the flag of each pointer through which a function reads or assigns this variable.
-fn mark_loads(program: Program, plan: Plan, id: VariableId, edit loaded: [List<Bool>]) {
+// Adds each pointer through which a function reads or assigns this variable.
+fn add_loads(program: Program, plan: Plan, id: VariableId, edit loaded: [List<Int>]) {
   require loaded.size == plan.closures.items.size
   proved require every function: FunctionId {
     if Int(function) < loaded.size { has_one_path_each(plan, function) }
   }
 
-  claim every function, flags in loaded {
-    flags.size == (old loaded)[function].size and every slot, flag in flags {
-      flag
-        == ((old loaded)[function][slot] or any access in plan.closures.items[function].accesses {
-          access.variable == id
-            and goes_through(access, slot)
-            and is_used(program, function, access)
-        })
+  claim every function, slots in loaded {
+    every slot: Int {
+      slots.has(slot)
+        == ((old loaded)[function].has(slot)
+          or any access in plan.closures.items[function].accesses {
+            access.variable == id
+              and goes_through(access, slot)
+              and is_used(program, function, access)
+          })
     }
   }
 
   variable = program.variables[id]
   for at, user in variable.users {
-    invariant every function, flags in loaded {
-      flags.size == (old loaded)[function].size and every slot, flag in flags {
-        flag
-          == ((old loaded)[function][slot]
+    invariant every function, slots in loaded {
+      every slot: Int {
+        slots.has(slot)
+          == ((old loaded)[function].has(slot)
             or (Int(variable.owner) != function
               and variable.users[..at].any(each => Int(each) == function)
               and any access in plan.closures.items[function].accesses {
@@ -155,6 +166,28 @@ fn mark_loads(program: Program, plan: Plan, id: VariableId, edit loaded: [List<B
 
     if user == variable.owner { continue }
     access = plan.closures[user].access_to(id) else panic("a function has a path to what it uses")
-    if access.via is some(pointer) { loaded[Int(user)][pointer] = true }
+    if access.via is some(pointer) { loaded[Int(user)].push(pointer) }
+  }
+}
+
+proof fn rising_slots_count_once(slots: [Int], limit: Int) {
+  require every later in 0..slots.size {
+    every earlier in 0..later { slots[earlier] < slots[later] }
+  }
+
+  require every slot in slots { 0 <= slot < limit }
+  decreases slots.size
+  claim slots.size == range_list(0, limit).count(slot => slots.has(slot))
+
+  last = slots.last() else return
+  before = slots[..slots.size - 1]
+  rising_slots_count_once(before, limit)
+  count_differs_at(range_list(0, limit), last, slot => slots.has(slot), slot => before.has(slot))
+}
+
+proof fn loaded_slots_exist(program: Program, plan: Plan, function: FunctionId) {
+  require has_right_paths(program, plan, function), has_right_calls(program, plan, function)
+  claim every slot: Int {
+    if is_loaded(program, plan, Int(function), slot) { 0 <= slot < slot_count(plan, Int(function)) }
   }
 }
