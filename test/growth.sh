@@ -82,12 +82,12 @@ describe_pattern() {
     return text
   }
   function draw_head(name) {
-    return "fn " name "_THIS calls " below(4) (below(3) ? "" : " escapes") " {\n"
+    return "fn " name "_@this@ calls " below(4) (below(3) ? "" : " escapes") " {\n"
   }
   BEGIN {
     state = '"$1"' * 7919; n = '"$2"'
     split("reads v0,reads v1,assigns v2,reads v0 v1,,", use, ",")
-    split("THIS,THIS,PREVIOUS,NEXT,HALF,1", repeat, ",")
+    split("@this@,@this@,@previous@,@next@,@half@,1", repeat, ",")
     for (f = 0; f < 3; f++) {
       pattern = pattern draw_head("f" f)
       pattern = pattern draw_body() "\n"
@@ -97,17 +97,17 @@ describe_pattern() {
       }
       pattern = pattern "}\n"
     }
+    pieces = split(pattern, piece, "@")
     called_by_last = below(4)
 
     top(17)
     for (i = 1; i <= n; i++) leaf(i)
     for (i = 1; i <= n; i++) {
-      text = pattern
-      gsub("THIS", i, text)
-      gsub("PREVIOUS", i > 1 ? i - 1 : 1, text)
-      gsub("NEXT", i % n + 1, text)
-      gsub("HALF", int((i + 1) / 2), text)
-      print text
+      number["this"] = i
+      number["previous"] = i > 1 ? i - 1 : 1
+      number["next"] = i % n + 1
+      number["half"] = int((i + 1) / 2)
+      for (at = 1; at <= pieces; at++) printf "%s", at % 2 ? piece[at] : number[piece[at]]
     }
     print "fn last {"
     for (i = 1; i <= n && called_by_last < 3; i++) print "calls f" called_by_last "_" i
