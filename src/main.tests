@@ -311,6 +311,13 @@ test "a ring of helpers shares one environment, which points to their leaves'" w
   expect_plan(ring, ring_plan)
 }
 
+const ladder: Str = embed "../examples/ladder.txt"
+const ladder_plan: Str = embed "../examples/ladder.plan"
+
+test "an environment points to each callee's, even if another already leads there" with scenarios {
+  expect_plan(ladder, ladder_plan)
+}
+
 test "a reader that goes away ends the tool with 141" with scenarios {
   with_tool(() => {
     process = start_command("server.txt")
