@@ -56,3 +56,27 @@ describe 'BEGIN {
 plan ladder
 expect_megabytes 200
 expect_line "extra loads: 199790"
+
+# Nor does it matter how many such helpers each one calls, how far away they are, whether they form
+# cycles, which order they're written in, or whether a child makes the calls.
+for seed in $(seq 16); do
+  describe 'BEGIN {
+    state = '"$seed"' * 7919; n = 10000
+    split("1 9999 7919", steps); step = steps[1 + below(3)]
+    calls = 2 + below(20); back = 10 ^ (1 + below(3)); ahead = below(2) * below(4)
+    has_child = below(2)
+    top(n)
+    for (at = 0; at < n; at++) {
+      i = at * step % n
+      print "fn h" i " {\nreads v" i (has_child ? "\nfn child" i " {" : "")
+      for (j = 0; j < calls; j++) {
+        callee = i + ahead - below(back)
+        if (0 <= callee && callee < n) print "calls h" callee
+      }
+      print has_child ? "}\n}" : "}"
+    }
+    print "}"
+  }'
+  plan "helpers $seed"
+  expect_megabytes 200
+done
