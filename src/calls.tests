@@ -19,3 +19,10 @@ test "only an outermost callee of each class is kept" {
   expect outside_calls(nest, id => Int(id) % 2) == ["f late", "g f", "g late", "h f", "h late"]
   expect outside_calls(nest, _ => none).is_empty()
 }
+
+test "a call pairs its callee with just the sibling that it comes from" {
+  program = parse_lines(nest)
+  expect find_sibling_calls(program).map(call => {
+    "{program.functions[call.function].name} {program.functions[call.callee].name}"
+  }) == ["f late"]
+}

@@ -1,8 +1,8 @@
 // Finds the variables that each function needs: those that it captures, and all that its outside
 // callees need.
 import ./program {
-  FunctionId, Program, Steps, VariableId, calls_directly, is_captured, is_inside, is_needed,
-  is_needed_within, is_outside_callee, is_between, parent_of,
+  FunctionId, Program, VariableId, calls_directly, is_captured, is_inside, is_needed, is_between,
+  outside_callee_passes_it, parent_of,
 }
 
 // Each function's variables, in the order of their declarations.
@@ -150,34 +150,12 @@ proof fn callers_pass_it_outward(
   }
 }
 
-proof fn outside_callee_passes_it(
-  program: Program,
-  id: VariableId,
-  function: FunctionId,
-  callee: FunctionId,
-) {
-  require is_outside_callee(program, function, callee), is_needed(program, callee, id)
-  claim is_needed(program, function, id)
-
-  prove every chain: Steps {
-    if is_needed_within(program, callee, id, chain.count) { is_needed(program, function, id) }
-  } by {
-    prove is_needed_within(program, callee, id, max(chain.count, 0))
-    chain_shows_need(program, function, id, Steps { count: max(chain.count, 0) + 1 })
-  }
-}
-
 pub proof fn captures_are_needed(program: Program) {
   claim every function: FunctionId {
     every id: VariableId {
       if is_captured(program, function, id) { is_needed(program, function, id) }
     }
   }
-}
-
-proof fn chain_shows_need(program: Program, function: FunctionId, id: VariableId, chain: Steps) {
-  require is_needed_within(program, function, id, chain.count)
-  claim is_needed(program, function, id)
 }
 
 proof fn inside_is_between(

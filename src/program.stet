@@ -111,3 +111,25 @@ pub proof fn inside_is_transitive(program: Program, inner: FunctionId, middle: F
 
   if parent_of(program, inner) is some(parent) { inside_is_transitive(program, parent, middle) }
 }
+
+pub proof fn outside_callee_passes_it(
+  program: Program,
+  id: VariableId,
+  function: FunctionId,
+  callee: FunctionId,
+) {
+  require is_outside_callee(program, function, callee), is_needed(program, callee, id)
+  claim is_needed(program, function, id)
+
+  prove every chain: Steps {
+    if is_needed_within(program, callee, id, chain.count) { is_needed(program, function, id) }
+  } by {
+    prove is_needed_within(program, callee, id, max(chain.count, 0))
+    chain_shows_need(program, function, id, Steps { count: max(chain.count, 0) + 1 })
+  }
+}
+
+proof fn chain_shows_need(program: Program, function: FunctionId, id: VariableId, chain: Steps) {
+  require is_needed_within(program, function, id, chain.count)
+  claim is_needed(program, function, id)
+}
