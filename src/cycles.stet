@@ -25,7 +25,7 @@ pub spec fn are_led_rightly(program: Program, cycles: Cycles) -> Bool {
 pub fn find_cycles(program: Program) -> Cycles {
   claim are_led_rightly(program, result)
 
-  calls = find_sibling_calls(program)
+  var calls = find_sibling_calls(program)
   edges = calls.map(call => (Int(call.function), Int(call.callee)))
   callees = Graph.from_edges(program.functions.size, edges) else panic("the calls fit a graph")
   components = callees.strongly_connected_components()
@@ -34,6 +34,7 @@ pub fn find_cycles(program: Program) -> Cycles {
   }
 
   // The check of a plan relies on the cycles, and the library's search for them isn't proved.
+  calls.retain(call => leaders[call.function] == leaders[call.callee])
   proof outside_callees_pass_on(program)
   if not spreads_from_leaders(program, leaders, calls, :to_callers)
       or not spreads_from_leaders(program, leaders, calls, :to_callees) {

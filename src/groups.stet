@@ -2,7 +2,8 @@
 // and those inside it that could share it too.
 import ./calls { find_outside_calls }
 import ./needs { Needs }
-import ./program { FunctionId, Program, VariableId }
+import ./program { FunctionId, Program }
+import ./variable_set { Word }
 
 pub type GroupId = index of Groups.all
 
@@ -46,13 +47,14 @@ pub fn find_groups(program: Program, needs: Needs) -> Groups {
 
 fn group_siblings(program: Program, needs: Needs) -> Groups {
   var groups = Groups { all: [], by_function: SideTable.filled(program.functions, none) }
-  var ids = Map<(FunctionId, List<VariableId>), GroupId>()
+  var ids = Map<(FunctionId, List<Word>), GroupId>()
   for id: FunctionId, function in program.functions {
-    if needs[id].is_empty() { continue }
+    needed = needs.of(id).words
+    if needed.is_empty() { continue }
     maker = function.parent else panic("a function at the top needs nothing")
-    group = ids.get_or_insert((maker, needs[id]), GroupId(groups.all.size))
+    group = ids.get_or_insert((maker, needed), GroupId(groups.all.size))
     if Int(group) == groups.all.size {
-      outer = if needs[maker] == needs[id] { groups.by_function[maker] } else { none }
+      outer = if needs.of(maker).words == needed { groups.by_function[maker] } else { none }
       family = outer.map(each => groups.all[each].family) else group
       groups.all.push(Group { maker, outer, family })
     }

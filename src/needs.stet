@@ -1,17 +1,23 @@
 // Finds the variables that each function needs: those that it captures, and all that its outside
 // callees need.
+import ./cycles { Cycles, are_led_rightly, find_cycles }
 import ./program {
   FunctionId, Program, VariableId, calls_directly, is_captured, is_inside, is_needed, is_between,
   outside_callee_passes_it, parent_of,
 }
+import ./variable_set { VariableSet, Word, block_size }
 
-// Each function's variables, in the order of their declarations.
-pub type Needs = SideTable<FunctionId, List<VariableId>>
+// Only a cycle's leader has a set, which serves for all of it.
+pub type Needs { cycles: Cycles, sets: SideTable<FunctionId, VariableSet> }
+
+pub fn Needs.of(self, function: FunctionId) -> read VariableSet { @sets[@cycles.leaders[function]] }
 
 pub spec fn are_all_needed(program: Program, needs: Needs) -> Bool {
-  every function: FunctionId {
-    if needs.get(function) is some(needed) {
-      every id in needed { is_needed(program, function, id) }
+  are_led_rightly(program, needs.cycles) and every function: FunctionId {
+    every id: VariableId {
+      if needs.sets.get(function) is some(needed) and needed.has(id) {
+        is_needed(program, function, id)
+      }
     }
   }
 }
@@ -19,82 +25,117 @@ pub spec fn are_all_needed(program: Program, needs: Needs) -> Bool {
 pub fn find_needs(program: Program) -> Needs {
   claim are_all_needed(program, result)
 
-  callers = find_callers(program)
-  var needs = Needs.filled(program.functions, [])
-  for id: VariableId, _ in program.variables { add_variable(program, callers, id, edit needs) }
+  var needs = Needs {
+    cycles: find_cycles(program),
+    sets: SideTable.filled(program.functions, VariableSet()),
+  }
+
+  callers = find_callers(program, needs.cycles)
+  for start in 0..program.variables.size by block_size {
+    add_block(program, callers, start, edit needs)
+  }
 
   needs
 }
 
-type Callers = SideTable<FunctionId, List<FunctionId>>
+// `scope` is the callee's parent.
+type Caller { function: FunctionId, scope: FunctionId }
 
-fn find_callers(program: Program) -> Callers {
+// A leader has the callers of its whole cycle, apart from those in it.
+type Callers = SideTable<FunctionId, List<Caller>>
+
+fn find_callers(program: Program, cycles: Cycles) -> Callers {
+  proved require are_led_rightly(program, cycles)
   claim are_all_callers(program, result)
 
   var callers = Callers.filled(program.functions, [])
-  for id: FunctionId, function in program.functions {
-    for callee in function.callees { callers[callee].push(id) }
+  for function: FunctionId, _ in program.functions {
+    for callee in function.callees {
+      scope = callee.parent else continue  // A function at the top needs nothing.
+      prove every id: VariableId {
+        if is_needed(program, callee, id) { is_needed_outward(program, id, function, scope) }
+      } by {
+        callers_pass_it_outward(program, id, function, callee, scope)
+      }
+
+      leader = cycles.leaders[callee]
+      if cycles.leaders[function] != leader { callers[leader].push(Caller { function, scope }) }
+    }
   }
 
   callers
 }
 
-// A variable is followed back from its users, so it passes along each call at most once, whatever
-// the order of the functions.
-fn add_variable(program: Program, callers: Callers, id: VariableId, edit needs: Needs) {
+// A leader that has yet to pass its needs on.
+type Turn { scope: FunctionId, rank: u32, leader: FunctionId }
+
+// Outside callees go first, so a leader has all of a block that it needs when its turn comes.
+fn goes_before(a: Turn, b: Turn) -> Bool { (a.scope, a.rank) < (b.scope, b.rank) }
+
+// A block of variables is followed back from its users. It passes along each call at most once,
+// whatever the order of the functions.
+fn add_block(program: Program, callers: Callers, start: Size, edit needs: Needs) {
   proved require are_all_callers(program, callers), are_all_needed(program, needs)
   claim are_all_needed(program, needs)
 
-  variable = program.variables[id]
-  var pending = List<FunctionId>()
-  for user in variable.users {
-    proof users_pass_it_outward(program, id, user, variable.owner)
-    add_outward(program, id, user, variable.owner, edit needs, edit pending)
+  var pending = Heap<Turn>()
+  for at in start..min(start + block_size, program.variables.size) {
+    (id, variable) = (VariableId(at), program.variables[at])
+    for user in variable.users {
+      proof users_pass_it_outward(program, id, user, variable.owner)
+      add_outward(program, callers, Word.of(id), user, variable.owner, edit needs, edit pending)
+    }
   }
 
-  while pending.pop() is some(callee) {
-    invariant are_all_needed(program, needs) and all_need(program, pending, id)
-
-    parent = callee.parent else panic("a function at the top needs nothing")
-    for caller in callers[callee] {
-      proof callers_pass_it_outward(program, id, caller, callee, parent)
-      add_outward(program, id, caller, parent, edit needs, edit pending)
+  while pending.pop(goes_before) is some(turn) {
+    word = needs.sets[turn.leader].last_word() else panic("it has a turn for what it needs")
+    for caller in callers[turn.leader] {
+      add_outward(program, callers, word, caller.function, caller.scope, edit needs, edit pending)
     }
   }
 }
 
-// Adds a variable to the needs of each function from `inner` out to just inside `outer`, and adds
-// those functions to `pending`. It stops at one that has it, since those further out do too.
+// Adds variables to the needs of each function from `inner` out to just inside `outer`, and gives
+// a turn to those that had none of the block. It stops at one that has them all, since those
+// further out do too.
 fn add_outward(
   program: Program,
-  id: VariableId,
+  callers: Callers,
+  word: Word,
   inner: FunctionId,
   outer: FunctionId,
   edit needs: Needs,
-  edit pending: List<FunctionId>,
+  edit pending: Heap<Turn>,
 ) {
-  proved require is_needed_outward(program, id, inner, outer)
-  proved require are_all_needed(program, needs), all_need(program, pending, id)
-  claim are_all_needed(program, needs), all_need(program, pending, id)
+  proved require every id: VariableId {
+    if word.has(id) { is_needed_outward(program, id, inner, outer) }
+  }
+
+  proved require are_all_needed(program, needs)
+  claim are_all_needed(program, needs)
 
   var at = inner
-  while at > outer and needs[at].last() != id {
-    needs[at].push(id)
-    pending.push(at)
+  while at > outer {
+    leader = needs.cycles.leaders[at]
+    had = needs.sets[leader].add(word)
+    if word.bits & ~had == 0 { return }
     at = at.parent else panic("a name is only used inside the function that declares it")
+    if had == 0 and not callers[leader].is_empty() {
+      pending.push(Turn { scope: at, rank: needs.cycles.ranks[leader], leader }, goes_before)
+    }
   }
 }
 
 spec fn are_all_callers(program: Program, callers: Callers) -> Bool {
   every callee: FunctionId {
-    if callers.get(callee) is some(found) {
-      every caller in found { calls_directly(program, caller, callee) }
+    every id: VariableId {
+      if callers.get(callee) is some(found) and is_needed(program, callee, id) {
+        every caller in found {
+          is_needed_outward(program, id, caller.function, caller.scope)
+        }
+      }
     }
   }
-}
-
-spec fn all_need(program: Program, functions: [FunctionId], id: VariableId) -> Bool {
-  every function in functions { is_needed(program, function, id) }
 }
 
 spec fn is_needed_outward(
@@ -147,14 +188,6 @@ proof fn callers_pass_it_outward(
     }
   } by {
     if function != callee { outside_callee_passes_it(program, id, function, callee) }
-  }
-}
-
-pub proof fn captures_are_needed(program: Program) {
-  claim every function: FunctionId {
-    every id: VariableId {
-      if is_captured(program, function, id) { is_needed(program, function, id) }
-    }
   }
 }
 

@@ -57,13 +57,7 @@ data Choices { sharing: Sharing, bundles: Bundles, placements: Placements }
 // Keeping a child apart from its parent can get a variable boxed, so the sharing is decided again
 // once the cells are known.
 fn make_choices(program: Program, captures: Captures, load_cost: u32) -> Choices {
-  // Without direct calls, a function needs just what it captures.
-  groups = if program.has_calls() {
-    find_groups(program, find_needs(program))
-  } else {
-    find_groups(program, captures)
-  }
-
+  groups = find_groups(program, find_needs(program))
   first_heap = choose_heap(program, captures, groups)
   first_sharing = share_environments(program, captures, groups, first_heap)
   first = choices_for(program, captures, first_sharing, load_cost)

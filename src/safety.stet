@@ -9,16 +9,16 @@ import ./guarantees {
   environment_of, ends_within,
 }
 import ./layout { word_size }
-import ./needs { Needs, are_all_needed, captures_are_needed, find_needs }
+import ./needs { Needs, are_all_needed, find_needs }
 import ./plan { Access, Call, Content, Location, Plan, Record, RecordId }
 import ./program { FunctionId, Program, VariableId, is_needed, parent_of }
+import ./variable_set { VariableSet, Word }
 
 pub fn passes_check(program: Program, plan: Plan) -> Bool {
   claim if result { is_safe(program, plan) }
 
   if plan.closures.items.size != program.functions.size { return false }
   captures = find_captures(program)
-  proof captures_are_needed(program)
   targets = List.filled_by(plan.records.size, at => list_targets(plan, RecordId(at)))
   check_paths(program, plan, captures)
     and check_calls(program, plan)
@@ -26,11 +26,7 @@ pub fn passes_check(program: Program, plan: Plan) -> Bool {
     and check_homes(program, plan)
     and check_records(program, plan, targets)
     and check_frames(program, plan)
-    and if program.has_calls() {
-      check_needs(program, plan, find_needs(program))
-    } else {
-      check_needs(program, plan, captures)
-    }
+    and check_needs(program, plan, find_needs(program))
 }
 
 fn check_paths(program: Program, plan: Plan, captures: Captures) -> Bool {
@@ -189,12 +185,14 @@ fn check_needs(program: Program, plan: Plan, needs: Needs) -> Bool {
   for at, closure in plan.closures.items {
     invariant every function: FunctionId {
       if Int(function) < at and environment_of(plan, function) is some(start) {
-        Int(start) < kept.size and every id in kept[Int(start)] { is_needed(program, function, id) }
+        Int(start) < kept.size and every id: VariableId {
+          if kept[Int(start)].has(id) { is_needed(program, function, id) }
+        }
       }
     }
 
     environment = closure.environment else continue
-    if kept[Int(environment)] != needs[FunctionId(at)] { return false }
+    if kept[Int(environment)] != needs.of(FunctionId(at)) { return false }
   }
 
   prove every function: FunctionId { keeps_only_what_it_needs(program, plan, function) } by {
@@ -210,30 +208,28 @@ fn check_needs(program: Program, plan: Plan, needs: Needs) -> Bool {
   true
 }
 
-// Each record's list is made from those before it, so a long chain is only followed once.
-fn find_kept_alive(plan: Plan) -> List<List<VariableId>> {
+// Each record's set is made from those before it, so a long chain is only followed once.
+fn find_kept_alive(plan: Plan) -> List<VariableSet> {
   claim result.size == plan.records.size and lists_all_kept(plan, result)
 
-  var kept = List<List<VariableId>>()
+  var kept = List<VariableSet>()
   for record in plan.records { kept.push(list_kept_alive(record, kept)) }
 
   kept
 }
 
 // Returns the variables that a record holds or leads to, given those of the records before it.
-fn list_kept_alive(record: Record, earlier: [List<VariableId>]) -> List<VariableId> {
+fn list_kept_alive(record: Record, earlier: [VariableSet]) -> VariableSet {
   claim every slot in record.layout.slots { is_listed(slot.content, earlier, result) }
 
-  var kept = List<VariableId>()
+  var kept = VariableSet()
   for slot in record.layout.slots {
     match slot.content {
-      :storage(variable) | :copy_of(variable) => kept.push(variable)
-      :pointer(target) => kept.extend(earlier[Int(target)])
+      :storage(variable) | :copy_of(variable) => kept.add(Word.of(variable))
+      :pointer(target) => kept.add_all(earlier[Int(target)])
     }
   }
 
-  kept.sort()
-  kept.dedup()
   kept
 }
 
@@ -390,22 +386,22 @@ spec fn no_frame_escapes(program: Program, plan: Plan, needs_frame: [Bool]) -> B
 }
 
 // Whether `variables` has a slot's variable, or all that's listed for the record that it points to.
-spec fn is_listed(content: Content, kept: [List<VariableId>], variables: [VariableId]) -> Bool {
+spec fn is_listed(content: Content, kept: [VariableSet], variables: VariableSet) -> Bool {
   match content {
     :storage(id) | :copy_of(id) => variables.has(id)
     :pointer(target) => {
-      Int(target) < kept.size and every id in kept[Int(target)] { variables.has(id) }
+      Int(target) < kept.size and variables.has_all(kept[Int(target)])
     }
   }
 }
 
-spec fn lists_all_kept(plan: Plan, kept: [List<VariableId>]) -> Bool {
+spec fn lists_all_kept(plan: Plan, kept: [VariableSet]) -> Bool {
   kept.size <= plan.records.size and every at, variables in kept {
     every slot in plan.records[at].layout.slots { is_listed(slot.content, kept, variables) }
   }
 }
 
-proof fn chains_stay_inside(plan: Plan, kept: [List<VariableId>], function: FunctionId, hops: Int) {
+proof fn chains_stay_inside(plan: Plan, kept: [VariableSet], function: FunctionId, hops: Int) {
   require lists_all_kept(plan, kept)
   require if environment_of(plan, function) is some(start) { Int(start) < kept.size }
   decreases hops
@@ -413,7 +409,7 @@ proof fn chains_stay_inside(plan: Plan, kept: [List<VariableId>], function: Func
     if reaches(plan, function, record, hops) {
       environment_of(plan, function) is some(start)
         and Int(record) < kept.size
-        and every id in kept[Int(record)] { kept[Int(start)].has(id) }
+        and kept[Int(start)].has_all(kept[Int(record)])
     }
   }
 

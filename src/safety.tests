@@ -1,11 +1,17 @@
 import ./layout { pack }
+import ./parse { parse }
 import ./plan { Closure, Content, Handover, Record, Region }
 import ./planner { make_plan }
-import ./samples { parse_lines, random_program }
+import ./samples { parse_lines, random_description, random_program, with_spare_variables }
 
 test "the planner's plans pass" (seed: u32, load_cost: u32) {
   program = random_program(seed, has_calls: each(false, true))
   expect passes_check(program, make_plan(program, load_cost))
+}
+
+test "they pass if their variables are spread over several blocks" (seed: u32) {
+  program = parse(with_spare_variables(random_description(seed, has_calls: true), seed))
+  expect passes_check(program, make_plan(program, 4))
 }
 
 // The plan for this has a cell for count, and an environment that points to it and copies step.

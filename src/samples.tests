@@ -48,6 +48,22 @@ pub fn with_small_sizes(description: Str, seed: u32) -> Text {
   text
 }
 
+// Adds about 150 variables that nothing uses, which spreads the others over a few blocks.
+pub fn with_spare_variables(description: Str, seed: u32) -> Text {
+  var rng = random.new(seed), text = ""
+  for at, line in description.lines() {
+    if line.contains("var ") {
+      for spare in 0..rng.below(300 / description.count("var ") + 1) {
+        text.add("var spare{at}_{spare} 8\n")
+      }
+    }
+
+    text.add("{line}\n")
+  }
+
+  text
+}
+
 // Adds `calls` statements to a description, at the start or the end of some of its functions. They
 // don't depend on the order of the functions.
 fn with_calls(description: Str, seed: u32) -> Text {

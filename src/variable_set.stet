@@ -24,7 +24,21 @@ pub spec fn VariableSet.has(self, id: VariableId) -> Bool {
   any word in @words { word.has(id) }
 }
 
+pub spec fn VariableSet.has_all(self, other: VariableSet) -> Bool {
+  every id: VariableId {
+    if other.has(id) { @has(id) }
+  }
+}
+
 pub fn VariableSet.new() -> VariableSet { VariableSet { words: [] } }
+
+pub fn VariableSet.last_word(self) -> Word? {
+  claim every id: VariableId {
+    if result is some(word) and word.has(id) { @has(id) }
+  }
+
+  @words.last()
+}
 
 // Returns the bits that the set already had in that block.
 pub fn VariableSet.add(edit self, word: Word) -> ignorable u64 {
@@ -47,10 +61,11 @@ pub fn VariableSet.add_all(edit self, other: VariableSet) {
   for word in other.words { @add(word) }
 }
 
-// Where a block's word is, or belongs. That's usually at the end.
+// Where a block's word is, or belongs. That takes no search if no block after it is skipped.
 fn VariableSet.position_of(self, block: u32) -> Size {
   last = @words.last() else return 0
   if last.block < block { return @words.size }
-  if last.block == block { return @words.size - 1 }
+  guess = @words.size - 1 - Int(last.block - block)
+  if @words.get(guess)?.block == block { return guess }
   @words.partition_point(word => word.block < block)
 }

@@ -41,7 +41,7 @@ describe 'BEGIN {
 }'
 plan tangle
 expect_megabytes 200
-expect_line "stack bytes: 240000"
+expect_line "cell1: 240000 bytes on the stack, made by top"
 
 # Each calls the 20 before it, and loads a pointer for each call.
 describe 'BEGIN {
