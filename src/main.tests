@@ -318,6 +318,13 @@ test "an environment points to each callee's, even if another already leads ther
   expect_plan(ladder, ladder_plan)
 }
 
+const steps: Str = embed "../examples/steps.txt"
+const steps_plan: Str = embed "../examples/steps.plan"
+
+test "nested steps share one environment, which points to all their leaves'" with scenarios {
+  expect_plan(steps, steps_plan)
+}
+
 test "a reader that goes away ends the tool with 141" with scenarios {
   with_tool(() => {
     process = start_command("server.txt")

@@ -29,6 +29,17 @@ plan ring
 expect_megabytes 300
 expect_line "extra loads: 100000"
 
+# Each step is inside the one before. All but the last load the pointer for their leaf.
+describe 'BEGIN {
+  top(17)
+  for (i = 1; i <= 20000; i++) leaf(i)
+  for (i = 1; i <= 20000; i++) print "fn step" i " escapes {\ncalls leaf" i
+  for (i = 0; i <= 20000; i++) print "}"
+}'
+plan steps
+expect_megabytes 100
+expect_line "extra loads: 19999"
+
 # Each helper reads a variable of its own. They all reach each other, and so share one record.
 describe 'BEGIN {
   top(30000)
