@@ -5,7 +5,8 @@ set -eu
 
 # Draws a pattern of three functions by the seed $1, and repeats it $2 times. Each function may use
 # a variable, have a child, and call a leaf or functions of the pattern, in any repeat that's in
-# reach. A last function may call one from every repeat.
+# reach. A last function may call one from every repeat. If $3 is 1, each repeat is inside the third
+# function of the one before.
 describe_pattern() {
   describe 'function draw_body(text, j) {
     text = use[1 + below(6)]
@@ -18,7 +19,7 @@ describe_pattern() {
     return "fn " name "_@this@ calls " below(4) (below(3) ? "" : " escapes") " {\n"
   }
   BEGIN {
-    state = '"$1"' * 7919; n = '"$2"'
+    state = '"$1"' * 7919; n = '"$2"'; is_nested = '"$3"'
     split("reads v0,reads v1,assigns v2,reads v0 v1,,", use, ",")
     split("@this@,@this@,@previous@,@next@,@half@,1", repeat, ",")
     for (f = 0; f < 3; f++) {
@@ -28,7 +29,7 @@ describe_pattern() {
         pattern = pattern draw_head("child" f)
         pattern = pattern draw_body() "\n}\n"
       }
-      pattern = pattern "}\n"
+      if (f < 2 || !is_nested) pattern = pattern "}\n"
     }
     pieces = split(pattern, piece, "@")
     called_by_last = below(4)
@@ -38,20 +39,35 @@ describe_pattern() {
     for (i = 1; i <= n; i++) {
       number["this"] = i
       number["previous"] = i > 1 ? i - 1 : 1
-      number["next"] = i % n + 1
+      number["next"] = is_nested ? i : i % n + 1
       number["half"] = int((i + 1) / 2)
       for (at = 1; at <= pieces; at++) printf "%s", at % 2 ? piece[at] : number[piece[at]]
     }
     print "fn last {"
     for (i = 1; i <= n && called_by_last < 3; i++) print "calls f" called_by_last "_" i
-    print "}\n}"
+    for (i = 0; i < 2 + n * is_nested; i++) print "}"
   }'
 }
 
-# Memory has to be in step with the input and the output. At this size, even one byte for each pair
-# of repeats is far too much.
-for seed in $(seq 40); do
-  describe_pattern "$seed" 25000
-  plan "pattern $seed"
+# In some nests, every level points to something of every other, so the plan itself is vast.
+has_vast_plan() {
+  describe_pattern "$1" 1000 1
+  [ "$("$PROGRAM" in | wc -l)" -gt 100000 ]
+}
+
+# At this size, even one byte for each pair of repeats is far too much.
+try_pattern() {
+  describe_pattern "$1" 25000 "$2"
+  plan "pattern $1, nested $2"
   expect_megabytes $((20 + 5 * $(cat in out | wc -c) / 1000000))
+}
+
+nests=0
+for seed in $(seq 40); do
+  try_pattern "$seed" 0
+  if has_vast_plan "$seed"; then continue; fi
+  try_pattern "$seed" 1
+  nests=$((nests + 1))
 done
+
+[ "$nests" -ge 15 ] || { echo "only $nests nests were tried"; exit 1; }
