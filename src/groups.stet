@@ -1,6 +1,9 @@
 // A group is the siblings with equal needs, which always share an environment. A family is a group
 // and those inside it that could share it too.
-import ./calls { find_outside_calls }
+//
+// In a deep nest, each group can have as many outside callees as there are levels. So they're never
+// listed, and each question about them is answered from the calls themselves.
+import ./calls { find_sibling_calls, step_to }
 import ./needs { Needs }
 import ./program { FunctionId, Program }
 import ./variable_set { Word }
@@ -11,11 +14,13 @@ pub data Group {
   maker: FunctionId,
   outer: GroupId?,  // The maker's own group, if the two could share.
   family: GroupId,  // The outermost group that it could share with, which may be itself.
+  need_count: Size,
   users: List<FunctionId> = [],
   escapes: Bool = false,  // Whether any of its users is marked so.
-  // The other groups with its users' outside callees. One may be left out for an outer one of its
-  // family, since they'd share if that were on the heap.
-  links: List<GroupId> = [],
+  // The groups of the functions that call its users, but for its maker.
+  callers: List<GroupId> = [],
+  calls_sibling: Bool = false,  // Whether it has an outside callee in another group of its maker's.
+  calls_family: Bool = false,   // Whether it has one in another group of its family.
 }
 
 pub data Groups {
@@ -27,8 +32,12 @@ pub fn find_groups(program: Program, needs: Needs) -> Groups {
   var groups = group_siblings(program, needs)
 
   // A parent's environment is built before any of its children's, so it can't point to one.
-  for (source, target) in find_links(program, groups) {
-    if groups.all[source].maker == groups.all[target].maker { groups.all[source].outer = none }
+  for call in find_sibling_calls(program) {
+    target = groups.by_function[call.callee] else continue
+    source = groups.of_caller(call.function)
+    if source == target { continue }
+    groups.all[source].calls_sibling = true
+    groups.all[source].outer = none
   }
 
   for at in 0..groups.all.size {
@@ -41,7 +50,8 @@ pub fn find_groups(program: Program, needs: Needs) -> Groups {
     groups.all[at].family = family
   }
 
-  for (source, target) in find_links(program, groups) { groups.all[source].links.push(target) }
+  groups.add_callers(program)
+  groups.mark_family_calls(program)
   groups
 }
 
@@ -55,8 +65,7 @@ fn group_siblings(program: Program, needs: Needs) -> Groups {
     group = ids.get_or_insert((maker, needed), GroupId(groups.all.size))
     if Int(group) == groups.all.size {
       outer = if needs.of(maker).words == needed { groups.by_function[maker] } else { none }
-      family = outer.map(each => groups.all[each].family) else group
-      groups.all.push(Group { maker, outer, family })
+      groups.all.push(Group { maker, outer, family: group, need_count: needs.of(id).count() })
     }
 
     groups.all[group].users.push(id)
@@ -67,12 +76,69 @@ fn group_siblings(program: Program, needs: Needs) -> Groups {
   groups
 }
 
-fn find_links(program: Program, groups: Groups) -> List<(GroupId, GroupId)> {
-  calls =
-    find_outside_calls(program, callee => groups.by_function[callee].map(id => Int(id.family)))
-  calls.filter_map(call => {
-    source = groups.by_function[call.function] else panic("a function needs what its callees do")
-    target = groups.by_function[call.callee] else panic("a callee with a class has a group")
-    if source == target { none } else { (source, target) }
-  })
+fn Groups.of_caller(self, function: FunctionId) -> GroupId {
+  @by_function[function] else panic("a function needs what its outside callees do")
+}
+
+fn Groups.add_callers(edit self, program: Program) {
+  for caller: FunctionId, function in program.functions {
+    for callee in function.callees {
+      target = @by_function[callee] else continue
+      if callee.parent != caller { @all[target].callers.push(@of_caller(caller)) }
+    }
+  }
+}
+
+fn Groups.mark_family_calls(edit self, program: Program) {
+  // The outermost group of its own family that each one calls, or else itself.
+  var furthest = List.filled_by(@all.size, at => GroupId(at)), path = List<FunctionId>()
+  for caller: FunctionId, function in program.functions {
+    step_to(program, caller, edit path)
+    for callee in function.callees {
+      target = @by_function[callee] else continue
+
+      // On the way in from the callee's parent to the caller, its family comes first.
+      way_in = path[path.partition_point(outer => outer <= @all[target].maker)..]
+      count = way_in.partition_point(inner => @all[@of_caller(inner)].family == @all[target].family)
+      source = Int(@of_caller(way_in[..count].last() else continue))
+      furthest[source] = min(furthest[source], target)
+    }
+  }
+
+  for at in reverse 0..@all.size {
+    outer = Int(@all[at].outer else continue)
+    @all[at].calls_family = furthest[at] != GroupId(at)
+    furthest[outer] = min(furthest[outer], furthest[at])
+  }
+}
+
+type Classes = nothing | one(Int) | several
+
+// Has `class_of` give each group a class, outermost first. It's told the class of the group's
+// outside callees in other groups, if they all have the same one and none is a sibling.
+pub fn Groups.classify(self, class_of: fn(GroupId, Int?) -> Int) {
+  var called = SideTable<GroupId, Classes>.filled(@all, :nothing)
+  for id in @outermost_first() {
+    shared = if called[id] is :one(only) and not @all[id].calls_sibling { only } else { none }
+    class = class_of(id, shared)
+    for caller in @all[id].callers {
+      // Earlier callees were at least as far out. So if a group learns nothing, nor would the rest.
+      var at = caller
+      while @all[at].maker > @all[id].maker {
+        match called[at] {
+          :nothing => called[at] = :one(class)
+          :one(other) if other != class => called[at] = :several
+          :one(_) | :several => break
+        }
+
+        at = @of_caller(@all[at].maker)
+      }
+    }
+  }
+}
+
+pub fn Groups.outermost_first(self) -> List<GroupId> {
+  var ids = List.filled_by(@all.size, at => GroupId(at))
+  ids.sort_by_int(id => Int(@all[id].maker))
+  ids
 }

@@ -1,6 +1,6 @@
 import ./estimate { bytes_each, estimate }
 import ./groups { Group, Groups }
-import ./samples { parse_lines, random_nest, random_program }
+import ./samples { called_groups, parse_lines, random_nest, random_program }
 
 fn contents_of(record: Record) -> List<Content> { record.layout.slots.map(slot => slot.content) }
 
@@ -204,7 +204,7 @@ test "no other way to share takes fewer heap allocations, with direct calls" {
     made = make_plan(program, load_cost)
     bundled = make_choices(program, captured, load_cost).bundles.all.map(bundle => bundle.variables)
     helpers = found.all.filter(group => made.has_on_heap(group)).flat_map(group => {
-      group.links.map(link => found.all[link]).filter(callee => callee.family != group.family)
+      called_groups(program, found, group).filter(callee => callee.family != group.family)
     })
 
     for mask in 0..1 << found.all.size by 2 {

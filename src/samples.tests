@@ -1,11 +1,11 @@
 // Programs for the other modules' tests.
 import random
 import ./captures { find_captures }
-import ./groups { find_groups }
+import ./groups { Group, Groups, find_groups }
 import ./model { Model, read_model }
 import ./needs { find_needs }
 import ./parse { parse }
-import ./program { Program }
+import ./program { FunctionId, Program }
 import ./sharing { Sharing, choose_heap, share_environments }
 
 // Reads a description that has a semicolon for each line break.
@@ -15,6 +15,25 @@ pub fn parse_lines(lines: Str) -> Program { parse(lines.replace(";", "\n")) }
 pub fn first_sharing(program: Program) -> Sharing {
   (captured, found) = (find_captures(program), find_groups(program, find_needs(program)))
   share_environments(program, captured, found, choose_heap(program, captured, found))
+}
+
+// This is slow, and follows README.md's definition.
+pub fn outside_callees(program: Program, function: FunctionId) -> List<FunctionId> {
+  var inside: List<FunctionId> = [function]
+  for id: FunctionId, other in program.functions {
+    if other.parent is some(parent) and inside.has(parent) { inside.push(id) }
+  }
+
+  inside.flat_map(id => program.functions[id].callees).filter(callee => not inside.has(callee))
+}
+
+// The other groups that have a group's outside callees.
+pub fn called_groups(program: Program, found: Groups, group: Group) -> List<Group> {
+  callees = group.users.flat_map(user => outside_callees(program, user))
+  callees
+    .filter(callee => not group.users.has(callee))
+    .filter_map(callee => found.by_function[callee])
+    .map(id => found.all[id])
 }
 
 pub fn random_program(seed: u32, has_calls: Bool = false) -> Program {

@@ -1,9 +1,9 @@
 // Decides which functions share a whole environment, and which environments point to others. Only
 // functions that need exactly the same variables share, so none keeps anything alive for another.
-import graph { Graph }
+import graph { Graph, UnionFind }
 import ./calls { find_outside_calls }
 import ./captures { Captures }
-import ./groups { Group, GroupId, Groups }
+import ./groups { GroupId, Groups }
 import ./program { FunctionId, Program, VariableId }
 
 pub type EnvironmentId = index of Sharing.environments
@@ -133,46 +133,53 @@ pub fn choose_heap(
   boxed: [VariableId] = [],
 ) -> HeapChoices {
   box_savers = find_box_savers(program, captures, groups, boxed)
+  is_only_a_pointer = find_lone_pointers(captures, groups)
   var wants_heap = HeapChoices.filled(groups.all, false)
+
+  // A group that stays off the heap is joined to its maker's, so that a search outward skips it.
+  var skips = UnionFind()
 
   // The fewest allocations for the groups inside each one. It's none if none of them escapes.
   var inside = SideTable<GroupId, i128?>.filled(groups.all, none)
   for id in weighing_order(groups) {
     group = groups.all[id]
-    own = if is_only_a_pointer(captures, groups, group) { i128(0) } else { i128(group.maker.calls) }
-    var fewest = own
-    if group.escapes or wants_heap[id] or box_savers.has(id) {
-      wants_heap[id] = true
-    } else {
-      apart = inside[id] else continue
+    is_called_from_heap = group.callers.any(caller => {
+      nearest = GroupId(skips.find(Int(caller)))
+      wants_heap[nearest] and nearest.maker >= group.maker
+    })
 
-      // One that points outward in its own family can't be on the heap unless that group is too.
-      wants_heap[id] = own <= apart and group.links.all(link => link.family != group.family)
-      if not wants_heap[id] { fewest = apart }
+    own = if is_only_a_pointer[id] { i128(0) } else { i128(group.maker.calls) }
+
+    // One that points outward in its own family can't be on the heap unless that group is too.
+    is_no_worse = inside[id] is some(apart) and own <= apart and not group.calls_family
+    wants_heap[id] = group.escapes or is_called_from_heap or box_savers.has(id) or is_no_worse
+    if not wants_heap[id] and groups.by_function[group.maker] is some(around) {
+      _ = skips.union(Int(id), Int(around))
     }
 
-    if wants_heap[id] {
-      for link in group.links { wants_heap[link] = true }
-    }
-
+    fewest = if wants_heap[id] { own } else { inside[id] else continue }
     if group.outer is some(outer) { inside[outer] = (inside[outer] else 0) + fewest }
   }
 
   wants_heap
 }
 
-// Whether a group that went to the heap by itself would just use its callees' environment.
-fn is_only_a_pointer(captures: Captures, groups: Groups, group: Group) -> Bool {
-  captures_nothing(captures, group.users)
-    and group.links.all(link => link.family == group.links[0].family)
-}
-
-// A group is weighed after those inside it, and after those that could take it to the heap.
-fn weighing_order(groups: Groups) -> List<GroupId> {
-  affected = Graph.of(groups.all, (edges, group) => {
-    if group.outer is some(outer) { edges.add(Int(outer)) }
-    for link in group.links { edges.add(Int(link)) }
+// Says of each group whether it would just use its callees' environment, if it went to the heap by
+// itself.
+fn find_lone_pointers(captures: Captures, groups: Groups) -> SideTable<GroupId, Bool> {
+  var is_lone = SideTable<GroupId, Bool>.filled(groups.all, false)
+  groups.classify((id, called) => {
+    is_lone[id] = called is not none and captures_nothing(captures, id.users)
+    Int(id.family)
   })
 
-  targets_first(affected).reversed().map(at => GroupId(at))
+  is_lone
+}
+
+// A group is weighed after those inside it that could share with it, and after those that could
+// take it to the heap. Each of those needs more than it does, or the same and is further in.
+fn weighing_order(groups: Groups) -> List<GroupId> {
+  var ids = groups.outermost_first()
+  ids.sort_by_int(id => id.need_count)
+  ids.reversed()
 }

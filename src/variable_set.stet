@@ -32,6 +32,8 @@ pub spec fn VariableSet.has_all(self, other: VariableSet) -> Bool {
 
 pub fn VariableSet.new() -> VariableSet { VariableSet { words: [] } }
 
+pub fn VariableSet.count(self) -> Size { @words.sum(word => Int(word.bits.count_ones())) }
+
 pub fn VariableSet.last_word(self) -> Word? {
   claim every id: VariableId {
     if result is some(word) and word.has(id) { @has(id) }

@@ -17,6 +17,7 @@ test "a set has a word for each block that it uses, however it was built" (
   }
 
   expect set.words == expected
+  expect set.count() == Set.of(a + b).size
 }
 
 test "adding says what the block already had" {
