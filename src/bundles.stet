@@ -1,6 +1,8 @@
 // A bundle is the variables that exactly the same environments hold. Whoever needs one of them
 // needs them all, so they can go in one cell without keeping anything unneeded alive.
 import ./captures { Captures }
+import ./needs { Needs }
+import ./pointers { count_pointers, find_sources }
 import ./program { FunctionId, Program, VariableId }
 import ./sharing { EnvironmentId, Sharing }
 
@@ -11,8 +13,10 @@ pub data Bundle {
   variables: List<VariableId>,
   holders: List<EnvironmentId>,
   escapes: Bool,  // Whether any holder does.
-  // The environments that point to one with no other bundle, once for each such pointer.
+  // The environments that point to one with no other bundle, and how many such pointers they store
+  // in a whole run.
   referrers: List<EnvironmentId> = [],
+  pointer_count: i128 = 0,
 }
 
 pub data Bundles {
@@ -22,7 +26,12 @@ pub data Bundles {
   only: SideTable<EnvironmentId, BundleId?> = SideTable(),
 }
 
-pub fn find_bundles(program: Program, captures: Captures, sharing: Sharing) -> Bundles {
+pub fn find_bundles(
+  program: Program,
+  captures: Captures,
+  needs: Needs,
+  sharing: Sharing,
+) -> Bundles {
   by_environment = SideTable<EnvironmentId, List<BundleId>>.filled(sharing.environments, [])
   var bundles = Bundles { all: [], by_environment }
   for holders, variables in group_by_holders(program, captures, sharing) {
@@ -34,20 +43,32 @@ pub fn find_bundles(program: Program, captures: Captures, sharing: Sharing) -> B
     bundles.all.push(Bundle { owner: variables[0].owner, variables, holders, escapes })
   }
 
-  for id: EnvironmentId, environment in sharing.environments {
-    only = bundles.find_only(bundles.by_environment[id], environment.links)
-    bundles.only.push(only)
-    for link in environment.links {
-      if bundles.only[link] is some(bundle) { bundles.all[bundle].referrers.push(id) }
-    }
-  }
-
+  bundles.add_referrers(program, needs, sharing)
   bundles
 }
 
-fn Bundles.find_only(self, held: [BundleId], links: [EnvironmentId]) -> BundleId? {
-  first = try (held.first() else @only[links[0]])
-  if held.size <= 1 and links.all(link => @only[link] == first) { first } else { none }
+fn Bundles.add_referrers(edit self, program: Program, needs: Needs, sharing: Sharing) {
+  var by_first = SideTable<VariableId, BundleId?>.filled(program.variables, none)
+  for id: BundleId, bundle in @all { by_first[bundle.variables[0]] = id }
+
+  // An environment leads to just what its users need, which is whole bundles. Those with the same
+  // needs have different makers, so one can only point to an earlier one.
+  var singles = SideTable<BundleId, List<EnvironmentId>>.filled(@all, [])
+  for id: EnvironmentId, environment in sharing.environments {
+    needed = needs.of(environment.users[0])
+    first = needed.first() else panic("an environment's users need something")
+    bundle = by_first[first] else panic("whoever needs a variable needs its bundle")
+    is_single = needed.count() == @all[bundle].variables.size
+    @only.push(if is_single { bundle } else { none })
+    if is_single and not environment.handers.is_empty() { singles[bundle].push(id) }
+  }
+
+  if singles.items.all(targets => targets.is_empty()) { return }
+  counts = count_pointers(program, sharing)
+  for at, targets in singles.items {
+    @all[at].referrers = find_sources(sharing, targets)
+    @all[at].pointer_count = targets.sum(target => counts[target])
+  }
 }
 
 fn group_by_holders(

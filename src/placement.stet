@@ -50,7 +50,7 @@ fn bytes_in_environments(
 ) -> i128 {
   size = total_size(program, bundle)
   copies = bundle.holders.sum(holder => size * holder.maker.calls)
-  pointers = bundle.referrers.sum(referrer => i128(referrer.maker.calls) * word_size)
+  pointers = bundle.pointer_count * word_size
 
   // An environment that has other bundles pays for its header either way.
   headers = affected_by(bundle).sum(id => {

@@ -1,4 +1,5 @@
 import ./captures
+import ./needs { find_needs }
 import ./samples { first_sharing, parse_lines }
 
 fn first_placement(lines: Str, load_cost: u32 = 0) -> Placement {
@@ -8,7 +9,7 @@ fn first_placement(lines: Str, load_cost: u32 = 0) -> Placement {
   place_bundles(
     program,
     shared,
-    bundles.find_bundles(program, captured, shared),
+    bundles.find_bundles(program, captured, find_needs(program), shared),
     load_cost,
   ).items[0]
 }

@@ -4,10 +4,11 @@ import ./captures { Captures, find_captures }
 import ./groups { find_groups }
 import ./guarantees { is_safe }
 import ./layout { Layout, pack, word_size }
-import ./needs { find_needs }
+import ./needs { Needs, find_needs }
 import ./order { order_environments }
 import ./placement { Placements, place_bundles }
 import ./plan { Access, Call, Closure, Content, Handover, Location, Plan, Record, RecordId, Region }
+import ./pointers { find_links }
 import ./program { FunctionId, Program, VariableId }
 import ./safety { passes_check }
 import ./savings { costs_no_more, differs_by_value, words_cost_no_more }
@@ -57,22 +58,30 @@ data Choices { sharing: Sharing, bundles: Bundles, placements: Placements }
 // Keeping a child apart from its parent can get a variable boxed, so the sharing is decided again
 // once the cells are known.
 fn make_choices(program: Program, captures: Captures, load_cost: u32) -> Choices {
-  groups = find_groups(program, find_needs(program))
+  needs = find_needs(program)
+  groups = find_groups(program, needs)
   first_heap = choose_heap(program, captures, groups)
   first_sharing = share_environments(program, captures, groups, first_heap)
-  first = choices_for(program, captures, first_sharing, load_cost)
+  first = choices_for(program, captures, needs, first_sharing, load_cost)
   heap = choose_heap(program, captures, groups, first.boxed_variables())
   if heap == first_heap { return first }
-  choices_for(program, captures, share_environments(program, captures, groups, heap), load_cost)
+  choices_for(
+    program,
+    captures,
+    needs,
+    share_environments(program, captures, groups, heap),
+    load_cost,
+  )
 }
 
 fn choices_for(
   program: Program,
   captures: Captures,
+  needs: Needs,
   take sharing: Sharing,
   load_cost: u32,
 ) -> Choices {
-  bundles = find_bundles(program, captures, sharing)
+  bundles = find_bundles(program, captures, needs, sharing)
   placements = place_bundles(program, sharing, bundles, load_cost)
   Choices { sharing, bundles, placements }
 }
@@ -98,23 +107,26 @@ fn assemble(
   claim every record in result.records { record.region is not :by_value }
 
   var records = List<Record>(), cells = Cells.filled(bundles.all, none)
+  var called_cells = SideTable<EnvironmentId, List<RecordId>>.filled(sharing.environments, [])
   for id: BundleId, bundle in bundles.all {
     if placements[id] is :in_cell {
       cells[id] = RecordId(records.size)
+      for referrer in bundle.referrers { called_cells[referrer].push(RecordId(records.size)) }
       records.push(cell_record(program, bundle))
     }
   }
 
+  links = find_links(sharing, id => replacing_cell(bundles, cells, id) is none)
   var environments = SideTable<EnvironmentId, RecordId>.filled(sharing.environments, RecordId(0))
-  for id in order_environments(sharing) {
-    if bundles.only[id] is some(bundle) and cells[bundle] is some(cell) {
+  for id in order_environments(sharing, links) {
+    if replacing_cell(bundles, cells, id) is some(cell) {
       environments[id] = cell
       continue
     }
 
     environment = sharing.environments[id]
     var contents = environment_contents(program, bundles, cells, bundles.by_environment[id])
-    add_pointers(edit contents, environment.links.map(link => environments[link]))
+    add_pointers(edit contents, called_cells[id] + links[id].map(link => environments[link]))
     environments[id] = RecordId(records.size)
     records.push(Record {
       kind: :environment,
@@ -132,6 +144,10 @@ fn assemble(
   var plan = Plan { records, homes, closures }
   add_paths(program, captures, sharing, edit plan)
   plan
+}
+
+fn replacing_cell(bundles: Bundles, cells: Cells, environment: EnvironmentId) -> RecordId? {
+  cells[try bundles.only[environment]]
 }
 
 fn cell_record(program: Program, bundle: Bundle) -> Record {

@@ -134,14 +134,14 @@ fn spread_variables(program: Program, captured: Captures) -> List<VariableId> {
 test "no other way to share takes fewer heap allocations" {
   for seed in 0..400 {
     (program, load_cost) = (random_nest(u32(seed)), u32([0, 4, 100][seed % 3]))
-    captured = find_captures(program)
+    (captured, needed) = (find_captures(program), find_needs(program))
     spread = spread_variables(program, captured)
     made = make_plan(program, load_cost)
 
     // The first two functions have no environment around them to take.
     for mask in 0..1 << program.functions.size by 4 {
       shared = sharing_by_mask(program, captured, mask)
-      chosen = choices_for(program, captured, shared, load_cost)
+      chosen = choices_for(program, captured, needed, shared, load_cost)
       other = assemble(program, captured, chosen.sharing, chosen.bundles, chosen.placements)
       if spread.all(id => made.has_cell_for(id) == other.has_cell_for(id)) {
         expect allocations(program, made) <= allocations(program, other)
@@ -153,10 +153,13 @@ test "no other way to share takes fewer heap allocations" {
 // Group n takes its parent's environment if it can, and bit n of `mask` is set.
 fn sharing_of_groups(program: Program, captured: Captures, found: Groups, mask: Int) -> Sharing {
   var shared = Sharing { environments: [], by_function: SideTable.filled(program.functions, none) }
-  for at, group in found.all {
+  found.classify((at, called) => {
+    group = found.all[at]
     var used = EnvironmentId(shared.environments.size)
-    if (mask >> at) & 1 == 1 and group.outer is not none {
+    if (mask >> Int(at)) & 1 == 1 and group.outer is not none {
       used = shared.by_function[group.maker] else panic("the outer group has an environment")
+    } else if called is some(only) and group.users.all(user => captured[user].is_empty()) {
+      used = EnvironmentId(only)
     } else {
       shared.environments.push(sharing.Environment {
         maker: group.maker,
@@ -167,16 +170,18 @@ fn sharing_of_groups(program: Program, captured: Captures, found: Groups, mask: 
 
     shared.environments[used].users.extend(group.users)
     for user in group.users { shared.by_function[user] = used }
-  }
+    Int(used)
+  })
 
-  shared = sharing.link_environments(program, captured, shared)
-  for at in reverse 0..shared.environments.size {
+  shared.add_handers(program)
+  links = find_links(shared, _ => true)
+  for at in order_environments(shared, links).reversed() {
     if shared.environments[at].users.any(user => user.escapes) {
       shared.environments[at].escapes = true
     }
 
     if not shared.environments[at].escapes { continue }
-    for link in copy shared.environments[at].links { shared.environments[link].escapes = true }
+    for link in links[at] { shared.environments[link].escapes = true }
   }
 
   shared
@@ -199,7 +204,8 @@ fn spread_over_families(program: Program, captured: Captures, found: Groups) -> 
 test "no other way to share takes fewer heap allocations, with direct calls" {
   for seed in 0..1500 {
     (program, load_cost) = (random_nest(u32(seed), has_calls: true), u32([0, 4, 100][seed % 3]))
-    (captured, found) = (find_captures(program), find_groups(program, find_needs(program)))
+    (captured, needed) = (find_captures(program), find_needs(program))
+    found = find_groups(program, needed)
     spread = spread_over_families(program, captured, found)
     made = make_plan(program, load_cost)
     bundled = make_choices(program, captured, load_cost).bundles.all.map(bundle => bundle.variables)
@@ -209,7 +215,7 @@ test "no other way to share takes fewer heap allocations, with direct calls" {
 
     for mask in 0..1 << found.all.size by 2 {
       shared = sharing_of_groups(program, captured, found, mask)
-      chosen = choices_for(program, captured, shared, load_cost)
+      chosen = choices_for(program, captured, needed, shared, load_cost)
       other = assemble(program, captured, chosen.sharing, chosen.bundles, chosen.placements)
       if spread.all(id => made.has_cell_for(id) == other.has_cell_for(id))
           and chosen.bundles.all.map(bundle => bundle.variables) == bundled

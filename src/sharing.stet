@@ -1,7 +1,6 @@
-// Decides which functions share a whole environment, and which environments point to others. Only
-// functions that need exactly the same variables share, so none keeps anything alive for another.
-import graph { Graph, UnionFind }
-import ./calls { find_outside_calls }
+// Decides which functions share a whole environment. Only functions that need exactly the same
+// variables share, so none keeps anything alive for another.
+import graph { UnionFind }
 import ./captures { Captures }
 import ./groups { GroupId, Groups }
 import ./program { FunctionId, Program, VariableId }
@@ -12,11 +11,12 @@ pub data Environment {
   maker: FunctionId,  // Each call of this function builds one.
   users: List<FunctionId>,
   escapes: Bool,  // Whether an escaping function can reach it, which puts it on the heap.
-  links: List<EnvironmentId> = [],  // The environments that it points to, in order.
+  // The other environments whose users hand this one over without making it, perhaps with repeats.
+  handers: List<EnvironmentId> = [],
 }
 
 pub data Sharing {
-  environments: List<Environment>,
+  environments: List<Environment>,                     // In the order of their makers.
   by_function: SideTable<FunctionId, EnvironmentId?>,  // It's none if nothing is needed.
 }
 
@@ -31,72 +31,48 @@ pub fn share_environments(
 ) -> Sharing {
   by_function = SideTable<FunctionId, EnvironmentId?>.filled(program.functions, none)
   var sharing = Sharing { environments: [], by_function }
-  for at: GroupId, group in groups.all {
+  groups.classify((at, called) => {
+    group = groups.all[at]
     var id = EnvironmentId(sharing.environments.size)
     if group.outer is not none
         and sharing.by_function[group.maker] is some(outer)
         and (sharing.environments[outer].escapes or not wants_heap[at]) {
       id = outer
-      sharing.environments[id].users.extend(group.users)
+    } else if called is some(only) and captures_nothing(captures, group.users) {
+      id = EnvironmentId(only)  // Its own would hold nothing but a pointer to that.
     } else {
       sharing.environments.push(Environment {
         maker: group.maker,
-        users: group.users,
+        users: [],
         escapes: wants_heap[at],
       })
     }
 
+    sharing.environments[id].users.extend(group.users)
     for user in group.users { sharing.by_function[user] = id }
-  }
+    Int(id)
+  })
 
-  link_environments(program, captures, sharing)
-}
-
-// Points each environment to those of its users' outside callees, and puts it after them. One that
-// would hold nothing but a pointer to another gives its users to that one.
-pub fn link_environments(program: Program, captures: Captures, take sharing: Sharing) -> Sharing {
-  pointers = find_pointers(program, sharing)
-  var linked = List<Environment>(), new_ids = List.filled(pointers.node_count, EnvironmentId(0))
-  for at in targets_first(pointers) {
-    edit environment = sharing.environments[at]
-    users = replace(edit environment.users, [])
-    var links = pointers.successors(at).map(target => new_ids[target])
-    links.sort()
-    links.dedup()
-    if links is [only] and captures_nothing(captures, users) {
-      new_ids[at] = only
-      linked[Int(only)].users.append(users)
-    } else {
-      new_ids[at] = EnvironmentId(linked.size)
-      linked.push(Environment { ..environment, users, links })
-    }
-  }
-
-  for edit used in sharing.by_function.items { used = used.map(id => new_ids[Int(id)]) }
-  sharing.environments = linked
+  sharing.add_handers(program)
   sharing
 }
 
-fn find_pointers(program: Program, sharing: Sharing) -> Graph {
-  calls = find_outside_calls(program, callee => sharing.by_function[callee].map(id => Int(id)))
-  edges = calls.filter_map(call => {
-    source = sharing.by_function[call.function] else panic("a function needs what its callees do")
-    target = sharing.by_function[call.callee] else panic("a callee with a class has an environment")
-    if source == target { none } else { (Int(source), Int(target)) }
-  })
+pub fn Sharing.add_handers(edit self, program: Program) {
+  for id: FunctionId, function in program.functions {
+    if function.parent is some(parent) { @add_hander(parent, id) }
+    for callee in function.callees { @add_hander(id, callee) }
+  }
+}
 
-  Graph.from_edges(sharing.environments.size, edges.sorted()) else panic("the pointers fit a graph")
+fn Sharing.add_hander(edit self, giver: FunctionId, receiver: FunctionId) {
+  handed = @by_function[receiver] else return
+  if @environments[handed].maker == giver { return }
+  own = @by_function[giver] else panic("a function needs what it hands over and doesn't make")
+  if own != handed { @environments[handed].handers.push(own) }
 }
 
 fn captures_nothing(captures: Captures, users: [FunctionId]) -> Bool {
   users.all(user => captures[user].is_empty())
-}
-
-// Lists the nodes in order, except that those which one leads to are moved up in front of it.
-fn targets_first(pointers: Graph) -> List<u32> {
-  pointers.reverse_toposort() catch _ {
-    panic("an edge leads outward or to fewer needs, so there's no cycle")
-  }
 }
 
 // Returns each outermost group with a boxed variable that only it and the groups inside it hold. If

@@ -34,6 +34,11 @@ pub fn VariableSet.new() -> VariableSet { VariableSet { words: [] } }
 
 pub fn VariableSet.count(self) -> Size { @words.sum(word => Int(word.bits.count_ones())) }
 
+pub fn VariableSet.first(self) -> VariableId? {
+  word = try @words.first()
+  VariableId(Int(word.block) * block_size + Int(word.bits.trailing_zeros()))
+}
+
 pub fn VariableSet.last_word(self) -> Word? {
   claim every id: VariableId {
     if result is some(word) and word.has(id) { @has(id) }

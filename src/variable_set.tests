@@ -17,6 +17,7 @@ test "a set has a word for each block that it uses, however it was built" (
   }
 
   expect set.words == expected
+  expect set.first() == (a + b).min().map(number => VariableId(Int(number)))
   expect set.count() == Set.of(a + b).size
 }
 

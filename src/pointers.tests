@@ -1,0 +1,40 @@
+import ./order { order_environments }
+import ./parse { parse }
+import ./samples { first_sharing, outside_callees, random_helpers, random_nest, random_program }
+
+// By the rule in README.md.
+fn points_to(
+  program: Program,
+  shared: Sharing,
+  source: EnvironmentId,
+  target: EnvironmentId,
+) -> Bool {
+  callees = shared.environments[source].users.flat_map(user => outside_callees(program, user))
+  source != target and callees.any(callee => shared.by_function[callee] == target)
+}
+
+fn compare_with_lists(program: Program) {
+  shared = first_sharing(program)
+  all = order_environments(shared, find_links(shared, _ => true))
+    .sorted_by(id => shared.environments[id].maker)
+  expect all.size == shared.environments.size
+  counts = count_pointers(program, shared)
+  var so_far = Set<EnvironmentId>()
+  for at, target in all {
+    sources = all.filter(source => points_to(program, shared, source, target))
+    expect find_sources(shared, [target]).sorted() == sources.sorted()
+    expect counts[target]
+      == sources.sum(source => i128(program.functions[shared.environments[source].maker].calls))
+
+    so_far.extend(sources)
+    expect find_sources(shared, all[..at + 1]).sorted() == so_far.keys().sorted()
+  }
+}
+
+test "the pointers that are found and counted are those to the outside callees' environments" {
+  for at in 0..600 {
+    compare_with_lists(parse(random_helpers(u32(at))))
+    compare_with_lists(random_nest(u32(at), has_calls: true))
+    compare_with_lists(random_program(u32(at), has_calls: true))
+  }
+}
