@@ -26,6 +26,14 @@ pub fn find_cycles(program: Program) -> Cycles {
   claim are_led_rightly(program, result)
 
   var calls = find_sibling_calls(program)
+  if calls.is_empty() {
+    own = List.filled_by(program.functions.size, at => FunctionId(at))
+    return Cycles {
+      leaders: SideTable { items: own },
+      ranks: SideTable.filled(program.functions, 0),
+    }
+  }
+
   edges = calls.map(call => (Int(call.function), Int(call.callee)))
   callees = Graph.from_edges(program.functions.size, edges) else panic("the calls fit a graph")
   components = callees.strongly_connected_components()

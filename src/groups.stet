@@ -26,10 +26,12 @@ pub data Group {
 pub data Groups {
   all: List<Group>,                              // Parents come first.
   by_function: SideTable<FunctionId, GroupId?>,  // It's none if nothing is needed.
+  outermost_first: List<GroupId> = [],           // In the order of their makers.
 }
 
 pub fn find_groups(program: Program, needs: Needs) -> Groups {
   var groups = group_siblings(program, needs)
+  if not program.has_calls() { return groups }
 
   // A parent's environment is built before any of its children's, so it can't point to one.
   for call in find_sibling_calls(program) {
@@ -65,7 +67,8 @@ fn group_siblings(program: Program, needs: Needs) -> Groups {
     group = ids.get_or_insert((maker, needed), GroupId(groups.all.size))
     if Int(group) == groups.all.size {
       outer = if needs.of(maker).words == needed { groups.by_function[maker] } else { none }
-      groups.all.push(Group { maker, outer, family: group, need_count: needs.of(id).count() })
+      family = outer.map(each => groups.all[each].family) else group
+      groups.all.push(Group { maker, outer, family, need_count: needs.of(id).count() })
     }
 
     groups.all[group].users.push(id)
@@ -73,6 +76,9 @@ fn group_siblings(program: Program, needs: Needs) -> Groups {
     groups.by_function[id] = group
   }
 
+  var sorted = List.filled_by(groups.all.size, at => GroupId(at))
+  sorted.sort_by_int(id => Int(groups.all[id].maker))
+  groups.outermost_first = sorted
   groups
 }
 
@@ -118,7 +124,7 @@ type Classes = nothing | one(Int) | several
 // outside callees in other groups, if they all have the same one and none is a sibling.
 pub fn Groups.classify(self, class_of: fn(GroupId, Int?) -> Int) {
   var called = SideTable<GroupId, Classes>.filled(@all, :nothing)
-  for id in @outermost_first() {
+  for id in @outermost_first {
     shared = if called[id] is :one(only) and not @all[id].calls_sibling { only } else { none }
     class = class_of(id, shared)
     for caller in @all[id].callers {
@@ -135,10 +141,4 @@ pub fn Groups.classify(self, class_of: fn(GroupId, Int?) -> Int) {
       }
     }
   }
-}
-
-pub fn Groups.outermost_first(self) -> List<GroupId> {
-  var ids = List.filled_by(@all.size, at => GroupId(at))
-  ids.sort_by_int(id => Int(@all[id].maker))
-  ids
 }

@@ -4,6 +4,7 @@ import random
 import ./layout { pack }
 import ./machine
 import ./model { read_model }
+import ./needs { find_needs }
 import ./parse { parse }
 import ./plan { Handover, Location }
 import ./planner { make_plan }
@@ -112,7 +113,7 @@ fn damage_and_run(description: Str, seed: u32, by_value: Bool) -> List<Damage> {
   for kind in Damage.all {
     var damaged = copy sound
     damage(program, edit damaged, kind, edit rng)
-    if damaged == sound or not passes_check(program, damaged) { continue }
+    if damaged == sound or not passes_check(program, find_needs(program), damaged) { continue }
     var printed = List<u8>()
     write_report(program, damaged, piece => printed.extend(piece))
     machine.run(meant, printed.utf8_lossy(), seed)

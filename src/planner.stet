@@ -19,29 +19,30 @@ import ./sharing { EnvironmentId, Sharing, choose_heap, share_environments }
 pub fn make_plan(program: Program, load_cost: u32, by_value: Bool = false) -> Plan {
   claim is_safe(program, result)
   claim if by_value {
-    differs_by_value(draft_plan(program, load_cost), result)
-      and costs_no_more(program, draft_plan(program, load_cost), result)
+    differs_by_value(draft_plan(program, find_needs(program), load_cost), result)
+      and costs_no_more(program, draft_plan(program, find_needs(program), load_cost), result)
   } else {
-    result == draft_plan(program, load_cost)
+    result == draft_plan(program, find_needs(program), load_cost)
   }
 
-  var plan = draft_plan(program, load_cost)
+  needs = find_needs(program)
+  var plan = draft_plan(program, needs, load_cost)
   if by_value {
     spec usual = plan
     pass_by_value(edit plan)
     proof words_cost_no_more(program, usual, plan)
   }
 
-  if not passes_check(program, plan) { panic("the planner made an unsafe plan") }
+  if not passes_check(program, needs, plan) { panic("the planner made an unsafe plan") }
   plan
 }
 
 // The plan without `--by-value`, before it's checked.
-fn draft_plan(program: Program, load_cost: u32) -> Plan {
+fn draft_plan(program: Program, needs: Needs, load_cost: u32) -> Plan {
   claim every record in result.records { record.region is not :by_value }
 
   captures = find_captures(program)
-  choices = make_choices(program, captures, load_cost)
+  choices = make_choices(program, captures, needs, load_cost)
   assemble(program, captures, choices.sharing, choices.bundles, choices.placements)
 }
 
@@ -57,8 +58,7 @@ data Choices { sharing: Sharing, bundles: Bundles, placements: Placements }
 
 // Keeping a child apart from its parent can get a variable boxed, so the sharing is decided again
 // once the cells are known.
-fn make_choices(program: Program, captures: Captures, load_cost: u32) -> Choices {
-  needs = find_needs(program)
+fn make_choices(program: Program, captures: Captures, needs: Needs, load_cost: u32) -> Choices {
   groups = find_groups(program, needs)
   first_heap = choose_heap(program, captures, groups)
   first_sharing = share_environments(program, captures, groups, first_heap)

@@ -74,7 +74,7 @@ test "no other combination of copies and cells is cheaper" {
   var searched = 0
   for seed in 0..360 {
     (program, load_cost) = (random_program(u32(seed), has_calls), u32([0, 1, 4, 100][seed % 4]))
-    chosen = make_choices(program, find_captures(program), load_cost)
+    chosen = make_choices(program, find_captures(program), find_needs(program), load_cost)
     if chosen.bundles.all.size > 7 { continue }  // The search doubles with each bundle.
     expect cost_of(program, make_plan(program, load_cost), load_cost)
       == least_cost(program, chosen.sharing, chosen.bundles, load_cost)
@@ -208,7 +208,8 @@ test "no other way to share takes fewer heap allocations, with direct calls" {
     found = find_groups(program, needed)
     spread = spread_over_families(program, captured, found)
     made = make_plan(program, load_cost)
-    bundled = make_choices(program, captured, load_cost).bundles.all.map(bundle => bundle.variables)
+    bundled =
+      make_choices(program, captured, needed, load_cost).bundles.all.map(bundle => bundle.variables)
     helpers = found.all.filter(group => made.has_on_heap(group)).flat_map(group => {
       called_groups(program, found, group).filter(callee => callee.family != group.family)
     })

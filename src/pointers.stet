@@ -14,7 +14,7 @@ pub type Links = SideTable<EnvironmentId, List<EnvironmentId>>
 pub fn find_links(sharing: Sharing, is_wanted: fn(EnvironmentId) -> Bool) -> Links {
   var links = Links.filled(sharing.environments, [])
   for target: EnvironmentId, _ in sharing.environments {
-    if not is_wanted(target) { continue }
+    if target.handers.is_empty() or not is_wanted(target) { continue }
     for source in find_sources(sharing, [target]) { links[source].push(target) }
   }
 

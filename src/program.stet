@@ -25,6 +25,10 @@ pub data Program { functions: List<Function>, variables: List<Variable> }
     if function.parent is some(parent) { Int(parent) < at }
   }
 
+pub fn Program.has_calls(self) -> Bool {
+  @functions.any(function => not function.callees.is_empty())
+}
+
 // The length of a chain, which unlike an Int has no limit.
 pub spec data Steps { count: Int }
 

@@ -9,12 +9,13 @@ import ./guarantees {
   environment_of, ends_within,
 }
 import ./layout { word_size }
-import ./needs { Needs, are_all_needed, find_needs }
+import ./needs { Needs, are_all_needed }
 import ./plan { Access, Call, Content, Location, Plan, Record, RecordId }
 import ./program { FunctionId, Program, VariableId, is_needed, parent_of }
 import ./variable_set { VariableSet, Word }
 
-pub fn passes_check(program: Program, plan: Plan) -> Bool {
+pub fn passes_check(program: Program, needs: Needs, plan: Plan) -> Bool {
+  proved require are_all_needed(program, needs)
   claim if result { is_safe(program, plan) }
 
   if plan.closures.items.size != program.functions.size { return false }
@@ -26,7 +27,7 @@ pub fn passes_check(program: Program, plan: Plan) -> Bool {
     and check_homes(program, plan)
     and check_records(program, plan, targets)
     and check_frames(program, plan)
-    and check_needs(program, plan, find_needs(program))
+    and check_needs(program, plan, needs)
 }
 
 fn check_paths(program: Program, plan: Plan, captures: Captures) -> Bool {

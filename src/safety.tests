@@ -1,17 +1,20 @@
 import ./layout { pack }
+import ./needs { find_needs }
 import ./parse { parse }
 import ./plan { Closure, Content, Handover, Record, Region }
 import ./planner { make_plan }
 import ./samples { parse_lines, random_description, random_program, with_spare_variables }
 
+fn passes(program: Program, made: Plan) -> Bool { passes_check(program, find_needs(program), made) }
+
 test "the planner's plans pass" (seed: u32, load_cost: u32) {
   program = random_program(seed, has_calls: each(false, true))
-  expect passes_check(program, make_plan(program, load_cost))
+  expect passes(program, make_plan(program, load_cost))
 }
 
 test "they pass if their variables are spread over several blocks" (seed: u32) {
   program = parse(with_spare_variables(random_description(seed, has_calls: true), seed))
-  expect passes_check(program, make_plan(program, 4))
+  expect passes(program, make_plan(program, 4))
 }
 
 // The plan for this has a cell for count, and an environment that points to it and copies step.
@@ -31,7 +34,7 @@ fn is_caught(damage: fn(edit Plan)) -> Bool {
   program = parse_lines(counter)
   var made = make_plan(program, 0)
   damage(edit made)
-  not passes_check(program, made)
+  not passes(program, made)
 }
 
 fn Record.fill_with(edit self, take contents: List<Content>) { @layout = pack(contents, _ => 8) }
@@ -67,7 +70,7 @@ test "a frame that an escaping function can reach is caught, even behind a point
   program = parse_lines(counter.replace("peek escapes", "peek"))
   var made = make_plan(program, 0)
   made.records[cell].region = :stack
-  expect not passes_check(program, made)
+  expect not passes(program, made)
 }
 
 test "a record that the parent has no way to hand down is caught" {
@@ -146,7 +149,7 @@ test "a heap record whose maker isn't around its user is caught" {
   program = parse_lines(`fn top {; var x 8; fn f escapes {; reads x; }; }; fn other {; }`)
   var made = make_plan(program, 0)
   made.records[0].maker = FunctionId(each(1..4))
-  expect not passes_check(program, made)
+  expect not passes(program, made)
 }
 
 test "a record is caught unless its maker can get the value that it copies" {
@@ -219,11 +222,11 @@ test "a call is caught if it's missing, or hands over anything else" {
   right = made.closures[caller].calls[0].handover
   for handover in handovers {
     made.closures[caller].calls[0].handover = handover
-    expect passes_check(program, made) == (handover == right)
+    expect passes(program, made) == (handover == right)
   }
 
   made.closures[caller].calls.clear()
-  expect not passes_check(program, made)
+  expect not passes(program, made)
 }
 
 test "a record is caught by value if it's a cell, is over a word or has a variable moved into it" {
@@ -239,7 +242,7 @@ test "a record is caught by value if it's a cell, is over a word or has a variab
   var made = make_plan(program, 0)
   expect made.records.map(record => record.kind) == [:environment]
   made.records[0].region = :by_value
-  expect passes_check(program, made) == is_safe_by_value
+  expect passes(program, made) == is_safe_by_value
 
   expect is_caught(damaged => {
     record = damaged.add_record(top, [])
@@ -264,9 +267,9 @@ test "an escaping function's own word is caught if it points to a frame" {
   )
   var made = make_plan(program, 0)
   made.records[environment].region = :by_value
-  expect passes_check(program, made)
+  expect passes(program, made)
   made.records[cell].region = :stack
-  expect not passes_check(program, made)
+  expect not passes(program, made)
 }
 
 test "a path that takes an environment's value for an address is caught" {

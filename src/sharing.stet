@@ -155,7 +155,8 @@ fn find_lone_pointers(captures: Captures, groups: Groups) -> SideTable<GroupId, 
 // A group is weighed after those inside it that could share with it, and after those that could
 // take it to the heap. Each of those needs more than it does, or the same and is further in.
 fn weighing_order(groups: Groups) -> List<GroupId> {
-  var ids = groups.outermost_first()
+  var ids = copy groups.outermost_first
   ids.sort_by_int(id => id.need_count)
-  ids.reversed()
+  ids.reverse()
+  ids
 }
