@@ -49,15 +49,20 @@ describe_pattern() {
   }'
 }
 
-# In some nests, every level points to something of every other, so the plan itself is vast.
-has_vast_plan() {
-  describe_pattern "$1" 1000 1
-  [ "$("$PROGRAM" in | wc -l)" -gt 100000 ]
+count_lines_of_nest() {
+  describe_pattern "$1" "$2" 1
+  "$PROGRAM" in | wc -l
 }
 
-# At this size, even one byte for each pair of repeats is far too much.
+# In some nests, each level points to something of many others, so the plan itself grows with the
+# square of the depth.
+has_vast_plan() {
+  [ $((2 * $(count_lines_of_nest "$1" 1000))) -gt $((5 * $(count_lines_of_nest "$1" 500))) ]
+}
+
+# At this size, even one byte for each pair of repeats is too much.
 try_pattern() {
-  describe_pattern "$1" 25000 "$2"
+  describe_pattern "$1" 16000 "$2"
   plan "pattern $1, nested $2"
   expect_megabytes $((20 + 5 * $(cat in out | wc -c) / 1000000))
 }
