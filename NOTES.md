@@ -1,7 +1,7 @@
 # Notes
 
 ## Open questions
-- Should a one-word environment that a changing variable is moved into be by value? The request for `--by-value` makes no exception for it, but each holder would then have its own copy of the variable, and a counter would lose its count. That breaks rule 2, so such an environment stays on the heap or the stack, as it is without the option. That goes for a changing variable of 0 bytes too, which rule 2 doesn't let off.
+None.
 
 ## Rules that always hold
 1. A function has an access path to each outside variable that it, or a function inside it, reads or assigns, and to each variable that it declares. The path leads to that variable.
@@ -16,8 +16,11 @@
 10. Every direct call hands over the very record that its callee uses, or its bytes if it's by value, and nothing that the callee reaches from it is in a finished frame.
 11. A record that isn't by value is on the heap exactly if an escaping function can reach it, by any chain of pointers and environments' values.
 12. The rules for direct calls change neither the plan nor a mistake's line for a description that has no `calls` statement.
-13. A record is by value exactly if `--by-value` is given, and it's an environment of 8 bytes or fewer that no changing variable is moved into. A cell never is.
+13. A record is by value exactly if `--by-value` is given, and it's an environment of 8 bytes or fewer that no changing variable is moved into, not even one of 0 bytes. A cell never is.
 14. `--by-value` changes nothing in a plan but which records are by value and what those cost. No total is higher with it than without it.
+15. Cells are printed first. Environments follow in the order of their first users, except that those which one points to are moved up in front of it, in that same order. The first user is the first function, by `fn` lines, that the plan says uses it, even in place of a lone pointer.
+16. Over a few dozen variables, time and memory grow about in step with the input and the output, however the functions nest and call each other. README.md gives the limit that remains with more variables.
+17. Every plan, however large, is checked in full before it's printed.
 
 ## Other rules
 - A size is from 0 to 2^32 - 1, as is `--load-cost`, and a count is from 0 to 2^64 - 1, so that totals are exact. Nothing limits the depth of nesting.
@@ -27,7 +30,6 @@
 - `escapes` is trusted as written, so the description has to mark a function that an escaping one keeps in a variable. If it doesn't, that function's environment stays in a frame that has finished, with no warning.
 - Call counts aren't checked against each other, since a profile may begin after a parent has returned.
 - A loop body that has new variables on each pass is described as a function.
-- Sharing goes by heap allocations, and then boxing by bytes and loads, with no search over the whole program. So a child that keeps apart can tip a constant that other functions need too into a cell, and take more allocations than sharing would. Saving allocations can also cost bytes.
 - The choice between copies and a cell leaves padding out. If 17 closures each need a word of their own and the same 9-byte constant, copies are chosen and take 544 bytes, where a cell would take 432.
 - With direct calls, functions that need the same variables may capture different ones, so sharing can change the bundles. That isn't weighed.
 - If copies and a cell cost the same, the copies win.

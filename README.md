@@ -45,6 +45,8 @@ There's one statement on each line, with spaces between its words. `#` begins a 
 | `assigns NAME...` | The function changes them, and may read them too. A variable that nothing assigns is constant. |
 | `calls NAME...` | The function calls these functions directly. It may name any function at the top, its own children, or a child of any function around it, including itself and those written later. Variables never hide functions, repeats change nothing, and call counts stay as written. |
 
+A `var` counts from its own line. Above that line, the name still means any outer variable, with no warning. So a compiler for a language that hoists variables has to write them first in their function.
+
 A callee that doesn't exist or is out of reach is reported only if there's no other kind of mistake. A helper needs no `escapes` for being called by an escaping function. One that's kept in a variable still does.
 
 ## The plan
@@ -149,6 +151,10 @@ A record that isn't by value is on the heap exactly if an escaping function can 
 The cost is the bytes allocated, padding aside, plus `--load-cost` bytes (4 by default) for each extra load. A call makes one extra load for each pointer that it reads or assigns through or hands over, however often it does. With `--load-cost 0`, only bytes count. The estimate does include padding, so a choice that costs less can still print more bytes.
 
 Pointers take 8 bytes, records are whole 8-byte words, and a heap allocation has an 8-byte header. A variable is aligned to the largest of 8, 4, 2 and 1 that divides its size. Frames aren't counted, so a cell that's lent from one is free.
+
+Sharing counts only the allocations that step 1 names, with no search over the whole program, and puts them before bytes. That can cost a lot:
+- **One call more or fewer can take a plan from about 1,000 allocations to about 21,000.** Say that `top` has 1,000 calls and 20 constants of 64 bytes. Inside it is `f`, inside that an escaping `g`, and inside that a function to read each constant. If `f` has 1,000 calls, the plan takes 1,000 allocations. If it has 999, `g` keeps apart to save one, every constant is boxed, and the plan takes 20,999. One call more can do the same, if sharing then takes 20 helpers to the heap.
+- **Saving one allocation can take 200 times the heap bytes.** Say that `top` has 1,000 calls, a constant of 4,096 bytes and a counter. Its child is called once, and creates an escaping function that needs both. The plan takes 1,000 allocations and 4,112,000 heap bytes, where a cell for the counter alone would take 1,001 and 20,112.
 
 Direct calls leave these choices, which are made with no search over the whole program:
 - **Order.** Cells are printed first. Environments follow in the order of their first users, except that those which one points to are moved up in front of it, in that same order.

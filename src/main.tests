@@ -273,6 +273,13 @@ test "a counter that's moved into one word isn't by value, or it would lose its 
   expect_plan(input, counter_plan("make", "n", "next"), "--by-value")
 }
 
+const unit: Str = embed "../examples/by_value/unit.txt"
+const unit_plan: Str = embed "../examples/by_value/unit.plan"
+
+test "nor is an environment that a changing variable of 0 bytes is moved into" with scenarios {
+  expect_plan(unit, unit_plan, "--by-value")
+}
+
 test "--by-value takes no argument" with scenarios {
   with_tool(() => {
     expect run_command("--by-value=yes server.txt") == CommandResult {

@@ -349,3 +349,25 @@ test "a child shares with its parent if keeping apart would box a variable" {
     expect allocations(program, make_plan(program, 4)) == 10
   }
 }
+
+fn heap_totals(lines: Str) -> (i128, i128) {
+  program = parse_lines(lines)
+  totals = estimate(program, make_plan(program, 4))
+  (totals.heap_allocations, totals.heap_bytes)
+}
+
+// These two are README.md's examples of what sharing can cost.
+test "one call fewer can get every constant boxed" {
+  declared = List.filled_by(20, at => "var v{at} 64;").join("")
+  readers = List.filled_by(20, at => "fn read{at} \{; reads v{at}; };").join("")
+  (calls, expected) = each((1000, (1000, 1_288_000)), (999, (20_999, 1_607_832)))
+  nest = "fn f calls {calls} \{; fn g escapes \{; {readers} }; }"
+  expect heap_totals("fn top calls 1000 \{; {declared} {nest}; }")
+    == (i128(expected.0), i128(expected.1))
+}
+
+test "allocations come before bytes" {
+  lines = `fn top calls 1000 {; var big 4096; var n 8;`
+    + `fn f {; fn g escapes {; reads big; assigns n; }; }; }`
+  expect heap_totals(lines) == (1000, 4_112_000)
+}
