@@ -157,14 +157,30 @@ Sharing counts only the allocations that step 1 names, with no search over the w
 - **Saving one allocation can take 200 times the heap bytes.** Say that `top` has 1,000 calls, a constant of 4,096 bytes and a counter. Its child is called once, and creates an escaping function that needs both. The plan takes 1,000 allocations and 4,112,000 heap bytes, where a cell for the counter alone would take 1,001 and 20,112.
 
 Direct calls leave these choices, which are made with no search over the whole program:
-- **Order.** Cells are printed first. Environments follow in the order of their first users, except that those which one points to are moved up in front of it, in that same order.
+- **Order.** Cells are printed first. Environments follow in the order of their first users, except that those which one points to are moved up in front of it, in that same order. An environment's first user is the first function, in the order of the `fn` lines, that the plan says uses it, even in place of a lone pointer.
 - **A helper is weighed as if it escaped** whenever an environment on the heap points to its own, even if that one is only there for a sibling or a child of the caller.
 - **Sharing doesn't count other helpers.** When a parent's environment moves to the heap for a child, the environments that it points to go too. They're only counted if they could share with it. So sharing can take more allocations in all than keeping apart would.
 - **Children that only call cost nothing apart,** if they capture nothing and their outside callees could all share one environment, since they'd just use that.
 - **Children that call a sibling with fewer needs keep apart** from their parent, even if that sibling turns out to use a cell. A sibling that needs nothing doesn't count.
 - **Copying or boxing counts the callers too.** If a cell would take the place of callees' environments, a caller needs just one pointer and one load for all of them and its own use of the cell.
 
-Time and memory grow about in step with the input and the output. 300,000 functions take about a second, and a chain or a ring of 100,000 helpers over a few variables takes less. But each function's needs are listed, though they aren't printed. So a chain whose helpers each add a variable of their own grows with the square of its length: 10,000 take 3 seconds and 500 MB.
+## Time and memory
+
+Over a few dozen variables, time and memory grow about in step with the input and the output, however the functions nest and call each other. The output itself can be far larger than the input, as in a deep nest where each level's environment points to the helpers of all the levels above it.
+
+| Description | Seconds | MB |
+|-|-:|-:|
+| 300,000 helpers over 50 variables, half of which call five at random | 3 | 140 |
+| A ring of 100,000 helpers over 17 variables, which each call another of their own | 1.2 | 140 |
+| A nest of 20,000 steps over 17 variables, which each call a different helper | 0.2 | 30 |
+| 30,000 helpers with a variable each, which each call five and all reach each other | 0.3 | 25 |
+| 10,000 helpers with a variable each, which each call the one before | 0.2 | 35 |
+| The same, if each calls the 20 before | 0.5 | 50 |
+
+One limit remains with more variables. Each function's needs are worked out, though they aren't printed. Variables are taken in blocks of 64, in the order of their declarations, and a function takes 16 bytes or so for each block that it needs any of. Each call takes a step for each of its callee's blocks. So these grow with the square of their size:
+- A chain whose helpers each add a variable of their own. 30,000 take 1.6 seconds and 270 MB, and 60,000 take 7 seconds and 1 GB. It's worse if other variables are declared between theirs, since that takes more blocks.
+- Helpers with a variable each that all reach each other, but only in time, since a cycle keeps one set of needs. 300,000 take 6 seconds.
+- A nest whose innermost function calls as many helpers as there are levels, each with a variable of its own. Each level takes a step for each variable, so 20,000 take 9 seconds and 180 MB.
 
 ## What's proved, checked and tested
 
@@ -209,6 +225,7 @@ From those rules alone, src/consequences.stet proves that:
   - The machine makes the direct calls too, and checks that each hands over the very block that its callee was created with, even in a recursion.
   - With `--by-value`, the machine copies an environment's word each time that it's stored or handed over. The text differs from that without the option only in the totals and the lines about those environments.
   - Siblings share just if they need the same variables. An environment has just the pointers that the rules give it, once each, with its callees' in order, and is never one pointer alone.
+  - The records are in the documented order.
 - That the rules above ask enough. Plans are damaged at random, and the toy machine runs each one that still passes the check.
 - That a plan is cheap. The rules above are about safety, and would pass a plan that boxed every captured variable.
   - Only the last word of a record is padded, and a record is on the heap only if an escaping function can reach it.
@@ -216,6 +233,8 @@ From those rules alone, src/consequences.stet proves that:
   - No other way for children to share with their parents takes fewer heap allocations, by trying them all on small programs, and the order of the functions changes no total. That comparison leaves out:
     - A constant that's used by functions that can't share, since a change in sharing can change whether it's boxed.
     - A sharing that changes the bundles, or keeps another helper off the heap.
-- Which children have to keep apart, which variables are bundled and the order of the records, on examples.
+- Which children have to keep apart, and which environments point to which. The planner never lists a function's outside callees, so its answers are compared with slow lists of them, on random programs.
+- Which variables are bundled, on examples.
+- Time and memory, by the scripts in test/, on large descriptions and on random patterns of calls, side by side and nested. Measuring memory takes GNU time, and without it those scripts are skipped.
 
 A plan isn't always the cheapest there is. Another bundling or sharing may take fewer bytes, and in the cases that are left out above, fewer allocations.
