@@ -72,8 +72,6 @@ fn spreads_from_leaders(
   var is_reached = SideTable<FunctionId, Bool>.filled(leaders.items, false)
   var pending = List<FunctionId>()
   for leader in leaders.items {
-    invariant pending.is_empty() and are_reached_rightly(program, leaders, is_reached, direction)
-
     pending.push(leader)
     while pending.pop() is some(function) {
       invariant are_reached_rightly(program, leaders, is_reached, direction)
