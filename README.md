@@ -47,7 +47,7 @@ There's one statement on each line, with spaces between its words. `#` begins a 
 
 A `var` counts from its own line. Above that line, the name still means any outer variable, with no warning. So a compiler for a language that hoists variables has to write them first in their function.
 
-A callee that doesn't exist or is out of reach is reported only if there's no other kind of mistake. A helper needs no `escapes` for being called by an escaping function. One that's kept in a variable still does.
+Only the first mistake in a description is reported, with its line, and then no plan is printed. A callee that doesn't exist or is out of reach is reported only if there's no other kind of mistake. A helper needs no `escapes` for being called by an escaping function. One that's kept in a variable still does.
 
 ## The plan
 
@@ -148,7 +148,7 @@ A function *captures* the outside variables that it, or a function inside it, re
 
 A record that isn't by value is on the heap exactly if an escaping function can reach it, by any chain of pointers and environments' values.
 
-The cost is the bytes allocated, padding aside, plus `--load-cost` bytes (4 by default) for each extra load. A call makes one extra load for each pointer that it reads or assigns through or hands over, however often it does. With `--load-cost 0`, only bytes count. The estimate does include padding, so a choice that costs less can still print more bytes.
+The cost is the bytes allocated, padding aside, plus `--load-cost` bytes (4 by default) for each extra load. A call makes one extra load for each pointer that it reads or assigns through or hands over, however often it does. With `--load-cost 0`, only bytes count. The estimate does include padding, so a choice that costs less can still print more bytes. If 17 closures each need a word of their own and the same 9-byte constant, copies are chosen and take 544 bytes, where a cell would take 432.
 
 Pointers take 8 bytes, records are whole 8-byte words, and a heap allocation has an 8-byte header. A variable is aligned to the largest of 8, 4, 2 and 1 that divides its size. Frames aren't counted, so a cell that's lent from one is free.
 
