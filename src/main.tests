@@ -1,61 +1,30 @@
-// These tests run the real main on a simulated machine.
+// These tests run the real main on a simulated machine. They're grouped by topic.
 import server/scenarios { CommandResult, run_command, start_command, write_file }
 
-const server: Str = embed "../examples/server.txt"
-const server_plan: Str = embed "../examples/server.plan"
+const examples: [(Str, Str)] = embed "../examples/"
+
+fn example(path: Str) -> Str {
+  (_, text) = examples.first_where(file => file.0 == path) else panic("the example exists")
+  text
+}
 
 fn with_tool(scene: fn()) {
-  scenarios.run(main, autostart: false, files: [("server.txt", server)], scene)
+  scenarios.run(main, autostart: false, files: [("server.txt", example("server.txt"))], scene)
 }
 
-test "the example is planned from a file or from standard input" with scenarios {
+fn expect_plan(input: Str, expected: Str, options: Str = "") {
   with_tool(() => {
-    expect run_command("server.txt") == CommandResult { stdout: server_plan }
-    expect run_command("", input: server) == CommandResult { stdout: server_plan }
-    expect run_command("-", input: server) == CommandResult { stdout: server_plan }
+    expect run_command(options, input: input) == CommandResult { stdout: expected }
   })
 }
 
-test "a high load cost turns a box into copies" with scenarios {
-  with_tool(() => {
-    printed = run_command("--load-cost 1000 server.txt").stdout
-    expect printed.contains("serve.config: 256 bytes, constant, copied\n")
-    expect printed.contains("serve.hits: 8 bytes, changing, boxed in cell1\n")
-  })
+// Expects the description NAME.txt in examples/ to get the plan NAME.plan.
+fn expect_example(name: Str, options: Str = "") {
+  expect_plan(example("{name}.txt"), example("{name}.plan"), options)
 }
 
-test "a counter takes one allocation, and leaves the other variables behind" with scenarios {
-  input = `fn make {; var count 1; var start 8; reads start; fn next escapes {; assigns count; }; }`
-  with_tool(() => {
-    printed = run_command("", input: input.replace(";", "\n")).stdout
-    expect printed.contains("make.count: 1 byte, changing, moved into env1\n")
-    expect printed.contains("make.start: 8 bytes, constant, not captured\n")
-    expect printed.contains("heap allocations: 1\n")
-  })
-}
-
-test "an empty description has an empty plan" with scenarios {
-  totals = "  heap bytes: 0\n  heap allocations: 0\n  stack bytes: 0\n  extra loads: 0\n"
-  with_tool(() => {
-    expect run_command("")
-      == CommandResult { stdout: "variables\n\nlayouts\n\npaths\n\nestimate\n{totals}" }
-  })
-}
-
-test "each failure has its message and exit code, and prints no plan" with scenarios {
-  with_tool(() => {
-    expect run_command("", input: "fn f \{\nreads x\n}") == CommandResult {
-      exit_code: 1,
-      stderr: "envplan: line 2: no variable named `x` is in scope\n",
-    }
-
-    expect run_command("x")
-      == CommandResult { exit_code: 2, stderr: "envplan: \"x\": no such file or folder\n" }
-    expect run_command("--load-cost -1") == CommandResult {
-      exit_code: 2,
-      stderr: "envplan: --load-cost must be from 0 to 4294967295 (see --help)\n",
-    }
-  })
+fn refusal(line: Int, message: Str) -> CommandResult {
+  CommandResult { exit_code: 1, stderr: "envplan: line {line}: {message}\n" }
 }
 
 // The plan for a function whose one variable changes, and is needed by a closure that escapes.
@@ -84,8 +53,66 @@ fn counter_plan(maker: Str, variable: Str, closure: Str) -> Text {
     """
 }
 
-fn refusal(line: Int, message: Str) -> CommandResult {
-  CommandResult { exit_code: 1, stderr: "envplan: line {line}: {message}\n" }
+// Options, streams and exit codes
+
+test "the example is planned from a file or from standard input" with scenarios {
+  (server, server_plan) = (example("server.txt"), example("server.plan"))
+  with_tool(() => {
+    expect run_command("server.txt") == CommandResult { stdout: server_plan }
+    expect run_command("", input: server) == CommandResult { stdout: server_plan }
+    expect run_command("-", input: server) == CommandResult { stdout: server_plan }
+  })
+}
+
+test "--by-value goes with a load cost and a file" with scenarios {
+  with_tool(() => {
+    write_file("server.txt", example("by_value/server.txt"))
+    expect run_command("--load-cost 0 --by-value server.txt")
+      == CommandResult { stdout: example("by_value/server.plan") }
+  })
+}
+
+test "--by-value takes no argument" with scenarios {
+  with_tool(() => {
+    expect run_command("--by-value=yes server.txt") == CommandResult {
+      exit_code: 2,
+      stderr: "envplan: --by-value doesn't take a value (see --help)\n",
+    }
+  })
+}
+
+test "each failure has its message and exit code, and prints no plan" with scenarios {
+  with_tool(() => {
+    expect run_command("", input: "fn f \{\nreads x\n}") == CommandResult {
+      exit_code: 1,
+      stderr: "envplan: line 2: no variable named `x` is in scope\n",
+    }
+
+    expect run_command("x")
+      == CommandResult { exit_code: 2, stderr: "envplan: \"x\": no such file or folder\n" }
+    expect run_command("--load-cost -1") == CommandResult {
+      exit_code: 2,
+      stderr: "envplan: --load-cost must be from 0 to 4294967295 (see --help)\n",
+    }
+  })
+}
+
+test "a reader that goes away ends the tool with 141" with scenarios {
+  with_tool(() => {
+    process = start_command("server.txt")
+    process.close_output()
+    expect process.wait_for_exit(1m) == 141
+  })
+}
+
+// Reading a description
+
+test "an empty description has an empty plan" with scenarios {
+  totals = "  heap bytes: 0\n  heap allocations: 0\n  stack bytes: 0\n  extra loads: 0\n"
+  with_tool(() => {
+    expect run_command("")
+      == CommandResult { stdout: "variables\n\nlayouts\n\npaths\n\nestimate\n{totals}" }
+  })
 }
 
 test "a function with `escapes` in place of its name gets no plan" with scenarios {
@@ -100,27 +127,30 @@ test "a function with `escapes` in place of its name gets no plan" with scenario
 
 test "a variable may be named `escapes`, and a function `calls` or `escapes2`" with scenarios {
   input = "fn escapes2 \{\n  var escapes 8\n  fn calls escapes \{\n    assigns escapes\n  }\n}\n"
+  expect_plan(input, counter_plan("escapes2", "escapes", "calls"))
+}
+
+test "a bad callee is reported with its line, unless there's another kind of mistake"
+    with scenarios {
+  hidden = "fn a \{\n  calls b\n  calls hidden\n"
+    + "  fn b \{\n    fn hidden \{\n    }\n  }\n  calls nobody\n}\n"
+  nameless = "fn a \{\n  calls nobody\n  fn b \{\n    calls\n  }\n}\n"
   with_tool(() => {
-    expect run_command("", input: input)
-      == CommandResult { stdout: counter_plan("escapes2", "escapes", "calls") }
+    expect run_command("", input: hidden)
+      == refusal(3, "the function `hidden` is out of reach: it's local to another function")
+    expect run_command("", input: nameless) == refusal(4, "expected `calls NAME...`")
   })
 }
 
 test "lines may end in CR alone, even after a comment" with scenarios {
   input = "# a counter\rfn make \{\r  var n 8\r  fn next escapes \{\r    assigns n\r  }\r}\r"
-  with_tool(() => {
-    expect run_command("", input: input)
-      == CommandResult { stdout: counter_plan("make", "n", "next") }
-  })
+  expect_plan(input, counter_plan("make", "n", "next"))
 }
 
 test "an assignment after a comment and a CR isn't lost" with scenarios {
   input = "fn make \{\r\n  var n 8\n  fn peek escapes \{\n    reads n\r\n  }\n"
     + "  # bump it\r  assigns n\n}"
-  with_tool(() => {
-    expect run_command("", input: input)
-      == CommandResult { stdout: counter_plan("make", "n", "peek") }
-  })
+  expect_plan(input, counter_plan("make", "n", "peek"))
 }
 
 test "LF CR is two line ends, and so is CR CR LF" with scenarios {
@@ -137,69 +167,79 @@ test "a CR doesn't separate the words of a statement" with scenarios {
   })
 }
 
-fn expect_plan(input: Str, expected: Str, options: Str = "") {
+// Copying, boxing and sharing
+
+test "a counter takes one allocation, and leaves the other variables behind" with scenarios {
+  input = `fn make {; var count 1; var start 8; reads start; fn next escapes {; assigns count; }; }`
   with_tool(() => {
-    expect run_command(options, input: input) == CommandResult { stdout: expected }
+    printed = run_command("", input: input.replace(";", "\n")).stdout
+    expect printed.contains("make.count: 1 byte, changing, moved into env1\n")
+    expect printed.contains("make.start: 8 bytes, constant, not captured\n")
+    expect printed.contains("heap allocations: 1\n")
   })
 }
 
-const parser: Str = embed "../examples/parser.txt"
-const parser_plan: Str = embed "../examples/parser.plan"
-
-test "helpers that call each other share an environment" with scenarios {
-  expect_plan(parser, parser_plan)
+test "a high load cost turns a box into copies" with scenarios {
+  with_tool(() => {
+    printed = run_command("--load-cost 1000 server.txt").stdout
+    expect printed.contains("serve.config: 256 bytes, constant, copied\n")
+    expect printed.contains("serve.hits: 8 bytes, changing, boxed in cell1\n")
+  })
 }
 
-const recursion: Str = embed "../examples/recursion.txt"
-const recursion_plan: Str = embed "../examples/recursion.plan"
+// Direct calls
 
 test "a callee may be handed a cell, the caller's environment or nothing" with scenarios {
-  expect_plan(recursion, recursion_plan)
+  expect_example("recursion")
 }
-
-const chain: Str = embed "../examples/chain.txt"
-const chain_plan: Str = embed "../examples/chain.plan"
-
-test "an escaping function takes a chain of helpers to the heap" with scenarios {
-  expect_plan(chain, chain_plan)
-}
-
-const retry: Str = embed "../examples/retry.txt"
-const retry_plan: Str = embed "../examples/retry.plan"
-
-test "a function may call the one around it" with scenarios { expect_plan(retry, retry_plan) }
-
-const siblings: Str = embed "../examples/siblings.txt"
-const siblings_plan: Str = embed "../examples/siblings.plan"
-
-test "children point to each other's environments, apart from their parent's" with scenarios {
-  expect_plan(siblings, siblings_plan)
-}
-
-const deferred: Str = embed "../examples/deferred.txt"
-const deferred_plan: Str = embed "../examples/deferred.plan"
 
 test "a function that only calls a helper uses the helper's environment" with scenarios {
-  expect_plan(deferred, deferred_plan)
+  expect_example("deferred")
 }
 
-test "a bad callee is reported with its line, unless there's another kind of mistake"
+test "a function may call the one around it" with scenarios { expect_example("retry") }
+
+test "helpers that call each other share an environment" with scenarios { expect_example("parser") }
+
+test "a ring of helpers shares one environment, which points to their leaves'" with scenarios {
+  expect_example("ring")
+}
+
+test "nested steps share one environment, which points to all their leaves'" with scenarios {
+  expect_example("steps")
+}
+
+test "an escaping function takes a chain of helpers to the heap" with scenarios {
+  expect_example("chain")
+}
+
+test "children point to each other's environments, apart from their parent's" with scenarios {
+  expect_example("siblings")
+}
+
+test "an environment points to each callee's, even if another already leads there" with scenarios {
+  expect_example("ladder")
+}
+
+// The order of environments
+
+test "a function that uses an environment in place of a lone pointer can be its first user"
     with scenarios {
-  hidden = "fn a \{\n  calls b\n  calls hidden\n"
-    + "  fn b \{\n    fn hidden \{\n    }\n  }\n  calls nobody\n}\n"
-  nameless = "fn a \{\n  calls nobody\n  fn b \{\n    calls\n  }\n}\n"
-  with_tool(() => {
-    expect run_command("", input: hidden)
-      == refusal(3, "the function `hidden` is out of reach: it's local to another function")
-    expect run_command("", input: nameless) == refusal(4, "expected `calls NAME...`")
-  })
+  expect_example("order")
 }
 
-const bind: Str = embed "../examples/by_value/bind.txt"
-const bind_plan: Str = embed "../examples/by_value/bind.plan"
+test "a helper that's written before its callers is its environment's first user" with scenarios {
+  expect_example("order_early")
+}
+
+test "environments' values are in the order of their first users too" with scenarios {
+  expect_example("by_value/order", "--by-value")
+}
+
+// Environments by value
 
 test "a closure over one word takes no allocation with --by-value" with scenarios {
-  expect_plan(bind, bind_plan, "--by-value")
+  expect_example("by_value/bind", "--by-value")
 }
 
 test "without --by-value, a closure over one word is on the heap" with scenarios {
@@ -225,46 +265,23 @@ test "without --by-value, a closure over one word is on the heap" with scenarios
       extra loads: 0
 
     """
-  expect_plan(bind, expected)
+  expect_plan(example("by_value/bind.txt"), expected)
 }
-
-const grid: Str = embed "../examples/by_value/grid.txt"
-const grid_plan: Str = embed "../examples/by_value/grid.plan"
 
 test "an environment of 0 to 8 bytes is by value, and one of 9 isn't" with scenarios {
-  expect_plan(grid, grid_plan, "--by-value")
+  expect_example("by_value/grid", "--by-value")
 }
-
-const open_file: Str = embed "../examples/by_value/open.txt"
-const open_file_plan: Str = embed "../examples/by_value/open.plan"
 
 test "a caller's environment holds the value of its callee's" with scenarios {
-  expect_plan(open_file, open_file_plan, "--by-value")
+  expect_example("by_value/open", "--by-value")
 }
-
-const sort: Str = embed "../examples/by_value/sort.txt"
-const sort_plan: Str = embed "../examples/by_value/sort.plan"
 
 test "an environment on the stack goes by value too, but a cell doesn't" with scenarios {
-  expect_plan(sort, sort_plan, "--by-value")
+  expect_example("by_value/sort", "--by-value")
 }
-
-const table_rows: Str = embed "../examples/by_value/table.txt"
-const table_rows_plan: Str = embed "../examples/by_value/table.plan"
 
 test "a cell of one word stays, though a function uses it as its environment" with scenarios {
-  expect_plan(table_rows, table_rows_plan, "--by-value")
-}
-
-const small_server: Str = embed "../examples/by_value/server.txt"
-const small_server_plan: Str = embed "../examples/by_value/server.plan"
-
-test "--by-value goes with a load cost and a file" with scenarios {
-  with_tool(() => {
-    write_file("server.txt", small_server)
-    expect run_command("--load-cost 0 --by-value server.txt")
-      == CommandResult { stdout: small_server_plan }
-  })
+  expect_example("by_value/table", "--by-value")
 }
 
 test "a counter that's moved into one word isn't by value, or it would lose its count"
@@ -273,69 +290,6 @@ test "a counter that's moved into one word isn't by value, or it would lose its 
   expect_plan(input, counter_plan("make", "n", "next"), "--by-value")
 }
 
-const unit: Str = embed "../examples/by_value/unit.txt"
-const unit_plan: Str = embed "../examples/by_value/unit.plan"
-
 test "nor is an environment that a changing variable of 0 bytes is moved into" with scenarios {
-  expect_plan(unit, unit_plan, "--by-value")
-}
-
-test "--by-value takes no argument" with scenarios {
-  with_tool(() => {
-    expect run_command("--by-value=yes server.txt") == CommandResult {
-      exit_code: 2,
-      stderr: "envplan: --by-value doesn't take a value (see --help)\n",
-    }
-  })
-}
-
-const order: Str = embed "../examples/order.txt"
-const order_plan: Str = embed "../examples/order.plan"
-
-test "a function that uses an environment in place of a lone pointer can be its first user"
-    with scenarios {
-  expect_plan(order, order_plan)
-}
-
-const value_order: Str = embed "../examples/by_value/order.txt"
-const value_order_plan: Str = embed "../examples/by_value/order.plan"
-
-test "environments' values are in the order of their first users too" with scenarios {
-  expect_plan(value_order, value_order_plan, "--by-value")
-}
-
-const order_early: Str = embed "../examples/order_early.txt"
-const order_early_plan: Str = embed "../examples/order_early.plan"
-
-test "a helper that's written before its callers is its environment's first user" with scenarios {
-  expect_plan(order_early, order_early_plan)
-}
-
-const ring: Str = embed "../examples/ring.txt"
-const ring_plan: Str = embed "../examples/ring.plan"
-
-test "a ring of helpers shares one environment, which points to their leaves'" with scenarios {
-  expect_plan(ring, ring_plan)
-}
-
-const ladder: Str = embed "../examples/ladder.txt"
-const ladder_plan: Str = embed "../examples/ladder.plan"
-
-test "an environment points to each callee's, even if another already leads there" with scenarios {
-  expect_plan(ladder, ladder_plan)
-}
-
-const steps: Str = embed "../examples/steps.txt"
-const steps_plan: Str = embed "../examples/steps.plan"
-
-test "nested steps share one environment, which points to all their leaves'" with scenarios {
-  expect_plan(steps, steps_plan)
-}
-
-test "a reader that goes away ends the tool with 141" with scenarios {
-  with_tool(() => {
-    process = start_command("server.txt")
-    process.close_output()
-    expect process.wait_for_exit(1m) == 141
-  })
+  expect_example("by_value/unit", "--by-value")
 }
