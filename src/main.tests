@@ -90,9 +90,11 @@ test "each failure has its message and exit code, and prints no plan" with scena
 
     expect run_command("x")
       == CommandResult { exit_code: 2, stderr: "envplan: \"x\": no such file or folder\n" }
-    expect run_command("--load-cost -1") == CommandResult {
-      exit_code: 2,
-      stderr: "envplan: --load-cost must be from 0 to 4294967295 (see --help)\n",
+    for load_cost in [-1, 4294967296] {
+      expect run_command("--load-cost {load_cost}") == CommandResult {
+        exit_code: 2,
+        stderr: "envplan: --load-cost must be from 0 to 4294967295 (see --help)\n",
+      }
     }
   })
 }
@@ -110,10 +112,16 @@ test "a reader that goes away ends the tool with 141" with scenarios {
 test "an empty description has an empty plan" with scenarios {
   totals = "  heap bytes: 0\n  heap allocations: 0\n  stack bytes: 0\n  extra loads: 0\n"
   with_tool(() => {
-    expect run_command("")
+    expect run_command("", input: each("", "# nothing yet\n"))
       == CommandResult { stdout: "variables\n\nlayouts\n\npaths\n\nestimate\n{totals}" }
   })
 }
+
+test "a variable counts from its own line, with or without a byte-order mark" with scenarios {
+  expect_plan(each("", "\u{feff}") + example("hiding.txt"), example("hiding.plan"), "-")
+}
+
+test "the largest size and count get exact totals" with scenarios { expect_example("limits") }
 
 test "a function with `escapes` in place of its name gets no plan" with scenarios {
   nameless = "fn make \{\n  var n 8\n  fn escapes \{\n    assigns n\n  }\n}\n"
@@ -187,6 +195,16 @@ test "a high load cost turns a box into copies" with scenarios {
   })
 }
 
+test "copies win a tie with a cell, and lose it at a lower load cost" with scenarios {
+  input = example("load_cost/tie.txt")
+  expect_plan(input, example("load_cost/tie_10.plan"), "--load-cost 10")
+  expect_plan(input, example("load_cost/tie_9.plan"), "--load-cost 9")
+}
+
+test "sharing saves one allocation, whatever that costs in bytes" with scenarios {
+  expect_example("costly_sharing")
+}
+
 // Direct calls
 
 test "a callee may be handed a cell, the caller's environment or nothing" with scenarios {
@@ -219,6 +237,10 @@ test "children point to each other's environments, apart from their parent's" wi
 
 test "an environment points to each callee's, even if another already leads there" with scenarios {
   expect_example("ladder")
+}
+
+test "needs pass along calls, for variables on both sides of the 64th" with scenarios {
+  expect_example("many_variables")
 }
 
 // The order of environments
