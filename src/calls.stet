@@ -8,6 +8,7 @@ pub data OutsideCall { function: FunctionId, callee: FunctionId }
 pub fn find_sibling_calls(program: Program) -> List<OutsideCall> {
   claim every call in result { is_outside_callee(program, call.function, call.callee) }
 
+  if not program.has_calls() { return [] }  // This only saves a walk through all the functions.
   var found = List<OutsideCall>(), path = List<FunctionId>()
   for caller: FunctionId, _ in program.functions {
     step_to(program, caller, edit path)

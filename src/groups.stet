@@ -15,71 +15,86 @@ pub data Group {
   outer: GroupId?,  // The maker's own group, if the two could share.
   family: GroupId,  // The outermost group that it could share with, which may be itself.
   need_count: Size,
-  users: List<FunctionId> = [],
-  escapes: Bool = false,  // Whether any of its users is marked so.
+  users: List<FunctionId>,
+  escapes: Bool,               // Whether any of its users is marked so.
+  calls_sibling: Bool,         // Whether it has an outside callee in another group of its maker's.
+  calls_family: Bool = false,  // Whether it has one in another group of its family.
   // The groups of the functions that call its users, but for its maker.
   callers: List<GroupId> = [],
-  calls_sibling: Bool = false,  // Whether it has an outside callee in another group of its maker's.
-  calls_family: Bool = false,   // Whether it has one in another group of its family.
 }
 
 pub data Groups {
-  all: List<Group>,                              // Parents come first.
-  by_function: SideTable<FunctionId, GroupId?>,  // It's none if nothing is needed.
-  outermost_first: List<GroupId> = [],           // In the order of their makers.
+  all: List<Group>,  // Each comes after its maker's group.
+  by_function: GroupTable,
+  outermost_first: List<GroupId>,  // In the order of their makers.
 }
 
+// Each function's group. It's none for a function that needs nothing.
+pub type GroupTable = SideTable<FunctionId, GroupId?>
+
 pub fn find_groups(program: Program, needs: Needs) -> Groups {
-  var groups = group_siblings(program, needs)
-  if not program.has_calls() { return groups }
+  (siblings, by_function) = group_siblings(program, needs)
+  calls_sibling = find_sibling_callers(program, by_function, siblings.size)
+  var all = List<Group>()
+  all.reserve(siblings.size)
+  for users in take siblings {
+    id = GroupId(all.size)
+    needed = needs.of(users[0])
+    maker = users[0].parent else panic("a function at the top needs nothing")
 
-  // A parent's environment is built before any of its children's, so it can't point to one.
-  for call in find_sibling_calls(program) {
-    target = groups.by_function[call.callee] else continue
-    source = groups.of_caller(call.function)
-    if source == target { continue }
-    groups.all[source].calls_sibling = true
-    groups.all[source].outer = none
+    // A parent's environment is built before any of its children's, so it can't point to one.
+    can_share = not calls_sibling[id] and needs.of(maker) == needed
+    outer = if can_share { by_function[maker] } else { none }
+    all.push(Group {
+      maker,
+      outer,
+      family: outer.map(each => all[Int(each)].family) else id,
+      need_count: needed.count(),
+      escapes: users.any(user => user.escapes),
+      users,
+      calls_sibling: calls_sibling[id],
+    })
   }
 
-  for at in 0..groups.all.size {
-    family = if groups.all[at].outer is some(outer) {
-      groups.all[outer].family
-    } else {
-      GroupId(at)
-    }
-
-    groups.all[at].family = family
-  }
-
+  var outermost_first = List.filled_by(all.size, at => GroupId(at))
+  outermost_first.sort_by_int(id => Int(all[Int(id)].maker))
+  var groups = Groups { all, by_function, outermost_first }
   groups.add_callers(program)
   groups.mark_family_calls(program)
   groups
 }
 
-fn group_siblings(program: Program, needs: Needs) -> Groups {
-  var groups = Groups { all: [], by_function: SideTable.filled(program.functions, none) }
+// Returns the functions in each group, and the group of each function.
+fn group_siblings(program: Program, needs: Needs) -> (List<List<FunctionId>>, GroupTable) {
+  var siblings = List<List<FunctionId>>(), by_function = GroupTable.filled(program.functions, none)
   var ids = Map<(FunctionId, List<Word>), GroupId>()
   for id: FunctionId, function in program.functions {
     needed = needs.of(id).words
     if needed.is_empty() { continue }
     maker = function.parent else panic("a function at the top needs nothing")
-    group = ids.get_or_insert((maker, needed), GroupId(groups.all.size))
-    if Int(group) == groups.all.size {
-      outer = if needs.of(maker).words == needed { groups.by_function[maker] } else { none }
-      family = outer.map(each => groups.all[each].family) else group
-      groups.all.push(Group { maker, outer, family, need_count: needs.of(id).count() })
-    }
-
-    groups.all[group].users.push(id)
-    if function.escapes { groups.all[group].escapes = true }
-    groups.by_function[id] = group
+    group = ids.get_or_insert((maker, needed), GroupId(siblings.size))
+    if Int(group) == siblings.size { siblings.push([]) }
+    siblings[Int(group)].push(id)
+    by_function[id] = group
   }
 
-  var sorted = List.filled_by(groups.all.size, at => GroupId(at))
-  sorted.sort_by_int(id => Int(groups.all[id].maker))
-  groups.outermost_first = sorted
-  groups
+  (siblings, by_function)
+}
+
+// Says of each group whether it has an outside callee in another group of its maker's.
+fn find_sibling_callers(
+  program: Program,
+  by_function: GroupTable,
+  group_count: Size,
+) -> SideTable<GroupId, Bool> {
+  var calls_sibling = SideTable<GroupId, Bool>.with_size(group_count, false)
+  for call in find_sibling_calls(program) {
+    callee = by_function[call.callee] else continue
+    caller = by_function[call.function] else panic("a function needs what its outside callees do")
+    if caller != callee { calls_sibling[caller] = true }
+  }
+
+  calls_sibling
 }
 
 fn Groups.of_caller(self, function: FunctionId) -> GroupId {
@@ -96,6 +111,8 @@ fn Groups.add_callers(edit self, program: Program) {
 }
 
 fn Groups.mark_family_calls(edit self, program: Program) {
+  if not program.has_calls() { return }  // This only saves a walk through all the functions.
+
   // The outermost group of its own family that each one calls, or else itself.
   var furthest = List.filled_by(@all.size, at => GroupId(at)), path = List<FunctionId>()
   for caller: FunctionId, function in program.functions {
