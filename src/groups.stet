@@ -97,7 +97,8 @@ fn find_sibling_callers(
   calls_sibling
 }
 
-fn Groups.of_caller(self, function: FunctionId) -> GroupId {
+// The group of a function that has an outside callee with needs.
+pub fn Groups.of_caller(self, function: FunctionId) -> GroupId {
   @by_function[function] else panic("a function needs what its outside callees do")
 }
 
@@ -132,30 +133,5 @@ fn Groups.mark_family_calls(edit self, program: Program) {
     outer = Int(@all[at].outer else continue)
     @all[at].calls_family = furthest[at] != GroupId(at)
     furthest[outer] = min(furthest[outer], furthest[at])
-  }
-}
-
-type Classes = nothing | one(Int) | several
-
-// Has `class_of` give each group a class, outermost first. It's told the class of the group's
-// outside callees in other groups, if they all have the same one and none is a sibling.
-pub fn Groups.classify(self, class_of: fn(GroupId, Int?) -> Int) {
-  var called = SideTable<GroupId, Classes>.filled(@all, :nothing)
-  for id in @outermost_first {
-    shared = if called[id] is :one(only) and not @all[id].calls_sibling { only } else { none }
-    class = class_of(id, shared)
-    for caller in @all[id].callers {
-      // Earlier callees were at least as far out. So if a group learns nothing, nor would the rest.
-      var at = caller
-      while @all[at].maker > @all[id].maker {
-        match called[at] {
-          :nothing => called[at] = :one(class)
-          :one(other) if other != class => called[at] = :several
-          :one(_) | :several => break
-        }
-
-        at = @of_caller(@all[at].maker)
-      }
-    }
   }
 }

@@ -1,3 +1,4 @@
+import ./callee_labels { CalleeLabels }
 import ./estimate { bytes_each, estimate }
 import ./groups { Group, Groups }
 import ./samples { called_groups, parse_lines, random_nest, random_program }
@@ -153,13 +154,15 @@ test "no other way to share takes fewer heap allocations" {
 // Group n takes its parent's environment if it can, and bit n of `mask` is set.
 fn sharing_of_groups(program: Program, captured: Captures, found: Groups, mask: Int) -> Sharing {
   var shared = Sharing { environments: [], by_function: SideTable.filled(program.functions, none) }
-  found.classify((at, called) => {
+  var callee_environments = CalleeLabels<EnvironmentId>(found)
+  for at in found.outermost_first {
     group = found.all[at]
     var used = EnvironmentId(shared.environments.size)
     if (mask >> Int(at)) & 1 == 1 and group.outer is not none {
       used = shared.by_function[group.maker] else panic("the outer group has an environment")
-    } else if called is some(only) and group.users.all(user => captured[user].is_empty()) {
-      used = EnvironmentId(only)
+    } else if callee_environments.common(found, at) is some(called)
+        and group.users.all(user => captured[user].is_empty()) {
+      used = called
     } else {
       shared.environments.push(sharing.Environment {
         maker: group.maker,
@@ -170,8 +173,8 @@ fn sharing_of_groups(program: Program, captured: Captures, found: Groups, mask: 
 
     shared.environments[used].users.extend(group.users)
     for user in group.users { shared.by_function[user] = used }
-    Int(used)
-  })
+    callee_environments.add(found, at, used)
+  }
 
   shared.add_handers(program)
   links = find_links(shared, _ => true)

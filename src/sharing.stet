@@ -1,6 +1,7 @@
 // Decides which functions share a whole environment. Only functions that need exactly the same
 // variables share, so none keeps anything alive for another.
 import graph { UnionFind }
+import ./callee_labels { CalleeLabels }
 import ./captures { Captures }
 import ./groups { GroupId, Groups }
 import ./program { FunctionId, Program, VariableId }
@@ -31,15 +32,17 @@ pub fn share_environments(
 ) -> Sharing {
   by_function = SideTable<FunctionId, EnvironmentId?>.filled(program.functions, none)
   var sharing = Sharing { environments: [], by_function }
-  groups.classify((at, called) => {
+  var callee_environments = CalleeLabels<EnvironmentId>(groups)
+  for at in groups.outermost_first {
     group = groups.all[at]
     var id = EnvironmentId(sharing.environments.size)
     if group.outer is not none
         and sharing.by_function[group.maker] is some(outer)
         and (sharing.environments[outer].escapes or not wants_heap[at]) {
       id = outer
-    } else if called is some(only) and captures_nothing(captures, group.users) {
-      id = EnvironmentId(only)  // Its own would hold nothing but a pointer to that.
+    } else if callee_environments.common(groups, at) is some(called)
+        and captures_nothing(captures, group.users) {
+      id = called  // Its own would hold nothing but a pointer to that.
     } else {
       sharing.environments.push(Environment {
         maker: group.maker,
@@ -50,8 +53,8 @@ pub fn share_environments(
 
     sharing.environments[id].users.extend(group.users)
     for user in group.users { sharing.by_function[user] = id }
-    Int(id)
-  })
+    callee_environments.add(groups, at, id)
+  }
 
   sharing.add_handers(program)
   sharing
@@ -144,10 +147,12 @@ pub fn choose_heap(
 // itself.
 fn find_lone_pointers(captures: Captures, groups: Groups) -> SideTable<GroupId, Bool> {
   var is_lone = SideTable<GroupId, Bool>.filled(groups.all, false)
-  groups.classify((id, called) => {
-    is_lone[id] = called is not none and captures_nothing(captures, id.users)
-    Int(id.family)
-  })
+  var callee_families = CalleeLabels<GroupId>(groups)
+  for id in groups.outermost_first {
+    is_lone[id] =
+      callee_families.common(groups, id) is not none and captures_nothing(captures, id.users)
+    callee_families.add(groups, id, id.family)
+  }
 
   is_lone
 }
