@@ -4,6 +4,7 @@
 // In a deep nest, each group can have as many outside callees as there are levels. So they're never
 // listed, and each question about them is answered from the calls themselves.
 import ./calls { find_sibling_calls, step_to }
+import ./captures { Captures }
 import ./needs { Needs }
 import ./program { FunctionId, Program }
 import ./variable_set { Word }
@@ -21,6 +22,10 @@ pub data Group {
   calls_family: Bool = false,  // Whether it has one in another group of its family.
   // The groups of the functions that call its users, but for its maker.
   callers: List<GroupId> = [],
+}
+
+pub fn Group.captures_nothing(self, captures: Captures) -> Bool {
+  @users.all(user => captures[user].is_empty())
 }
 
 pub data Groups {

@@ -3,6 +3,7 @@ import ./bundles { Bundle, BundleId, Bundles, find_bundles }
 import ./captures { Captures, find_captures }
 import ./groups { find_groups }
 import ./guarantees { is_safe }
+import ./heap_choices { choose_heap }
 import ./layout { Layout, pack, word_size }
 import ./needs { Needs, find_needs }
 import ./order { order_environments }
@@ -12,7 +13,7 @@ import ./pointers { find_links }
 import ./program { FunctionId, Program, VariableId }
 import ./safety { passes_check }
 import ./savings { costs_no_more, differs_by_value, words_cost_no_more }
-import ./sharing { EnvironmentId, Sharing, choose_heap, share_environments }
+import ./sharing { EnvironmentId, Sharing, share_environments }
 
 // `load_cost` is how many allocated bytes are as bad as one extra load. No choice depends on
 // `by_value`, which only changes where the finished records are.

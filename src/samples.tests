@@ -2,11 +2,12 @@
 import random
 import ./captures { find_captures }
 import ./groups { Group, Groups, find_groups }
+import ./heap_choices { choose_heap }
 import ./model { Model, read_model }
 import ./needs { find_needs }
 import ./parse { parse }
 import ./program { FunctionId, Program }
-import ./sharing { Sharing, choose_heap, share_environments }
+import ./sharing { Sharing, share_environments }
 
 // Reads a description that has a semicolon for each line break.
 pub fn parse_lines(lines: Str) -> Program { parse(lines.replace(";", "\n")) }
