@@ -1,6 +1,7 @@
 // A bundle is the variables that exactly the same environments hold. Whoever needs one of them
 // needs them all, so they can go in one cell without keeping anything unneeded alive.
 import ./captures { Captures }
+import ./holders { Holders }
 import ./needs { Needs }
 import ./pointers { count_pointers, find_sources }
 import ./program { FunctionId, Program, VariableId }
@@ -76,21 +77,17 @@ fn group_by_holders(
   captures: Captures,
   sharing: Sharing,
 ) -> Map<List<EnvironmentId>, List<VariableId>> {
-  var holders = SideTable<VariableId, List<EnvironmentId>>.filled(program.variables, [])
+  var holders = Holders<EnvironmentId>(program)
   for id: EnvironmentId, environment in sharing.environments {
-    for user in environment.users {
-      for variable in captures[user] {
-        if holders[variable].last() != id { holders[variable].push(id) }
-      }
-    }
+    holders.add(captures, id, environment.users)
   }
 
-  var groups = Map<List<EnvironmentId>, List<VariableId>>()
+  var by_holders = Map<List<EnvironmentId>, List<VariableId>>()
   for id: VariableId, _ in program.variables {
-    if not holders[id].is_empty() { groups.get_or_insert(holders[id], []).push(id) }
+    if not holders.of(id).is_empty() { by_holders.get_or_insert(holders.of(id), []).push(id) }
   }
 
-  groups
+  by_holders
 }
 
 // Whether an environment holds or leads to just one bundle. If that has a cell, the cell serves as

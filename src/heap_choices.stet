@@ -4,6 +4,7 @@ import graph { UnionFind }
 import ./callee_labels { CalleeLabels }
 import ./captures { Captures }
 import ./groups { GroupId, Groups }
+import ./holders { Holders }
 import ./program { Program, VariableId }
 
 // Which groups should put their environment on the heap, if they aren't handed one there.
@@ -50,17 +51,12 @@ fn find_box_savers(
   boxed: [VariableId],
 ) -> Set<GroupId> {
   if boxed.is_empty() { return Set() }
-  var holders = SideTable<VariableId, List<GroupId>>.filled(program.variables, [])
+  var holders = Holders<GroupId>(program)
   for id: GroupId, group in groups.all {
-    if group.outer is not none { continue }
-    for user in group.users {
-      for variable in captures[user] {
-        if holders[variable].last() != id { holders[variable].push(id) }
-      }
-    }
+    if group.outer is none { holders.add(captures, id, group.users) }
   }
 
-  Set.of(boxed.filter_map(variable => if holders[variable] is [only] { only } else { none }))
+  Set.of(boxed.filter_map(variable => if holders.of(variable) is [only] { only } else { none }))
 }
 
 // Follows the heap along calls, from the groups that have been decided to their outside callees.
