@@ -3,7 +3,7 @@
 import ./captures { Captures }
 import ./holders { Holders }
 import ./needs { Needs }
-import ./pointers { count_pointers, find_sources }
+import ./pointers { Pointers }
 import ./program { FunctionId, Program, VariableId }
 import ./sharing { EnvironmentId, Sharing }
 
@@ -16,7 +16,7 @@ pub data Bundle {
   escapes: Bool,  // Whether any holder does.
   // The environments that point to one with no other bundle, and how many such pointers they store
   // in a whole run.
-  referrers: List<EnvironmentId> = [],
+  sources: List<EnvironmentId> = [],
   pointer_count: i128 = 0,
 }
 
@@ -32,6 +32,7 @@ pub fn find_bundles(
   captures: Captures,
   needs: Needs,
   sharing: Sharing,
+  pointers: Pointers,
 ) -> Bundles {
   by_environment = SideTable<EnvironmentId, List<BundleId>>.filled(sharing.environments, [])
   var bundles = Bundles { all: [], by_environment }
@@ -44,11 +45,17 @@ pub fn find_bundles(
     bundles.all.push(Bundle { owner: variables[0].owner, variables, holders, escapes })
   }
 
-  bundles.add_referrers(program, needs, sharing)
+  bundles.add_sources(program, needs, sharing, pointers)
   bundles
 }
 
-fn Bundles.add_referrers(edit self, program: Program, needs: Needs, sharing: Sharing) {
+fn Bundles.add_sources(
+  edit self,
+  program: Program,
+  needs: Needs,
+  sharing: Sharing,
+  pointers: Pointers,
+) {
   var by_first = SideTable<VariableId, BundleId?>.filled(program.variables, none)
   for id: BundleId, bundle in @all { by_first[bundle.variables[0]] = id }
 
@@ -61,13 +68,13 @@ fn Bundles.add_referrers(edit self, program: Program, needs: Needs, sharing: Sha
     bundle = by_first[first] else panic("whoever needs a variable needs its bundle")
     is_single = needed.count() == @all[bundle].variables.size
     @only.push(if is_single { bundle } else { none })
-    if is_single and not environment.handers.is_empty() { singles[bundle].push(id) }
+    if is_single and pointers.has_target(id) { singles[bundle].push(id) }
   }
 
   if singles.items.all(targets => targets.is_empty()) { return }
-  counts = count_pointers(program, sharing)
+  counts = pointers.count_by_target(program, sharing)
   for at, targets in singles.items {
-    @all[at].referrers = find_sources(sharing, targets)
+    @all[at].sources = pointers.sources_of(sharing, targets)
     @all[at].pointer_count = targets.sum(target => counts[target])
   }
 }

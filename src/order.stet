@@ -1,13 +1,13 @@
 // The order in which environments are built and printed.
 import graph { Graph }
-import ./pointers { Links }
+import ./pointers { Targets }
 import ./sharing { EnvironmentId, Sharing }
 
 // They go by their first users, except that those which one points to are moved up in front of it,
 // in that same order.
-pub fn order_environments(sharing: Sharing, links: Links) -> List<EnvironmentId> {
+pub fn order_environments(sharing: Sharing, by_source: Targets) -> List<EnvironmentId> {
   first_users = sharing.environments.map(each => each.users.min() else panic("each has a user"))
-  pointers = Graph.of(links.items, (edges, targets) => {
+  pointers = Graph.of(by_source.items, (edges, targets) => {
     for target in targets.sorted_by(id => first_users[Int(id)]) { edges.add(Int(target)) }
   })
 

@@ -16,11 +16,11 @@ pub fn place_bundles(
   bundles: Bundles,
   load_cost: u32,
 ) -> Placements {
-  handings = find_handings(program, sharing, bundles)
+  calls = find_environment_calls(program, sharing, bundles)
   var placements = Placements()
   for id: BundleId, bundle in bundles.all {
-    copy_loads = loads_of_environments(program, sharing, handings[id])
-    cell_loads = loads_of_cell(program, sharing, bundles, bundle, handings[id])
+    copy_loads = loads_of_environments(program, sharing, calls[id])
+    cell_loads = loads_of_cell(program, sharing, bundles, bundle, calls[id])
     placements.push(
       choose(
         changes: bundle.variables.any(variable => variable.changes),
@@ -76,35 +76,35 @@ fn bytes_in_cell(program: Program, sharing: Sharing, bundles: Bundles, bundle: B
 
 // The environments that would point to a bundle's cell, or be replaced by it.
 fn affected_by(bundle: Bundle) -> List<EnvironmentId> {
-  var affected = bundle.holders + bundle.referrers
+  var affected = bundle.holders + bundle.sources
   affected.sort()
   affected.dedup()
   affected
 }
 
-// A function hands an environment to one or more of its callees.
-type Handing { caller: FunctionId, environment: EnvironmentId }
+// A function calls one or more users of an environment.
+type EnvironmentCall { caller: FunctionId, environment: EnvironmentId }
 
 // Lists them by bundle, for the environments that its cell would replace.
-fn find_handings(
+fn find_environment_calls(
   program: Program,
   sharing: Sharing,
   bundles: Bundles,
-) -> SideTable<BundleId, List<Handing>> {
-  var handings = SideTable<BundleId, List<Handing>>.filled(bundles.all, [])
+) -> SideTable<BundleId, List<EnvironmentCall>> {
+  var calls = SideTable<BundleId, List<EnvironmentCall>>.filled(bundles.all, [])
   for caller: FunctionId, function in program.functions {
     for environment in Set.of(function.callees.filter_map(callee => sharing.by_function[callee])) {
       bundle = bundles.only[environment] else continue
-      handings[bundle].push(Handing { caller, environment })
+      calls[bundle].push(EnvironmentCall { caller, environment })
     }
   }
 
-  handings
+  calls
 }
 
-fn loads_of_environments(program: Program, sharing: Sharing, handings: [Handing]) -> i128 {
-  handings.sum(handing => {
-    Handing { caller, environment } = handing
+fn loads_of_environments(program: Program, sharing: Sharing, calls: [EnvironmentCall]) -> i128 {
+  calls.sum(call => {
+    EnvironmentCall { caller, environment } = call
     is_at_hand = sharing.by_function[caller] == environment or environment.maker == caller
     if is_at_hand { i128(0) } else { i128(caller.calls) }
   })
@@ -116,9 +116,9 @@ fn loads_of_cell(
   sharing: Sharing,
   bundles: Bundles,
   bundle: Bundle,
-  handings: [Handing],
+  calls: [EnvironmentCall],
 ) -> i128 {
-  var users = handings.map(handing => handing.caller), loads = i128(0)
+  var users = calls.map(call => call.caller), loads = i128(0)
   for variable in bundle.variables { users.extend(variable.users) }
   users.sort()
   users.dedup()

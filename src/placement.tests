@@ -1,5 +1,6 @@
 import ./captures
 import ./needs { find_needs }
+import ./pointers
 import ./samples { first_sharing, parse_lines }
 
 fn first_placement(lines: Str, load_cost: u32 = 0) -> Placement {
@@ -9,7 +10,13 @@ fn first_placement(lines: Str, load_cost: u32 = 0) -> Placement {
   place_bundles(
     program,
     shared,
-    bundles.find_bundles(program, captured, find_needs(program), shared),
+    bundles.find_bundles(
+      program,
+      captured,
+      find_needs(program),
+      shared,
+      pointers.find_pointers(program, shared),
+    ),
     load_cost,
   ).items[0]
 }

@@ -9,7 +9,7 @@ import ./needs { Needs, find_needs }
 import ./order { order_environments }
 import ./placement { Placements, place_bundles }
 import ./plan { Access, Call, Closure, Content, Handover, Location, Plan, Record, RecordId, Region }
-import ./pointers { find_links }
+import ./pointers { Pointers, find_pointers }
 import ./program { FunctionId, Program, VariableId }
 import ./safety { passes_check }
 import ./savings { costs_no_more, differs_by_value, words_cost_no_more }
@@ -44,7 +44,9 @@ fn draft_plan(program: Program, needs: Needs, load_cost: u32) -> Plan {
 
   captures = find_captures(program)
   choices = make_choices(program, captures, needs, load_cost)
-  assemble(program, captures, choices.sharing, choices.bundles, choices.placements)
+  assemble(
+    program, captures, choices.sharing, choices.pointers, choices.bundles, choices.placements,
+  )
 }
 
 fn pass_by_value(edit plan: Plan) {
@@ -55,7 +57,7 @@ fn pass_by_value(edit plan: Plan) {
   }
 }
 
-data Choices { sharing: Sharing, bundles: Bundles, placements: Placements }
+data Choices { sharing: Sharing, pointers: Pointers, bundles: Bundles, placements: Placements }
 
 // Keeping a child apart from its parent can get a variable boxed, so the sharing is decided again
 // once the cells are known.
@@ -82,9 +84,10 @@ fn choices_for(
   take sharing: Sharing,
   load_cost: u32,
 ) -> Choices {
-  bundles = find_bundles(program, captures, needs, sharing)
+  pointers = find_pointers(program, sharing)
+  bundles = find_bundles(program, captures, needs, sharing, pointers)
   placements = place_bundles(program, sharing, bundles, load_cost)
-  Choices { sharing, bundles, placements }
+  Choices { sharing, pointers, bundles, placements }
 }
 
 fn Choices.boxed_variables(self) -> List<VariableId> {
@@ -102,6 +105,7 @@ fn assemble(
   program: Program,
   captures: Captures,
   sharing: Sharing,
+  pointers: Pointers,
   bundles: Bundles,
   placements: Placements,
 ) -> Plan {
@@ -112,14 +116,14 @@ fn assemble(
   for id: BundleId, bundle in bundles.all {
     if placements[id] is :in_cell {
       cells[id] = RecordId(records.size)
-      for referrer in bundle.referrers { called_cells[referrer].push(RecordId(records.size)) }
+      for source in bundle.sources { called_cells[source].push(RecordId(records.size)) }
       records.push(cell_record(program, bundle))
     }
   }
 
-  links = find_links(sharing, id => replacing_cell(bundles, cells, id) is none)
+  targets = pointers.list_targets(sharing, id => replacing_cell(bundles, cells, id) is none)
   var environments = SideTable<EnvironmentId, RecordId>.filled(sharing.environments, RecordId(0))
-  for id in order_environments(sharing, links) {
+  for id in order_environments(sharing, targets) {
     if replacing_cell(bundles, cells, id) is some(cell) {
       environments[id] = cell
       continue
@@ -127,7 +131,7 @@ fn assemble(
 
     environment = sharing.environments[id]
     var contents = environment_contents(program, bundles, cells, bundles.by_environment[id])
-    add_pointers(edit contents, called_cells[id] + links[id].map(link => environments[link]))
+    add_pointers(edit contents, called_cells[id] + targets[id].map(target => environments[target]))
     environments[id] = RecordId(records.size)
     records.push(Record {
       kind: :environment,

@@ -60,7 +60,7 @@ fn least_cost(program: Program, shared: Sharing, found: Bundles, load_cost: u32)
       }),
     }
 
-    made = assemble(program, captured, shared, found, placements)
+    made = assemble(program, captured, shared, find_pointers(program, shared), found, placements)
     stored = made.records.flat_map(contents_of).count(content => content is :storage(_))
     if stored == made.homes.items.count(home => home is not none) {
       least = min(least, cost_of(program, made, load_cost))
@@ -143,7 +143,9 @@ test "no other way to share takes fewer heap allocations" {
     for mask in 0..1 << program.functions.size by 4 {
       shared = sharing_by_mask(program, captured, mask)
       chosen = choices_for(program, captured, needed, shared, load_cost)
-      other = assemble(program, captured, chosen.sharing, chosen.bundles, chosen.placements)
+      other = assemble(
+        program, captured, chosen.sharing, chosen.pointers, chosen.bundles, chosen.placements,
+      )
       if spread.all(id => made.has_cell_for(id) == other.has_cell_for(id)) {
         expect allocations(program, made) <= allocations(program, other)
       }
@@ -176,15 +178,14 @@ fn sharing_of_groups(program: Program, captured: Captures, found: Groups, mask: 
     callee_environments.add(found, at, used)
   }
 
-  shared.add_handers(program)
-  links = find_links(shared, _ => true)
-  for at in order_environments(shared, links).reversed() {
+  targets = find_pointers(program, shared).list_targets(shared, _ => true)
+  for at in order_environments(shared, targets).reversed() {
     if shared.environments[at].users.any(user => user.escapes) {
       shared.environments[at].escapes = true
     }
 
     if not shared.environments[at].escapes { continue }
-    for link in links[at] { shared.environments[link].escapes = true }
+    for target in targets[at] { shared.environments[target].escapes = true }
   }
 
   shared
@@ -220,7 +221,9 @@ test "no other way to share takes fewer heap allocations, with direct calls" {
     for mask in 0..1 << found.all.size by 2 {
       shared = sharing_of_groups(program, captured, found, mask)
       chosen = choices_for(program, captured, needed, shared, load_cost)
-      other = assemble(program, captured, chosen.sharing, chosen.bundles, chosen.placements)
+      other = assemble(
+        program, captured, chosen.sharing, chosen.pointers, chosen.bundles, chosen.placements,
+      )
       if spread.all(id => made.has_cell_for(id) == other.has_cell_for(id))
           and chosen.bundles.all.map(bundle => bundle.variables) == bundled
           and helpers.all(group => other.has_on_heap(group)) {

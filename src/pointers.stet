@@ -1,33 +1,71 @@
-// Finds which environments point to others. A function hands environments over to its callees and
-// its children. Unless it makes or uses one, its own has to point to it, and then the same goes for
-// the maker of its own.
+// Finds the pointers between environments. Each goes from its source to its target.
+//
+// A function hands environments over to its callees and its children. Unless it makes or uses one,
+// its own has to point to it, and then the same goes for the maker of its own.
 //
 // In a deep nest, there can be as many such pointers as the square of the depth, and a single cell
 // may replace all their targets. So they're only counted until it's known that the plan has them.
 import graph { Graph }
-import ./program { Program }
+import ./program { FunctionId, Program }
 import ./sharing { EnvironmentId, Sharing }
 
-// The environments that each one points to.
-pub type Links = SideTable<EnvironmentId, List<EnvironmentId>>
+// A target's innermost sources are those whose own users hand it over, perhaps with repeats. The
+// others are found by going outward from them.
+pub type Pointers { innermost_sources: SideTable<EnvironmentId, List<EnvironmentId>> }
 
-pub fn find_links(sharing: Sharing, is_wanted: fn(EnvironmentId) -> Bool) -> Links {
-  var links = Links.filled(sharing.environments, [])
-  for target: EnvironmentId, _ in sharing.environments {
-    if target.handers.is_empty() or not is_wanted(target) { continue }
-    for source in find_sources(sharing, [target]) { links[source].push(target) }
+pub fn find_pointers(program: Program, sharing: Sharing) -> Pointers {
+  var pointers = Pointers { innermost_sources: SideTable.filled(sharing.environments, []) }
+  for id: FunctionId, function in program.functions {
+    if function.parent is some(parent) { pointers.add(sharing, parent, id) }
+    for callee in function.callees { pointers.add(sharing, id, callee) }
   }
 
-  links
+  pointers
+}
+
+// Adds the pointer that `giver` needs, if any, to hand `receiver` its environment.
+fn Pointers.add(edit self, sharing: Sharing, giver: FunctionId, receiver: FunctionId) {
+  target = sharing.by_function[receiver] else return
+  if target.maker == giver { return }
+  source =
+    sharing.by_function[giver] else panic("a function needs what it hands over and doesn't make")
+  if source != target { @innermost_sources[target].push(source) }
+}
+
+// The environments that each one points to.
+pub type Targets = SideTable<EnvironmentId, List<EnvironmentId>>
+
+// Lists the pointers by their sources, but only those whose targets are wanted.
+pub fn Pointers.list_targets(
+  self,
+  sharing: Sharing,
+  is_wanted: fn(EnvironmentId) -> Bool,
+) -> Targets {
+  var targets = Targets.filled(sharing.environments, [])
+  for target: EnvironmentId, _ in sharing.environments {
+    if not @has_target(target) or not is_wanted(target) { continue }
+    for source in @sources_of(sharing, [target]) { targets[source].push(target) }
+  }
+
+  targets
+}
+
+// Whether any environment points to this one.
+pub fn Pointers.has_target(self, target: EnvironmentId) -> Bool {
+  not @innermost_sources[target].is_empty()
 }
 
 // Returns the environments that point to any of the targets. Those have to be in the order of their
 // makers, with none that points to a later one, so that a search can stop where it meets another.
-pub fn find_sources(sharing: Sharing, targets: [EnvironmentId]) -> List<EnvironmentId> {
+pub fn Pointers.sources_of(
+  self,
+  sharing: Sharing,
+  targets: [EnvironmentId],
+) -> List<EnvironmentId> {
   var sources = Set<EnvironmentId>()
   for target in targets {
-    for hander in target.handers {
-      var at = hander
+    for innermost in @innermost_sources[target] {
+      var at = innermost
       while at != target and sources.add(at) and at.maker != target.maker {
         at = sharing.by_function[at.maker] else panic("a maker needs what it points to")
       }
@@ -41,10 +79,14 @@ pub fn find_sources(sharing: Sharing, targets: [EnvironmentId]) -> List<Environm
 type Level { id: EnvironmentId, turn: Int, built: i128 }
 
 // Counts the pointers to each environment that a whole run stores: one each time a source is built.
-pub fn count_pointers(program: Program, sharing: Sharing) -> SideTable<EnvironmentId, i128> {
-  handed = Graph
-    .of(sharing.environments, (edges, target) => {
-      for hander in target.handers { edges.add(Int(hander)) }
+pub fn Pointers.count_by_target(
+  self,
+  program: Program,
+  sharing: Sharing,
+) -> SideTable<EnvironmentId, i128> {
+  by_innermost_source = Graph
+    .of(@innermost_sources.items, (edges, sources) => {
+      for source in sources { edges.add(Int(source)) }
     })
     .reversed()
 
@@ -55,7 +97,7 @@ pub fn count_pointers(program: Program, sharing: Sharing) -> SideTable<Environme
     while path.last() is some(last) and sharing.by_function[id.maker] != last.id { _ = path.pop() }
     path.push(Level { id, turn, built: times_built(path) + id.maker.calls })
     last_turn[id] = turn
-    for at in handed.successors(Int(id)) {
+    for at in by_innermost_source.successors(Int(id)) {
       // The whole path points to the target, but for the levels that are outside its maker. Those
       // that were there at its last turn are already counted.
       target = EnvironmentId(at)

@@ -15,19 +15,20 @@ fn points_to(
 
 fn compare_with_lists(program: Program) {
   shared = first_sharing(program)
-  all = order_environments(shared, find_links(shared, _ => true))
+  found = find_pointers(program, shared)
+  all = order_environments(shared, found.list_targets(shared, _ => true))
     .sorted_by(id => shared.environments[id].maker)
   expect all.size == shared.environments.size
-  counts = count_pointers(program, shared)
+  counts = found.count_by_target(program, shared)
   var so_far = Set<EnvironmentId>()
   for at, target in all {
     sources = all.filter(source => points_to(program, shared, source, target))
-    expect find_sources(shared, [target]).sorted() == sources.sorted()
+    expect found.sources_of(shared, [target]).sorted() == sources.sorted()
     expect counts[target]
       == sources.sum(source => i128(program.functions[shared.environments[source].maker].calls))
 
     so_far.extend(sources)
-    expect find_sources(shared, all[..at + 1]).sorted() == so_far.keys().sorted()
+    expect found.sources_of(shared, all[..at + 1]).sorted() == so_far.keys().sorted()
   }
 }
 

@@ -12,8 +12,6 @@ pub data Environment {
   maker: FunctionId,  // Each call of this function builds one.
   users: List<FunctionId>,
   escapes: Bool,  // Whether an escaping function can reach it, which puts it on the heap.
-  // The other environments whose users hand this one over without making it, perhaps with repeats.
-  handers: List<EnvironmentId> = [],
 }
 
 pub data Sharing {
@@ -53,20 +51,5 @@ pub fn share_environments(
     callee_environments.add(groups, at, id)
   }
 
-  sharing.add_handers(program)
   sharing
-}
-
-pub fn Sharing.add_handers(edit self, program: Program) {
-  for id: FunctionId, function in program.functions {
-    if function.parent is some(parent) { @add_hander(parent, id) }
-    for callee in function.callees { @add_hander(id, callee) }
-  }
-}
-
-fn Sharing.add_hander(edit self, giver: FunctionId, receiver: FunctionId) {
-  handed = @by_function[receiver] else return
-  if @environments[handed].maker == giver { return }
-  own = @by_function[giver] else panic("a function needs what it hands over and doesn't make")
-  if own != handed { @environments[handed].handers.push(own) }
 }

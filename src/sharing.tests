@@ -1,19 +1,19 @@
 import ./order { order_environments }
-import ./pointers { find_links }
+import ./pointers { find_pointers }
 import ./samples { first_sharing, parse_lines }
 
 // Describes the environments of the functions in `body`, which is inside ten calls of `top`.
 fn environments_in(body: Str) -> List<Text> {
   program = parse_lines("fn top calls 10 \{; var a 8; var b 8; {body}; }")
   shared = first_sharing(program)
-  targets = find_links(shared, _ => true)
+  targets = find_pointers(program, shared).list_targets(shared, _ => true)
   ordered = order_environments(shared, targets)
   ordered.map(id => {
     environment = shared.environments[id]
     users = environment.users.map(user => program.functions[user].name).join(" ")
     region = if environment.escapes { "heap" } else { "stack" }
-    links = targets[id].filter_map(link => ordered.find(link)).map(at => " ->{at}").join("")
-    "{program.functions[environment.maker].name} {region}: {users}{links}"
+    arrows = targets[id].filter_map(target => ordered.find(target)).map(at => " ->{at}").join("")
+    "{program.functions[environment.maker].name} {region}: {users}{arrows}"
   })
 }
 
