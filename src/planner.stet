@@ -1,19 +1,16 @@
 // Runs each decision in turn, and builds the records and access paths that follow from them.
-import ./bundles { Bundle, BundleId, Bundles, find_bundles }
+import ./bundles { Bundle, BundleId, Bundles }
 import ./captures { Captures, find_captures }
-import ./groups { find_groups }
+import ./choices { Choices, make_choices }
 import ./guarantees { is_safe }
-import ./heap_choices { choose_heap }
 import ./layout { Layout, pack, word_size }
 import ./needs { Needs, find_needs }
 import ./order { order_environments }
-import ./placement { Placements, place_bundles }
 import ./plan { Access, Call, Closure, Content, Handover, Location, Plan, Record, RecordId, Region }
-import ./pointers { Pointers, find_pointers }
 import ./program { FunctionId, Program, VariableId }
 import ./safety { passes_check }
 import ./savings { costs_no_more, differs_by_value, words_cost_no_more }
-import ./sharing { EnvironmentId, Sharing, share_environments }
+import ./sharing { EnvironmentId, Sharing }
 
 // `load_cost` is how many allocated bytes are as bad as one extra load. No choice depends on
 // `by_value`, which only changes where the finished records are.
@@ -44,9 +41,7 @@ fn draft_plan(program: Program, needs: Needs, load_cost: u32) -> Plan {
 
   captures = find_captures(program)
   choices = make_choices(program, captures, needs, load_cost)
-  assemble(
-    program, captures, choices.sharing, choices.pointers, choices.bundles, choices.placements,
-  )
+  assemble(program, captures, choices)
 }
 
 fn pass_by_value(edit plan: Plan) {
@@ -57,60 +52,12 @@ fn pass_by_value(edit plan: Plan) {
   }
 }
 
-data Choices { sharing: Sharing, pointers: Pointers, bundles: Bundles, placements: Placements }
-
-// Keeping a child apart from its parent can get a variable boxed, so the sharing is decided again
-// once the cells are known.
-fn make_choices(program: Program, captures: Captures, needs: Needs, load_cost: u32) -> Choices {
-  groups = find_groups(program, needs)
-  first_heap = choose_heap(program, captures, groups)
-  first_sharing = share_environments(program, captures, groups, first_heap)
-  first = choices_for(program, captures, needs, first_sharing, load_cost)
-  heap = choose_heap(program, captures, groups, first.boxed_variables())
-  if heap == first_heap { return first }
-  choices_for(
-    program,
-    captures,
-    needs,
-    share_environments(program, captures, groups, heap),
-    load_cost,
-  )
-}
-
-fn choices_for(
-  program: Program,
-  captures: Captures,
-  needs: Needs,
-  take sharing: Sharing,
-  load_cost: u32,
-) -> Choices {
-  pointers = find_pointers(program, sharing)
-  bundles = find_bundles(program, captures, needs, sharing, pointers)
-  placements = place_bundles(program, sharing, bundles, load_cost)
-  Choices { sharing, pointers, bundles, placements }
-}
-
-fn Choices.boxed_variables(self) -> List<VariableId> {
-  var boxed = List<VariableId>()
-  for id: BundleId, bundle in @bundles.all {
-    if @placements[id] is :in_cell and bundle.escapes { boxed.extend(bundle.variables) }
-  }
-
-  boxed
-}
-
 type Cells = SideTable<BundleId, RecordId?>
 
-fn assemble(
-  program: Program,
-  captures: Captures,
-  sharing: Sharing,
-  pointers: Pointers,
-  bundles: Bundles,
-  placements: Placements,
-) -> Plan {
+fn assemble(program: Program, captures: Captures, choices: Choices) -> Plan {
   claim every record in result.records { record.region is not :by_value }
 
+  Choices { sharing, pointers, bundles, placements } = choices
   var records = List<Record>(), cells = Cells.filled(bundles.all, none)
   var called_cells = SideTable<EnvironmentId, List<RecordId>>.filled(sharing.environments, [])
   for id: BundleId, bundle in bundles.all {

@@ -1,6 +1,9 @@
 import ./callee_labels { CalleeLabels }
+import ./choices { choices_for }
 import ./estimate { bytes_each, estimate }
-import ./groups { Group, Groups }
+import ./groups { Group, Groups, find_groups }
+import ./placement { Placements }
+import ./pointers { find_pointers }
 import ./samples { called_groups, parse_lines, random_nest, random_program }
 
 fn contents_of(record: Record) -> List<Content> { record.layout.slots.map(slot => slot.content) }
@@ -48,19 +51,19 @@ fn cost_of(program: Program, made: Plan, load_cost: u32) -> i128 {
 }
 
 // Tries every combination of placements that doesn't duplicate a changing variable.
-fn least_cost(program: Program, shared: Sharing, found: Bundles, load_cost: u32) -> i128 {
+fn least_cost(program: Program, chosen: Choices, load_cost: u32) -> i128 {
   captured = find_captures(program)
   var least = i128.max_value()
-  for mask in 0..1 << found.all.size {
+  for mask in 0..1 << chosen.bundles.all.size {
     placements = Placements {
-      items: List.filled_by(found.all.size, at => if (mask >> at) & 1 == 1 {
+      items: List.filled_by(chosen.bundles.all.size, at => if (mask >> at) & 1 == 1 {
         :in_cell
       } else {
         :in_environments
       }),
     }
 
-    made = assemble(program, captured, shared, find_pointers(program, shared), found, placements)
+    made = assemble(program, captured, Choices { ..chosen, placements })
     stored = made.records.flat_map(contents_of).count(content => content is :storage(_))
     if stored == made.homes.items.count(home => home is not none) {
       least = min(least, cost_of(program, made, load_cost))
@@ -78,7 +81,7 @@ test "no other combination of copies and cells is cheaper" {
     chosen = make_choices(program, find_captures(program), find_needs(program), load_cost)
     if chosen.bundles.all.size > 7 { continue }  // The search doubles with each bundle.
     expect cost_of(program, make_plan(program, load_cost), load_cost)
-      == least_cost(program, chosen.sharing, chosen.bundles, load_cost)
+      == least_cost(program, chosen, load_cost)
     searched += 1
   }
 
@@ -143,9 +146,7 @@ test "no other way to share takes fewer heap allocations" {
     for mask in 0..1 << program.functions.size by 4 {
       shared = sharing_by_mask(program, captured, mask)
       chosen = choices_for(program, captured, needed, shared, load_cost)
-      other = assemble(
-        program, captured, chosen.sharing, chosen.pointers, chosen.bundles, chosen.placements,
-      )
+      other = assemble(program, captured, chosen)
       if spread.all(id => made.has_cell_for(id) == other.has_cell_for(id)) {
         expect allocations(program, made) <= allocations(program, other)
       }
@@ -221,9 +222,7 @@ test "no other way to share takes fewer heap allocations, with direct calls" {
     for mask in 0..1 << found.all.size by 2 {
       shared = sharing_of_groups(program, captured, found, mask)
       chosen = choices_for(program, captured, needed, shared, load_cost)
-      other = assemble(
-        program, captured, chosen.sharing, chosen.pointers, chosen.bundles, chosen.placements,
-      )
+      other = assemble(program, captured, chosen)
       if spread.all(id => made.has_cell_for(id) == other.has_cell_for(id))
           and chosen.bundles.all.map(bundle => bundle.variables) == bundled
           and helpers.all(group => other.has_on_heap(group)) {
