@@ -1,17 +1,10 @@
-import ./needs { find_needs }
+import ./captures { find_captures }
 import ./samples { first_sharing, parse_lines }
 
 fn bundles_in(body: Str) -> List<Text> {
   program = parse_lines("fn top \{; var a 8; var b 8; var c 8; var unused 8; {body}; }")
-  captured = captures.find_captures(program)
-  shared = first_sharing(program)
-  bundles = find_bundles(
-    program,
-    captured,
-    find_needs(program),
-    shared,
-    pointers.find_pointers(program, shared),
-  )
+  captured = find_captures(program)
+  bundles = find_bundles(program, captured, first_sharing(program))
   bundles.all.map(bundle => {
     names = bundle.variables.map(id => program.variables[id].name).join(" ")
     "{names}: {bundle.holders.map(id => Int(id))}{if bundle.escapes { " escapes" } else { "" }}"

@@ -7,9 +7,16 @@ import ./needs { Needs }
 import ./placement { Placements, place_bundles }
 import ./pointers { Pointers, find_pointers }
 import ./program { Program, VariableId }
+import ./replacements { Replacements, find_replacements }
 import ./sharing { Sharing, share_environments }
 
-pub data Choices { sharing: Sharing, pointers: Pointers, bundles: Bundles, placements: Placements }
+pub data Choices {
+  sharing: Sharing,
+  pointers: Pointers,
+  bundles: Bundles,
+  replacements: Replacements,
+  placements: Placements,
+}
 
 // Keeping a child apart from its parent can get a variable boxed, so the sharing is decided again
 // once the cells are known.
@@ -37,9 +44,10 @@ pub fn choices_for(
   load_cost: u32,
 ) -> Choices {
   pointers = find_pointers(program, sharing)
-  bundles = find_bundles(program, captures, needs, sharing, pointers)
-  placements = place_bundles(program, sharing, bundles, load_cost)
-  Choices { sharing, pointers, bundles, placements }
+  bundles = find_bundles(program, captures, sharing)
+  replacements = find_replacements(program, needs, sharing, pointers, bundles)
+  placements = place_bundles(program, sharing, bundles, replacements, load_cost)
+  Choices { sharing, pointers, bundles, replacements, placements }
 }
 
 fn Choices.boxed_variables(self) -> List<VariableId> {

@@ -4,6 +4,7 @@
 import ./bundles { Bundle, BundleId, Bundles }
 import ./layout { heap_header_size, word_size }
 import ./program { FunctionId, Program }
+import ./replacements { ReplacedPointers, Replacements }
 import ./sharing { EnvironmentId, Sharing }
 
 pub type Placement = in_environments | in_cell
@@ -14,20 +15,23 @@ pub fn place_bundles(
   program: Program,
   sharing: Sharing,
   bundles: Bundles,
+  replacements: Replacements,
   load_cost: u32,
 ) -> Placements {
-  calls = find_environment_calls(program, sharing, bundles)
+  calls = find_environment_calls(program, sharing, bundles, replacements)
   var placements = Placements()
   for id: BundleId, bundle in bundles.all {
+    replaced = replacements.pointers[id]
+    copy_bytes = bytes_in_environments(program, sharing, replacements, bundle, replaced)
     copy_loads = loads_of_environments(program, sharing, calls[id])
-    cell_loads = loads_of_cell(program, sharing, bundles, bundle, calls[id])
+    cell_bytes = bytes_in_cell(program, sharing, replacements, bundle, replaced)
+    cell_loads = loads_of_cell(program, sharing, replacements, bundle, calls[id])
     placements.push(
       choose(
         changes: bundle.variables.any(variable => variable.changes),
         holder_count: bundle.holders.size,
-        copy_cost: bytes_in_environments(program, sharing, bundles, bundle)
-          + copy_loads * load_cost,
-        cell_cost: bytes_in_cell(program, sharing, bundles, bundle) + cell_loads * load_cost,
+        copy_cost: copy_bytes + copy_loads * load_cost,
+        cell_cost: cell_bytes + cell_loads * load_cost,
       )
     )
   }
@@ -45,16 +49,17 @@ fn choose(changes: Bool, holder_count: Size, copy_cost: i128, cell_cost: i128) -
 fn bytes_in_environments(
   program: Program,
   sharing: Sharing,
-  bundles: Bundles,
+  replacements: Replacements,
   bundle: Bundle,
+  replaced: ReplacedPointers,
 ) -> i128 {
   size = total_size(program, bundle)
   copies = bundle.holders.sum(holder => size * holder.maker.calls)
-  pointers = bundle.pointer_count * word_size
+  pointers = replaced.count * word_size
 
   // An environment that has other bundles pays for its header either way.
-  headers = affected_by(bundle).sum(id => {
-    if id.escapes and bundles.is_single(id) {
+  headers = affected_by(bundle, replaced).sum(id => {
+    if id.escapes and replacements.is_replaceable(id) {
       i128(id.maker.calls) * heap_header_size
     } else {
       i128(0)
@@ -64,9 +69,15 @@ fn bytes_in_environments(
   copies + pointers + headers
 }
 
-fn bytes_in_cell(program: Program, sharing: Sharing, bundles: Bundles, bundle: Bundle) -> i128 {
-  pointers = affected_by(bundle).sum(id => {
-    if bundles.is_single(id) { i128(0) } else { i128(id.maker.calls) * word_size }
+fn bytes_in_cell(
+  program: Program,
+  sharing: Sharing,
+  replacements: Replacements,
+  bundle: Bundle,
+  replaced: ReplacedPointers,
+) -> i128 {
+  pointers = affected_by(bundle, replaced).sum(id => {
+    if replacements.is_replaceable(id) { i128(0) } else { i128(id.maker.calls) * word_size }
   })
 
   // A cell on the stack is just the part of the frame that the variables would have had anyway.
@@ -75,8 +86,8 @@ fn bytes_in_cell(program: Program, sharing: Sharing, bundles: Bundles, bundle: B
 }
 
 // The environments that would point to a bundle's cell, or be replaced by it.
-fn affected_by(bundle: Bundle) -> List<EnvironmentId> {
-  var affected = bundle.holders + bundle.sources
+fn affected_by(bundle: Bundle, replaced: ReplacedPointers) -> List<EnvironmentId> {
+  var affected = bundle.holders + replaced.sources
   affected.sort()
   affected.dedup()
   affected
@@ -90,11 +101,12 @@ fn find_environment_calls(
   program: Program,
   sharing: Sharing,
   bundles: Bundles,
+  replacements: Replacements,
 ) -> SideTable<BundleId, List<EnvironmentCall>> {
   var calls = SideTable<BundleId, List<EnvironmentCall>>.filled(bundles.all, [])
   for caller: FunctionId, function in program.functions {
     for environment in Set.of(function.callees.filter_map(callee => sharing.by_function[callee])) {
-      bundle = bundles.only[environment] else continue
+      bundle = replacements.bundles[environment] else continue
       calls[bundle].push(EnvironmentCall { caller, environment })
     }
   }
@@ -114,7 +126,7 @@ fn loads_of_environments(program: Program, sharing: Sharing, calls: [Environment
 fn loads_of_cell(
   program: Program,
   sharing: Sharing,
-  bundles: Bundles,
+  replacements: Replacements,
   bundle: Bundle,
   calls: [EnvironmentCall],
 ) -> i128 {
@@ -126,7 +138,7 @@ fn loads_of_cell(
     if user == bundle.owner { continue }
     environment =
       sharing.by_function[user] else panic("a function that captures has an environment")
-    if not bundles.is_single(environment) { loads += user.calls }
+    if not replacements.is_replaceable(environment) { loads += user.calls }
   }
 
   loads

@@ -1,24 +1,12 @@
-import ./captures
+import ./captures { find_captures }
+import ./choices { choices_for }
 import ./needs { find_needs }
-import ./pointers
 import ./samples { first_sharing, parse_lines }
 
 fn first_placement(lines: Str, load_cost: u32 = 0) -> Placement {
   program = parse_lines(lines)
-  captured = captures.find_captures(program)
-  shared = first_sharing(program)
-  place_bundles(
-    program,
-    shared,
-    bundles.find_bundles(
-      program,
-      captured,
-      find_needs(program),
-      shared,
-      pointers.find_pointers(program, shared),
-    ),
-    load_cost,
-  ).items[0]
+  (captured, needed) = (find_captures(program), find_needs(program))
+  choices_for(program, captured, needed, first_sharing(program), load_cost).placements.items[0]
 }
 
 // Two functions that each have a variable of their own, and x in common.

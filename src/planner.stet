@@ -8,6 +8,7 @@ import ./needs { Needs, find_needs }
 import ./order { order_environments }
 import ./plan { Access, Call, Closure, Content, Handover, Location, Plan, Record, RecordId, Region }
 import ./program { FunctionId, Program, VariableId }
+import ./replacements { Replacements }
 import ./safety { passes_check }
 import ./savings { costs_no_more, differs_by_value, words_cost_no_more }
 import ./sharing { EnvironmentId, Sharing }
@@ -57,21 +58,24 @@ type Cells = SideTable<BundleId, RecordId?>
 fn assemble(program: Program, captures: Captures, choices: Choices) -> Plan {
   claim every record in result.records { record.region is not :by_value }
 
-  Choices { sharing, pointers, bundles, placements } = choices
+  Choices { sharing, pointers, bundles, replacements, placements } = choices
   var records = List<Record>(), cells = Cells.filled(bundles.all, none)
   var called_cells = SideTable<EnvironmentId, List<RecordId>>.filled(sharing.environments, [])
   for id: BundleId, bundle in bundles.all {
     if placements[id] is :in_cell {
       cells[id] = RecordId(records.size)
-      for source in bundle.sources { called_cells[source].push(RecordId(records.size)) }
+      for source in replacements.pointers[id].sources {
+        called_cells[source].push(RecordId(records.size))
+      }
+
       records.push(cell_record(program, bundle))
     }
   }
 
-  targets = pointers.list_targets(sharing, id => replacing_cell(bundles, cells, id) is none)
+  targets = pointers.list_targets(sharing, id => replacing_cell(replacements, cells, id) is none)
   var environments = SideTable<EnvironmentId, RecordId>.filled(sharing.environments, RecordId(0))
   for id in order_environments(sharing, targets) {
-    if replacing_cell(bundles, cells, id) is some(cell) {
+    if replacing_cell(replacements, cells, id) is some(cell) {
       environments[id] = cell
       continue
     }
@@ -98,8 +102,12 @@ fn assemble(program: Program, captures: Captures, choices: Choices) -> Plan {
   plan
 }
 
-fn replacing_cell(bundles: Bundles, cells: Cells, environment: EnvironmentId) -> RecordId? {
-  cells[try bundles.only[environment]]
+fn replacing_cell(
+  replacements: Replacements,
+  cells: Cells,
+  environment: EnvironmentId,
+) -> RecordId? {
+  cells[try replacements.bundles[environment]]
 }
 
 fn cell_record(program: Program, bundle: Bundle) -> Record {
