@@ -1,17 +1,14 @@
 // Runs each decision in turn, and builds the records and access paths that follow from them.
-import ./bundles { Bundle, BundleId, Bundles }
 import ./captures { Captures, find_captures }
 import ./choices { Choices, make_choices }
 import ./guarantees { is_safe }
-import ./layout { Layout, pack, word_size }
 import ./needs { Needs, find_needs }
-import ./order { order_environments }
-import ./plan { Access, Call, Closure, Content, Handover, Location, Plan, Record, RecordId, Region }
+import ./plan { Access, Call, Closure, Content, Handover, Location, Plan, Record, RecordId }
 import ./program { FunctionId, Program, VariableId }
-import ./replacements { Replacements }
+import ./records { build_records }
 import ./safety { passes_check }
 import ./savings { costs_no_more, differs_by_value, words_cost_no_more }
-import ./sharing { EnvironmentId, Sharing }
+import ./sharing { Sharing }
 
 // `load_cost` is how many allocated bytes are as bad as one extra load. No choice depends on
 // `by_value`, which only changes where the finished records are.
@@ -53,108 +50,18 @@ fn pass_by_value(edit plan: Plan) {
   }
 }
 
-type Cells = SideTable<BundleId, RecordId?>
-
 fn assemble(program: Program, captures: Captures, choices: Choices) -> Plan {
   claim every record in result.records { record.region is not :by_value }
 
-  Choices { sharing, pointers, bundles, replacements, placements } = choices
-  var records = List<Record>(), cells = Cells.filled(bundles.all, none)
-  var called_cells = SideTable<EnvironmentId, List<RecordId>>.filled(sharing.environments, [])
-  for id: BundleId, bundle in bundles.all {
-    if placements[id] is :in_cell {
-      cells[id] = RecordId(records.size)
-      for source in replacements.pointers[id].sources {
-        called_cells[source].push(RecordId(records.size))
-      }
-
-      records.push(cell_record(program, bundle))
-    }
-  }
-
-  targets = pointers.list_targets(sharing, id => replacing_cell(replacements, cells, id) is none)
-  var environments = SideTable<EnvironmentId, RecordId>.filled(sharing.environments, RecordId(0))
-  for id in order_environments(sharing, targets) {
-    if replacing_cell(replacements, cells, id) is some(cell) {
-      environments[id] = cell
-      continue
-    }
-
-    environment = sharing.environments[id]
-    var contents = environment_contents(program, bundles, cells, bundles.by_environment[id])
-    add_pointers(edit contents, called_cells[id] + targets[id].map(target => environments[target]))
-    environments[id] = RecordId(records.size)
-    records.push(Record {
-      kind: :environment,
-      maker: environment.maker,
-      region: region_for(environment.escapes),
-      layout: lay_out(program, contents),
-    })
-  }
-
-  homes = find_homes(program, records)
-  closures = SideTable<FunctionId, Closure>.filled_by(sharing.by_function.items, used => {
-    Closure { environment: used.map(id => environments[id]), accesses: [] }
+  records = build_records(program, choices)
+  homes = find_homes(program, records.all)
+  closures = SideTable<FunctionId, Closure>.filled_by(records.by_function.items, environment => {
+    Closure { environment, accesses: [] }
   })
 
-  var plan = Plan { records, homes, closures }
-  add_paths(program, captures, sharing, edit plan)
+  var plan = Plan { records: records.all, homes, closures }
+  add_paths(program, captures, choices.sharing, edit plan)
   plan
-}
-
-fn replacing_cell(
-  replacements: Replacements,
-  cells: Cells,
-  environment: EnvironmentId,
-) -> RecordId? {
-  cells[try replacements.bundles[environment]]
-}
-
-fn cell_record(program: Program, bundle: Bundle) -> Record {
-  layout = lay_out(program, bundle.variables.map(variable => Content.storage(variable)))
-  Record { kind: :cell, maker: bundle.owner, region: region_for(bundle.escapes), layout }
-}
-
-fn environment_contents(
-  program: Program,
-  bundles: Bundles,
-  cells: Cells,
-  held: [BundleId],
-) -> List<Content> {
-  var contents = List<Content>()
-  for bundle in held {
-    if cells[bundle] is some(cell) {
-      contents.push(:pointer(cell))
-      continue
-    }
-
-    // A changing variable has no cell only if this is the one environment that holds it.
-    for variable in bundle.variables {
-      contents.push(if variable.changes { :storage(variable) } else { :copy_of(variable) })
-    }
-  }
-
-  contents
-}
-
-// Adds a pointer to each of these records that has none yet, in the order of the records.
-fn add_pointers(edit contents: List<Content>, targets: [RecordId]) {
-  if targets.is_empty() { return }
-  var present = Set.of(contents)
-  for target in targets.sorted() {
-    if present.add(:pointer(target)) { contents.push(:pointer(target)) }
-  }
-}
-
-fn region_for(escapes: Bool) -> Region {
-  if escapes { :heap } else { :stack }
-}
-
-fn lay_out(program: Program, take contents: List<Content>) -> Layout<Content> {
-  pack(contents, content => match content {
-    :storage(variable) | :copy_of(variable) => variable.size
-    :pointer(_) => word_size
-  })
 }
 
 fn find_homes(program: Program, records: [Record]) -> SideTable<VariableId, Location?> {

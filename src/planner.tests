@@ -2,9 +2,11 @@ import ./callee_labels { CalleeLabels }
 import ./choices { choices_for }
 import ./estimate { bytes_each, estimate }
 import ./groups { Group, Groups, find_groups }
+import ./order { order_environments }
 import ./placement { Placements }
 import ./pointers { find_pointers }
 import ./samples { called_groups, parse_lines, random_nest, random_program }
+import ./sharing { EnvironmentId }
 
 fn contents_of(record: Record) -> List<Content> { record.layout.slots.map(slot => slot.content) }
 
