@@ -29,6 +29,9 @@ pub fn Record.can_be_by_value(self) -> Bool {
 
 pub data Location { record: RecordId, slot: u32 }
 
+// Where each variable's owner finds it. It's none for a plain local.
+pub type Homes = SideTable<VariableId, Location?>
+
 // The variable is in `slot` of the environment, or of the record that the slot `via` points to.
 pub data Access { variable: VariableId, via: u32?, slot: u32 }
 
@@ -56,7 +59,6 @@ pub fn Closure.access_to(self, variable: VariableId) -> Access? {
 
 pub data Plan {
   records: List<Record>,  // A record comes after those that it points to.
-  // Where its owner finds it. It's none for a plain local.
-  homes: SideTable<VariableId, Location?>,
+  homes: Homes,
   closures: SideTable<FunctionId, Closure>,
 }

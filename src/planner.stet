@@ -1,14 +1,14 @@
-// Runs each decision in turn, and builds the records and access paths that follow from them.
+// Makes the choices, assembles the plan that follows from them, and checks it.
 import ./captures { Captures, find_captures }
 import ./choices { Choices, make_choices }
 import ./guarantees { is_safe }
 import ./needs { Needs, find_needs }
-import ./plan { Access, Call, Closure, Content, Handover, Location, Plan, Record, RecordId }
-import ./program { FunctionId, Program, VariableId }
+import ./paths { find_homes, make_closures }
+import ./plan { Plan }
+import ./program { Program }
 import ./records { build_records }
 import ./safety { passes_check }
 import ./savings { costs_no_more, differs_by_value, words_cost_no_more }
-import ./sharing { Sharing }
 
 // `load_cost` is how many allocated bytes are as bad as one extra load. No choice depends on
 // `by_value`, which only changes where the finished records are.
@@ -55,68 +55,6 @@ fn assemble(program: Program, captures: Captures, choices: Choices) -> Plan {
 
   records = build_records(program, choices)
   homes = find_homes(program, records.all)
-  closures = SideTable<FunctionId, Closure>.filled_by(records.by_function.items, environment => {
-    Closure { environment, accesses: [] }
-  })
-
-  var plan = Plan { records: records.all, homes, closures }
-  add_paths(program, captures, choices.sharing, edit plan)
-  plan
-}
-
-fn find_homes(program: Program, records: [Record]) -> SideTable<VariableId, Location?> {
-  var homes = SideTable<VariableId, Location?>.filled(program.variables, none)
-  for id, record in records {
-    for at, slot in record.layout.slots {
-      if slot.content is :storage(variable) {
-        homes[variable] = Location { record: RecordId(id), slot: u32(at) }
-      }
-    }
-  }
-
-  homes
-}
-
-// Where each content is in one environment.
-type Slots = Map<Content, u32>
-
-// This goes an environment at a time, so that each is only read once, however many users it has.
-fn add_paths(program: Program, captures: Captures, sharing: Sharing, edit plan: Plan) {
-  var slots = Slots()
-  for id: FunctionId, _ in program.functions {
-    if sharing.by_function[id] is none {
-      plan.closures[id].calls = find_calls(program, plan, slots, id)
-    }
-  }
-
-  for environment in sharing.environments {
-    record = plan.closures[environment.users[0]].environment else panic("a user has a record")
-    slots = Slots()
-    for at, slot in record.layout.slots { slots[slot.content] = u32(at) }
-    for user in environment.users {
-      plan.closures[user].accesses = captures[user].map(id => find_access(plan, slots, id))
-      plan.closures[user].calls = find_calls(program, plan, slots, user)
-    }
-  }
-}
-
-fn find_access(plan: Plan, slots: Slots, variable: VariableId) -> Access {
-  home = plan.homes[variable]
-    else return Access { variable, via: none, slot: slots[:copy_of(variable)] }
-
-  // If the environment doesn't point to the variable's home, it's that home itself.
-  Access { variable, via: slots.get(:pointer(home.record)), slot: home.slot }
-}
-
-fn find_calls(program: Program, plan: Plan, slots: Slots, caller: FunctionId) -> List<Call> {
-  caller.callees.map(callee => Call {
-    callee,
-    handover: find_handover(plan, slots, caller, callee),
-  })
-}
-
-fn find_handover(plan: Plan, slots: Slots, caller: FunctionId, callee: FunctionId) -> Handover {
-  record = plan.closures[callee].environment else return :nothing
-  if plan.closures[caller].environment == record { return :own }
-  if record.maker == caller { :made(record) } else { :loaded(slots[:pointer(record)]) }
+  closures = make_closures(program, captures, choices.sharing, records, homes)
+  Plan { records: take records.all, homes, closures }
 }

@@ -4,9 +4,11 @@ import ./estimate { bytes_each, estimate }
 import ./groups { Group, Groups, find_groups }
 import ./order { order_environments }
 import ./placement { Placements }
+import ./plan { Access, Closure, Content, Location, Record, RecordId }
 import ./pointers { find_pointers }
+import ./program { FunctionId, VariableId }
 import ./samples { called_groups, parse_lines, random_nest, random_program }
-import ./sharing { EnvironmentId }
+import ./sharing { EnvironmentId, Sharing }
 
 fn contents_of(record: Record) -> List<Content> { record.layout.slots.map(slot => slot.content) }
 
