@@ -196,6 +196,10 @@ pub spec fn can_be_by_value(record: Record) -> Bool {
     and every slot in record.layout.slots { slot.content is not :storage(_) }
 }
 
+pub spec fn can_all_be_created(program: Program, plan: Plan) -> Bool {
+  every function: FunctionId { can_be_created(program, plan, function) }
+}
+
 // The function that creates a closure has the environment to give it.
 pub spec fn can_be_created(program: Program, plan: Plan, function: FunctionId) -> Bool {
   environment = environment_of(plan, function) else return true

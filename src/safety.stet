@@ -1,17 +1,17 @@
 // Checks a finished plan. The check is proved to pass only safe plans, so the planner's choices can
 // change without any new proof.
 import ./captures { Captures, are_exact, are_in_order, find_captures }
+import ./frames { check_frames }
 import ./guarantees {
-  avoids_finished_frames, has_right_paths, has_right_sizes, can_be_built, can_be_created,
-  can_be_filled, has_at_hand, is_handed, has_right_home, records_are_safe, stores_only_at_homes,
-  variables_are_safe, is_safe, keeps_only_what_it_needs, leads_to_its_variable, needs_all_of,
-  outlasts, points_to, reaches, shares_changing_storage, has_right_calls, hands_over_its_record,
-  environment_of, ends_within,
+  can_all_be_created, can_be_filled, environment_of, hands_over_its_record, has_at_hand,
+  has_right_calls, has_right_home, has_right_paths, has_right_sizes, is_safe,
+  keeps_only_what_it_needs, leads_to_its_variable, needs_all_of, points_to, reaches,
+  records_are_safe, shares_changing_storage, stores_only_at_homes, variables_are_safe,
 }
 import ./layout { word_size }
 import ./needs { Needs, are_all_needed }
 import ./plan { Access, Call, Content, Location, Plan, Record, RecordId }
-import ./program { FunctionId, Program, VariableId, is_needed, parent_of }
+import ./program { FunctionId, Program, VariableId, is_needed }
 import ./variable_set { VariableSet, Word }
 
 pub fn passes_check(program: Program, needs: Needs, plan: Plan) -> Bool {
@@ -115,65 +115,6 @@ fn list_targets(plan: Plan, source: RecordId) -> List<RecordId> {
 
   targets.sort()
   targets
-}
-
-// A function only gets records that its parent makes or can reach. So one on the stack is safe if
-// no function that escapes is handed a record that leads to it.
-fn check_frames(program: Program, plan: Plan) -> Bool {
-  proved require records_are_safe(program, plan), can_all_be_created(program, plan)
-  claim if result {
-    every function: FunctionId {
-      if Int(function) < program.functions.size { avoids_finished_frames(program, plan, function) }
-    }
-  }
-
-  needs_frame = find_frame_needs(plan)
-  if not check_regions(program, plan, needs_frame) { return false }
-
-  prove every function: FunctionId {
-    if Int(function) < program.functions.size { avoids_finished_frames(program, plan, function) }
-  } by {
-    prove every record: RecordId {
-      every hops: u32 {
-        if reaches(plan, function, record, hops) { outlasts(program, plan, record, function) }
-      }
-    } by {
-      reached_outlasts(program, plan, needs_frame, function, record, hops)
-    }
-  }
-
-  true
-}
-
-// Returns a flag for each record, which says if it's on the stack or leads to one that is.
-fn find_frame_needs(plan: Plan) -> List<Bool> {
-  claim result.size == plan.records.size and flags_all_frames(plan, result)
-
-  var flags = List<Bool>()
-  for record in plan.records {
-    flags.push(
-      record.region is :stack or record.layout.slots.any(slot => {
-        slot.content is :pointer(target) and flags[Int(target)]
-      })
-    )
-  }
-
-  flags
-}
-
-fn check_regions(program: Program, plan: Plan, needs_frame: [Bool]) -> Bool {
-  claim if result { no_frame_escapes(program, plan, needs_frame) }
-
-  for id: FunctionId, function in program.functions {
-    environment = plan.closures[id].environment else continue
-    if function.escapes and needs_frame[Int(environment)] { return false }
-  }
-
-  for at, record in plan.records {
-    if record.region is :heap and needs_frame[at] { return false }
-  }
-
-  true
 }
 
 fn check_needs(program: Program, plan: Plan, needs: Needs) -> Bool {
@@ -359,33 +300,6 @@ spec fn lists_only_targets(plan: Plan, targets: [List<RecordId>]) -> Bool {
   }
 }
 
-spec fn can_all_be_created(program: Program, plan: Plan) -> Bool {
-  every function: FunctionId { can_be_created(program, plan, function) }
-}
-
-spec fn is_flagged(flags: [Bool], record: RecordId) -> Bool { flags.get(Int(record)) == true }
-
-// A record is flagged if it's on the stack, or points to one that's flagged.
-spec fn flags_all_frames(plan: Plan, flags: [Bool]) -> Bool {
-  flags.size <= plan.records.size and every at, flag in flags {
-    (flag or plan.records[at].region is not :stack)
-      and every slot in plan.records[at].layout.slots {
-        if slot.content is :pointer(target) {
-          flag or (Int(target) < at and not is_flagged(flags, target))
-        }
-      }
-  }
-}
-
-spec fn no_frame_escapes(program: Program, plan: Plan, needs_frame: [Bool]) -> Bool {
-  every function: FunctionId {
-    if program.functions.get(Int(function))?.escapes == true
-        and environment_of(plan, function) is some(record) {
-      not is_flagged(needs_frame, record)
-    }
-  }
-}
-
 // Whether `variables` has a slot's variable, or all that's listed for the record that it points to.
 spec fn is_listed(content: Content, kept: [VariableSet], variables: VariableSet) -> Bool {
   match content {
@@ -415,71 +329,4 @@ proof fn chains_stay_inside(plan: Plan, kept: [VariableSet], function: FunctionI
   }
 
   if hops > 0 { chains_stay_inside(plan, kept, function, hops - 1) }
-}
-
-proof fn reached_outlasts(
-  program: Program,
-  plan: Plan,
-  needs_frame: [Bool],
-  function: FunctionId,
-  record: RecordId,
-  hops: u32,
-) {
-  require records_are_safe(program, plan), can_all_be_created(program, plan)
-  require needs_frame.size == plan.records.size, flags_all_frames(plan, needs_frame)
-  require no_frame_escapes(program, plan, needs_frame), reaches(plan, function, record, hops)
-  decreases (Int(function), Int(hops))
-  claim outlasts_if_flagged(program, plan, needs_frame, record, function)
-
-  // The record is at hand for the function's parent, or for the maker of one that points to it.
-  prove every holder: FunctionId {
-    if ends_within(program, function, holder) and has_at_hand(plan, holder, record) {
-      outlasts_if_flagged(program, plan, needs_frame, record, function)
-    }
-  } by {
-    if is_handed(plan, holder, record) {
-      ending_is_transitive(program, function, holder)
-      reached_outlasts(
-        program,
-        plan,
-        needs_frame,
-        holder,
-        record,
-        if reaches(plan, holder, record, 0) { 0 } else { 1 },
-      )
-    }
-  }
-
-  if hops == 0 { return }
-
-  prove every before: RecordId {
-    if reaches(plan, function, before, hops - 1) and points_to(plan, before, record) {
-      outlasts_if_flagged(program, plan, needs_frame, record, function)
-    }
-  } by {
-    reached_outlasts(program, plan, needs_frame, function, before, hops - 1)
-  }
-}
-
-// The record exists, and if it's flagged, the function never outlives the call that made it.
-spec fn outlasts_if_flagged(
-  program: Program,
-  plan: Plan,
-  needs_frame: [Bool],
-  id: RecordId,
-  function: FunctionId,
-) -> Bool {
-  record = plan.records.get(Int(id)) else return false
-  not is_flagged(needs_frame, id) or ends_within(program, function, record.maker)
-}
-
-proof fn ending_is_transitive(program: Program, inner: FunctionId, middle: FunctionId) {
-  decreases Int(inner)
-  claim every outer: FunctionId {
-    if ends_within(program, inner, middle) and ends_within(program, middle, outer) {
-      ends_within(program, inner, outer)
-    }
-  }
-
-  if parent_of(program, inner) is some(parent) { ending_is_transitive(program, parent, middle) }
 }

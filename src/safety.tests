@@ -1,7 +1,7 @@
 import ./layout { pack }
 import ./needs { find_needs }
 import ./parse { parse }
-import ./plan { Closure, Content, Handover, Record, Region }
+import ./plan { Closure, Handover, Region }
 import ./planner { make_plan }
 import ./samples { parse_lines, random_description, random_program, with_spare_variables }
 
