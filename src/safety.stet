@@ -1,18 +1,18 @@
 // Checks a finished plan. The check is proved to pass only safe plans, so the planner's choices can
-// change without any new proof.
+// change without any new proof. The two parts that follow chains of pointers are in frames.stet and
+// kept_alive.stet.
 import ./captures { Captures, are_exact, are_in_order, find_captures }
 import ./frames { check_frames }
 import ./guarantees {
-  can_all_be_created, can_be_filled, environment_of, hands_over_its_record, has_at_hand,
-  has_right_calls, has_right_home, has_right_paths, has_right_sizes, is_safe,
-  keeps_only_what_it_needs, leads_to_its_variable, needs_all_of, points_to, reaches,
+  can_all_be_created, can_be_filled, hands_over_its_record, has_at_hand, has_right_calls,
+  has_right_home, has_right_paths, has_right_sizes, is_safe, leads_to_its_variable, points_to,
   records_are_safe, shares_changing_storage, stores_only_at_homes, variables_are_safe,
 }
+import ./kept_alive { check_kept_alive }
 import ./layout { word_size }
 import ./needs { Needs, are_all_needed }
 import ./plan { Access, Call, Content, Location, Plan, Record, RecordId }
-import ./program { FunctionId, Program, VariableId, is_needed }
-import ./variable_set { VariableSet, Word }
+import ./program { FunctionId, Program, VariableId }
 
 pub fn passes_check(program: Program, needs: Needs, plan: Plan) -> Bool {
   proved require are_all_needed(program, needs)
@@ -27,7 +27,7 @@ pub fn passes_check(program: Program, needs: Needs, plan: Plan) -> Bool {
     and check_homes(program, plan)
     and check_records(program, plan, targets)
     and check_frames(program, plan)
-    and check_needs(program, plan, needs)
+    and check_kept_alive(program, plan, needs)
 }
 
 fn check_paths(program: Program, plan: Plan, captures: Captures) -> Bool {
@@ -117,62 +117,12 @@ fn list_targets(plan: Plan, source: RecordId) -> List<RecordId> {
   targets
 }
 
-fn check_needs(program: Program, plan: Plan, needs: Needs) -> Bool {
-  proved require are_all_needed(program, needs)
-  claim if result {
-    every function: FunctionId { keeps_only_what_it_needs(program, plan, function) }
-  }
-
-  kept = find_kept_alive(plan)
-  for at, closure in plan.closures.items {
-    invariant every function: FunctionId {
-      if Int(function) < at and environment_of(plan, function) is some(start) {
-        Int(start) < kept.size and every id: VariableId {
-          if kept[Int(start)].has(id) { is_needed(program, function, id) }
-        }
-      }
-    }
-
-    environment = closure.environment else continue
-    if kept[Int(environment)] != needs.of(FunctionId(at)) { return false }
-  }
-
-  prove every function: FunctionId { keeps_only_what_it_needs(program, plan, function) } by {
-    prove every hops: u32 {
-      every record: RecordId {
-        if reaches(plan, function, record, hops) { needs_all_of(program, plan, function, record) }
-      }
-    } by {
-      chains_stay_inside(plan, kept, function, hops)
+spec fn lists_only_targets(plan: Plan, targets: [List<RecordId>]) -> Bool {
+  every source: RecordId {
+    if Int(source) < targets.size {
+      every target in targets[Int(source)] { points_to(plan, source, target) }
     }
   }
-
-  true
-}
-
-// Each record's set is made from those before it, so a long chain is only followed once.
-fn find_kept_alive(plan: Plan) -> List<VariableSet> {
-  claim result.size == plan.records.size and lists_all_kept(plan, result)
-
-  var kept = List<VariableSet>()
-  for record in plan.records { kept.push(list_kept_alive(record, kept)) }
-
-  kept
-}
-
-// Returns the variables that a record holds or leads to, given those of the records before it.
-fn list_kept_alive(record: Record, earlier: [VariableSet]) -> VariableSet {
-  claim every slot in record.layout.slots { is_listed(slot.content, earlier, result) }
-
-  var kept = VariableSet()
-  for slot in record.layout.slots {
-    match slot.content {
-      :storage(variable) | :copy_of(variable) => kept.add(Word.of(variable))
-      :pointer(target) => kept.add_all(earlier[Int(target)])
-    }
-  }
-
-  kept
 }
 
 fn check_creators(program: Program, plan: Plan, targets: [List<RecordId>]) -> Bool {
@@ -290,43 +240,4 @@ fn has_sorted<T: Ordered + Equal + Copy>(items: [T], wanted: T) -> Bool {
 
   at = items.partition_point(item => item < wanted)
   at < items.size and items[at] == wanted
-}
-
-spec fn lists_only_targets(plan: Plan, targets: [List<RecordId>]) -> Bool {
-  every source: RecordId {
-    if Int(source) < targets.size {
-      every target in targets[Int(source)] { points_to(plan, source, target) }
-    }
-  }
-}
-
-// Whether `variables` has a slot's variable, or all that's listed for the record that it points to.
-spec fn is_listed(content: Content, kept: [VariableSet], variables: VariableSet) -> Bool {
-  match content {
-    :storage(id) | :copy_of(id) => variables.has(id)
-    :pointer(target) => {
-      Int(target) < kept.size and variables.has_all(kept[Int(target)])
-    }
-  }
-}
-
-spec fn lists_all_kept(plan: Plan, kept: [VariableSet]) -> Bool {
-  kept.size <= plan.records.size and every at, variables in kept {
-    every slot in plan.records[at].layout.slots { is_listed(slot.content, kept, variables) }
-  }
-}
-
-proof fn chains_stay_inside(plan: Plan, kept: [VariableSet], function: FunctionId, hops: Int) {
-  require lists_all_kept(plan, kept)
-  require if environment_of(plan, function) is some(start) { Int(start) < kept.size }
-  decreases hops
-  claim every record: RecordId {
-    if reaches(plan, function, record, hops) {
-      environment_of(plan, function) is some(start)
-        and Int(record) < kept.size
-        and kept[Int(start)].has_all(kept[Int(record)])
-    }
-  }
-
-  if hops > 0 { chains_stay_inside(plan, kept, function, hops - 1) }
 }
