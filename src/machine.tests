@@ -4,16 +4,16 @@
 import random
 import ./model { Model, number }
 
-// An environment's value counts as a pointer too.
-data PrintedSlot { offset: Int, name: Text, is_pointer: Bool, is_value: Bool, is_copy: Bool }
+type SlotKind = storage | copy_of | pointer | value_of
 
-data PrintedRecord {
-  size: Int,
-  is_on_heap: Bool,
-  is_by_value: Bool,
-  maker: Text,
-  slots: List<PrintedSlot> = [],
-}
+data PrintedSlot { offset: Int, kind: SlotKind, name: Text }
+
+// Whether its name is a record's, and not a variable's.
+fn PrintedSlot.has_record(self) -> Bool { @kind is :pointer | :value_of }
+
+type PrintedRegion = stack | heap | by_value
+
+data PrintedRecord { size: Int, region: PrintedRegion, maker: Text, slots: List<PrintedSlot> = [] }
 
 data PrintedFunction {
   environment: Text?,
@@ -34,8 +34,7 @@ fn read_report(report: Str) -> Printed {
           | [name, size, _, "by", region, "made", "by", maker] => {
         printed.records[name] = PrintedRecord {
           size: number(size),
-          is_on_heap: region == "heap",
-          is_by_value: region == "value",
+          region: read_region(region),
           maker,
         }
 
@@ -52,14 +51,7 @@ fn read_report(report: Str) -> Printed {
       ["calls", callee, "with", handed] => printed.functions[current].calls.push((callee, handed))
       [offset, first, ..] if offset.starts_with("+") => {
         name = line.words().last() else panic("a slot has a name")
-        slot = PrintedSlot {
-          offset: number(offset),
-          name,
-          is_pointer: first == "pointer" or first == "value",
-          is_value: first == "value",
-          is_copy: first == "copy",
-        }
-
+        slot = PrintedSlot { offset: number(offset), kind: read_slot_kind(first), name }
         printed.records[current].slots.push(slot)
       }
       else => {}
@@ -67,6 +59,19 @@ fn read_report(report: Str) -> Printed {
   }
 
   printed
+}
+
+table read_region(word: Str) -> PrintedRegion {
+  "heap"  => :heap
+  "value" => :by_value
+  else    => :stack
+}
+
+table read_slot_kind(first_word: Str) -> SlotKind {
+  "copy"    => :copy_of
+  "pointer" => :pointer
+  "value"   => :value_of
+  else      => :storage
 }
 
 // A block keeps only the spans that were stored, since it may be gigabytes long. A record
@@ -142,7 +147,7 @@ fn Machine.call(edit self, closure: Closure) {
 
   @call_directly(call)
   for record, block in call.blocks {
-    @blocks[block].is_alive = @printed.records.get(record)?.is_on_heap == true
+    @blocks[block].is_alive = @printed.records.get(record)?.region is some(:heap)
   }
 }
 
@@ -161,7 +166,11 @@ fn Machine.original(self, block: Int?) -> Int? { block.map(at => @blocks[at].ori
 
 // What a closure or a call gets for its environment: the block itself, or a copy if it's by value.
 fn Machine.pass(edit self, block: Int) -> Int {
-  if @printed.records[@blocks[block].record].is_by_value { @copy_word(block) } else { block }
+  if @printed.records[@blocks[block].record].region is :by_value {
+    @copy_word(block)
+  } else {
+    block
+  }
 }
 
 fn Machine.copy_word(edit self, block: Int) -> Int {
@@ -185,7 +194,7 @@ fn Machine.enter(edit self, edit call: Call) {
   made = @printed.records.filter((_, record) => record.maker == call.name)
   for name, record in made {
     @allocate(edit call, name, record.size)
-    for slot in record.slots.filter(each => each.is_pointer and not each.is_value) {
+    for slot in record.slots.filter(each => each.kind is :pointer) {
       @store((call.blocks[name], slot.offset), 8, :pointer(@find(call, slot.name)))
     }
   }
@@ -201,13 +210,13 @@ fn Machine.enter(edit self, edit call: Call) {
   }
 
   for name, record in made {
-    for slot in record.slots.filter(each => not each.is_pointer) {
+    for slot in record.slots.filter(each => not each.has_record()) {
       size = @size_of(slot.name)
       value = @load(@address(call, slot.name), size) else continue
       @store((call.blocks[name], slot.offset), size, value)
     }
 
-    for slot in record.slots.filter(each => each.is_value) {
+    for slot in record.slots.filter(each => each.kind is :value_of) {
       word = @copy_word(@find(call, slot.name))
       @store((call.blocks[name], slot.offset), 8, :word(word))
     }
@@ -266,7 +275,7 @@ fn Machine.kept_alive(self, start: Int?) -> Set<Text> {
   block = start else return names
   expect @blocks[block].is_alive
   for slot in @printed.records[@blocks[block].record].slots {
-    if slot.is_pointer {
+    if slot.has_record() {
       names.add_all(@kept_alive(@follow(block, slot.offset)))
     } else {
       names.add(slot.name)
@@ -379,12 +388,12 @@ fn check_pointers(model: Model, printed: Printed, environment: Text) {
   })
 
   slots = printed.records[environment].slots
-  aligned = slots.filter(slot => slot.is_pointer or model.variables[slot.name].size % 8 == 0)
+  aligned = slots.filter(slot => slot.has_record() or model.variables[slot.name].size % 8 == 0)
   expect aligned.last_items(for_callees.size).map(slot => slot.name) == for_callees
-  expect slots.filter(slot => slot.is_pointer).map(slot => slot.name).sorted()
+  expect slots.filter(slot => slot.has_record()).map(slot => slot.name).sorted()
     == (cells + for_callees).sorted()
-  expect slots.all(slot => slot.is_pointer or captured.has(slot.name))
-  expect slots.size > 1 or not slots[0].is_pointer
+  expect slots.all(slot => slot.has_record() or captured.has(slot.name))
+  expect slots.size > 1 or not slots[0].has_record()
 }
 
 fn expected_variables(model: Model, printed: Printed) -> Text {
@@ -400,9 +409,9 @@ fn expected_variables(model: Model, printed: Printed) -> Text {
 fn decision_for(printed: Printed, variable: Str) -> Text {
   for name, record in printed.records {
     slot = record.slots.first_where(each => each.name == variable) else continue
-    if slot.is_copy { return "copied" }
+    if slot.kind is :copy_of { return "copied" }
     if name.starts_with("env") { return "moved into {name}" }
-    return if record.is_on_heap { "boxed in {name}" } else { "lent from the frame in {name}" }
+    return if record.region is :heap { "boxed in {name}" } else { "lent from the frame in {name}" }
   }
 
   "not captured"
@@ -413,10 +422,10 @@ fn expected_estimate(model: Model, printed: Printed) -> Text {
   for name, record in printed.records {
     calls = model.functions[record.maker].calls
     var size = record.size
-    if record.is_on_heap { size += 8 } else if name.starts_with("cell") { size = 0 }
-    if record.is_by_value { size = 0 }
+    if record.region is :heap { size += 8 } else if name.starts_with("cell") { size = 0 }
+    if record.region is :by_value { size = 0 }
     text.add("  {name}: {calls} x {size} = {bytes(calls * size)}\n")
-    if record.is_on_heap {
+    if record.region is :heap {
       heap += calls * size
       allocations += calls
     } else {
