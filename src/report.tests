@@ -2,6 +2,7 @@ import ./machine
 import ./model { number, read_model }
 import ./parse { parse }
 import ./planner { make_plan }
+import ./report_rules { check_layouts, check_summaries }
 import ./samples { random_description, random_helpers, with_small_sizes }
 
 fn run_random_program(seed: u32, load_cost: u32, has_calls: Bool = false) -> Text {
@@ -11,8 +12,8 @@ fn run_random_program(seed: u32, load_cost: u32, has_calls: Bool = false) -> Tex
 fn run_program(description: Str, seed: u32, load_cost: u32, by_value: Bool) -> Text {
   (meant, report) = (read_model(description), print_plan(description, load_cost, by_value))
   machine.run(meant, report, seed)
-  machine.check_summaries(meant, report)
-  machine.check_layouts(meant, report)
+  check_summaries(meant, report)
+  check_layouts(meant, report)
   report
 }
 
@@ -32,7 +33,7 @@ test "helpers that mostly call get the documented pointers, in the documented or
   for seed in 0..1000 {
     description = random_helpers(u32(seed))
     report = print_plan(description, u32([0, 4, 100][seed % 3]), by_value: seed % 2 == 0)
-    machine.check_layouts(read_model(description), report)
+    check_layouts(read_model(description), report)
   }
 }
 
