@@ -1,7 +1,8 @@
 import ./callee_labels { CalleeLabels }
 import ./needs { find_needs }
 import ./parse { parse }
-import ./samples { called_groups, random_helpers, random_nest, random_program }
+import ./samples { random_helpers, random_nest, random_program }
+import ./slow_callees { called_groups }
 
 fn compare_with_lists(program: Program, label_count: Int) {
   found = find_groups(program, find_needs(program))

@@ -7,8 +7,9 @@ import ./placement { Placements }
 import ./plan { Access, Closure, Content, Location, Record, RecordId }
 import ./pointers { find_pointers }
 import ./program { FunctionId, VariableId }
-import ./samples { called_groups, parse_lines, random_nest, random_program }
+import ./samples { parse_lines, random_nest, random_program }
 import ./sharing { EnvironmentId, Sharing }
+import ./slow_callees { called_groups }
 
 fn contents_of(record: Record) -> List<Content> { record.layout.slots.map(slot => slot.content) }
 

@@ -1,6 +1,7 @@
 import ./order { order_environments }
 import ./parse { parse }
-import ./samples { first_sharing, outside_callees, random_helpers, random_nest, random_program }
+import ./samples { first_sharing, random_helpers, random_nest, random_program }
+import ./slow_callees { outside_callees }
 
 // By the rule in README.md.
 fn points_to(

@@ -1,12 +1,12 @@
 // Programs for the other modules' tests.
 import random
 import ./captures { find_captures }
-import ./groups { Group, Groups, find_groups }
+import ./groups { find_groups }
 import ./heap_choices { choose_heap }
 import ./model { Model, read_model }
 import ./needs { find_needs }
 import ./parse { parse }
-import ./program { FunctionId, Program }
+import ./program { Program }
 import ./sharing { Sharing, share_environments }
 
 // Reads a description that has a semicolon for each line break.
@@ -16,25 +16,6 @@ pub fn parse_lines(lines: Str) -> Program { parse(lines.replace(";", "\n")) }
 pub fn first_sharing(program: Program) -> Sharing {
   (captured, found) = (find_captures(program), find_groups(program, find_needs(program)))
   share_environments(program, captured, found, choose_heap(program, captured, found))
-}
-
-// This is slow, and follows README.md's definition.
-pub fn outside_callees(program: Program, function: FunctionId) -> List<FunctionId> {
-  var inside: List<FunctionId> = [function]
-  for id: FunctionId, other in program.functions {
-    if other.parent is some(parent) and inside.has(parent) { inside.push(id) }
-  }
-
-  inside.flat_map(id => program.functions[id].callees).filter(callee => not inside.has(callee))
-}
-
-// The other groups that have a group's outside callees.
-pub fn called_groups(program: Program, found: Groups, group: Group) -> List<Group> {
-  callees = group.users.flat_map(user => outside_callees(program, user))
-  callees
-    .filter(callee => not group.users.has(callee))
-    .filter_map(callee => found.by_function[callee])
-    .map(id => found.all[id])
 }
 
 pub fn random_program(seed: u32, has_calls: Bool = false) -> Program {
@@ -88,17 +69,28 @@ pub fn with_spare_variables(description: Str, seed: u32) -> Text {
 // don't depend on the order of the functions.
 fn with_calls(description: Str, seed: u32) -> Text {
   meant = read_model(description)
-  var rng = random.new(seed), text = "", open = List<Text>()
+  var rng = random.new(seed)
   density = [0.1, 0.2, 0.4][rng.below(3)]
   at_start = random_calls(meant, density, edit rng)
   at_end = random_calls(meant, density, edit rng)
+  splice_calls(description, at_start, at_end)
+}
+
+// Statements by the name of the function that they go in. A function that's left out gets none.
+type Statements = Map<Text, Text>
+
+fn splice_calls(description: Str, at_start: Statements, at_end: Statements) -> Text {
+  var text = "", open = List<Text>()
   for line in description.lines() {
     match line.words().list() {
       ["fn", name, ..] => {
         open.push(name)
-        text.add("{line}\n{at_start[name]}")
+        text.add("{line}\n{at_start.get(name) else ""}")
       }
-      ["}"] => text.add(at_end[open.pop() else panic("the braces match")] + "}\n")
+      ["}"] => {
+        name = open.pop() else panic("the braces match")
+        text.add("{at_end.get(name) else ""}}\n")
+      }
       else => text.add("{line}\n")
     }
   }
@@ -107,7 +99,7 @@ fn with_calls(description: Str, seed: u32) -> Text {
 }
 
 // A `calls` statement for each function, or no text.
-fn random_calls(meant: Model, density: F64, edit rng: random.Rng) -> Map<Text, Text> {
+fn random_calls(meant: Model, density: F64, edit rng: random.Rng) -> Statements {
   names = meant.functions.keys().sorted()
   Map.of(names, caller => {
     in_reach = names.filter(name => meant.may_call(caller, name))
@@ -248,15 +240,12 @@ pub fn random_helpers(seed: u32) -> Text {
   body.add(writer.helpers(count: 12))
   description = "fn top calls 6 \{; {body} }".replace(";", "\n")
   meant = read_model(description)
-  calls = random_calls(meant, 0.9, edit writer.rng)
-  var text = ""
-  for line in description.lines() {
-    text.add("{line}\n")
-    ["fn", name, ..] = line.words().list() else continue
-    if meant.functions[name].uses.is_empty() or writer.rng.chance(0.2) { text.add(calls[name]) }
+  var calls = random_calls(meant, 0.9, edit writer.rng)
+  for name, function in meant.functions {
+    if not function.uses.is_empty() and not writer.rng.chance(0.2) { calls[name] = "" }
   }
 
-  text
+  splice_calls(description, at_start: calls, at_end: Map())
 }
 
 const helper_uses: List<Text> = ["reads x", "reads y", "reads z", "assigns z", "reads x y"]
