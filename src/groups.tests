@@ -1,7 +1,6 @@
 import ./callee_labels { CalleeLabels }
 import ./needs { find_needs }
-import ./parse { parse }
-import ./samples { random_helpers, random_nest, random_program }
+import ./samples { programs_with_calls }
 import ./slow_callees { called_groups }
 
 fn compare_with_lists(program: Program, label_count: Int) {
@@ -24,10 +23,8 @@ fn compare_with_lists(program: Program, label_count: Int) {
 }
 
 test "what's known of a group's outside callees is what a list of them shows" {
-  for at in 0..600 {
-    (seed, label_count) = (u32(at), [2, 3, 100][at % 3])
-    compare_with_lists(parse(random_helpers(seed)), label_count)
-    compare_with_lists(random_nest(seed, has_calls: true), label_count)
-    compare_with_lists(random_program(seed, has_calls: true), label_count)
+  for seed in 0..600 {
+    label_count = [2, 3, 100][seed % 3]
+    for program in programs_with_calls(u32(seed)) { compare_with_lists(program, label_count) }
   }
 }

@@ -1,6 +1,5 @@
 import ./order { order_environments }
-import ./parse { parse }
-import ./samples { first_sharing, random_helpers, random_nest, random_program }
+import ./samples { first_sharing, programs_with_calls }
 import ./slow_callees { outside_callees }
 
 // By the rule in README.md.
@@ -34,9 +33,7 @@ fn compare_with_lists(program: Program) {
 }
 
 test "the pointers that are found and counted are those to the outside callees' environments" {
-  for at in 0..600 {
-    compare_with_lists(parse(random_helpers(u32(at))))
-    compare_with_lists(random_nest(u32(at), has_calls: true))
-    compare_with_lists(random_program(u32(at), has_calls: true))
+  for seed in 0..600 {
+    for program in programs_with_calls(u32(seed)) { compare_with_lists(program) }
   }
 }

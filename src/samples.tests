@@ -18,6 +18,15 @@ pub fn first_sharing(program: Program) -> Sharing {
   share_environments(program, captured, found, choose_heap(program, captured, found))
 }
 
+// One program with direct calls from each generator.
+pub fn programs_with_calls(seed: u32) -> List<Program> {
+  [
+    parse(random_helpers(seed)),
+    random_nest(seed, has_calls: true),
+    random_program(seed, has_calls: true),
+  ]
+}
+
 pub fn random_program(seed: u32, has_calls: Bool = false) -> Program {
   parse(random_description(seed, has_calls))
 }
