@@ -8,7 +8,7 @@ import ./plan { Access, Closure, Content, Location, Record, RecordId }
 import ./pointers { find_pointers }
 import ./program { FunctionId, VariableId }
 import ./samples { parse_lines, random_nest, random_program }
-import ./sharing { EnvironmentId, Sharing }
+import ./sharing { Environment, EnvironmentId, Sharing }
 import ./slow_callees { called_groups }
 
 fn contents_of(record: Record) -> List<Content> { record.layout.slots.map(slot => slot.content) }
@@ -114,7 +114,7 @@ fn sharing_by_mask(program: Program, captured: Captures, mask: Int) -> Sharing {
 
     used = EnvironmentId(found else shared.environments.size)
     if found is none {
-      shared.environments.push(sharing.Environment { maker, users: [], escapes: false })
+      shared.environments.push(Environment { maker, users: [], escapes: false })
     }
 
     shared.environments[used].users.push(id)
@@ -138,23 +138,42 @@ fn spread_variables(program: Program, captured: Captures) -> List<VariableId> {
     .filter(id => { Set.of(captured.items.filter(list => list.has(id))).size > 1 })
 }
 
-// A plan that makes another choice for a spread variable isn't compared. That choice is made by
-// bytes and loads, and for all of its environments at once.
+// A random nest and the planner's plan for it, to compare with other ways to share.
+type PlannedNest { program: Program, captured: Captures, needed: Needs, load_cost: u32, made: Plan }
+
+fn PlannedNest.new(seed: Int, has_calls: Bool) -> PlannedNest {
+  (program, load_cost) = (random_nest(u32(seed), has_calls: has_calls), u32([0, 4, 100][seed % 3]))
+  (captured, needed) = (find_captures(program), find_needs(program))
+  made = make_plan(program, load_cost)
+  PlannedNest { program, captured, needed, load_cost, made }
+}
+
+// Expects the planner's plan to take no more allocations than the one for `shared`. A plan that
+// makes another choice for a spread variable isn't compared. That choice is made by bytes and
+// loads, and for all of its environments at once.
+fn PlannedNest.expect_no_worse_than(
+  self,
+  take shared: Sharing,
+  spread: [VariableId],
+  is_comparable: fn(Choices, Plan) -> Bool,
+) {
+  chosen = choices_for(@program, @captured, @needed, shared, @load_cost)
+  other = assemble(@program, @captured, chosen)
+  if spread.all(id => @made.has_cell_for(id) == other.has_cell_for(id))
+      and is_comparable(chosen, other) {
+    expect allocations(@program, @made) <= allocations(@program, other)
+  }
+}
+
 test "no other way to share takes fewer heap allocations" {
   for seed in 0..400 {
-    (program, load_cost) = (random_nest(u32(seed)), u32([0, 4, 100][seed % 3]))
-    (captured, needed) = (find_captures(program), find_needs(program))
+    nest = PlannedNest(seed, has_calls: false)
+    PlannedNest { program, captured, .. } = nest
     spread = spread_variables(program, captured)
-    made = make_plan(program, load_cost)
 
     // The first two functions have no environment around them to take.
     for mask in 0..1 << program.functions.size by 4 {
-      shared = sharing_by_mask(program, captured, mask)
-      chosen = choices_for(program, captured, needed, shared, load_cost)
-      other = assemble(program, captured, chosen)
-      if spread.all(id => made.has_cell_for(id) == other.has_cell_for(id)) {
-        expect allocations(program, made) <= allocations(program, other)
-      }
+      nest.expect_no_worse_than(sharing_by_mask(program, captured, mask), spread, (_, _) => true)
     }
   }
 }
@@ -172,11 +191,7 @@ fn sharing_of_groups(program: Program, captured: Captures, found: Groups, mask: 
         and group.users.all(user => captured[user].is_empty()) {
       used = called
     } else {
-      shared.environments.push(sharing.Environment {
-        maker: group.maker,
-        users: [],
-        escapes: false,
-      })
+      shared.environments.push(Environment { maker: group.maker, users: [], escapes: false })
     }
 
     shared.environments[used].users.extend(group.users)
@@ -209,30 +224,28 @@ fn spread_over_families(program: Program, captured: Captures, found: Groups) -> 
   })
 }
 
-// Nor is a plan compared if it has other bundles, or keeps a callee from another family off the
-// heap. Finding those would take a search of the whole program.
+fn Choices.bundled_variables(self) -> List<List<VariableId>> {
+  @bundles.all.map(bundle => bundle.variables)
+}
+
+// With calls, a plan also isn't compared if it has other bundles, or keeps a callee from another
+// family off the heap. Finding those would take a search of the whole program.
 test "no other way to share takes fewer heap allocations, with direct calls" {
   for seed in 0..1500 {
-    (program, load_cost) = (random_nest(u32(seed), has_calls: true), u32([0, 4, 100][seed % 3]))
-    (captured, needed) = (find_captures(program), find_needs(program))
+    nest = PlannedNest(seed, has_calls: true)
+    PlannedNest { program, captured, needed, load_cost, made } = nest
     found = find_groups(program, needed)
     spread = spread_over_families(program, captured, found)
-    made = make_plan(program, load_cost)
-    bundled =
-      make_choices(program, captured, needed, load_cost).bundles.all.map(bundle => bundle.variables)
+    bundled = make_choices(program, captured, needed, load_cost).bundled_variables()
     helpers = found.all.filter(group => made.has_on_heap(group)).flat_map(group => {
       called_groups(program, found, group).filter(callee => callee.family != group.family)
     })
 
     for mask in 0..1 << found.all.size by 2 {
       shared = sharing_of_groups(program, captured, found, mask)
-      chosen = choices_for(program, captured, needed, shared, load_cost)
-      other = assemble(program, captured, chosen)
-      if spread.all(id => made.has_cell_for(id) == other.has_cell_for(id))
-          and chosen.bundles.all.map(bundle => bundle.variables) == bundled
-          and helpers.all(group => other.has_on_heap(group)) {
-        expect allocations(program, made) <= allocations(program, other)
-      }
+      nest.expect_no_worse_than(shared, spread, (chosen, other) => {
+        chosen.bundled_variables() == bundled and helpers.all(group => other.has_on_heap(group))
+      })
     }
   }
 }
