@@ -11,7 +11,7 @@ fn bundles_in(body: Str) -> List<Text> {
   })
 }
 
-test "variables are bundled only if the same environments need them" {
+test "variables are bundled only if the same environments hold them" {
   expect bundles_in(`fn f {; reads a b c; }; fn g escapes {; reads a c; }`)
     == ["a c: [0, 1] escapes", "b: [0]"]
 }

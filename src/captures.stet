@@ -46,7 +46,7 @@ pub fn find_captures(program: Program) -> Captures {
   Captures { items: lists }
 }
 
-// Adds a variable to the list of each function that needs it.
+// Adds a variable to the list of each function that captures it.
 fn add_variable(program: Program, id: VariableId, edit lists: [List<VariableId>]) {
   require lists.size == program.functions.size, Int(id) < program.variables.size
   proved require every function: FunctionId { not ends_with(lists, function, id) }

@@ -21,11 +21,7 @@ pub fn estimate(program: Program, plan: Plan) -> Estimate {
   for at, record in plan.records {
     // Each total is right for the records so far.
     invariant heap_bytes == heap_bytes_of(program, plan.records[..at])
-
-    // A record that's by value counts as no allocation,
     invariant heap_allocations == allocations_of(program, plan.records[..at])
-
-    // and as no bytes of the stack.
     invariant stack_bytes == stack_bytes_of(program, plan.records[..at])
 
     match record.region {
@@ -34,7 +30,7 @@ pub fn estimate(program: Program, plan: Plan) -> Estimate {
         heap_allocations += record.maker.calls
       }
       :stack => stack_bytes += total_bytes(program, record)
-      :by_value => {}
+      :by_value => {}  // It counts as no allocation, and as no bytes of the stack.
     }
   }
 

@@ -31,11 +31,11 @@ test "a constant is copied for functions that are called often" {
   expect first_placement(two_users(64, "calls 5 escapes"), load_cost: 4) == :in_environments
 }
 
-test "a changing variable gets a cell at any cost, if two environments need it" {
+test "a changing variable gets a cell at any cost, if two environments hold it" {
   expect first_placement(two_users(1, "calls 999 escapes", "assigns"), load_cost: 999) == :in_cell
 }
 
-test "a changing variable that only one environment needs can live there" {
+test "a changing variable that only one environment holds can live there" {
   expect first_placement(`fn top {; var x 8; fn f escapes {; assigns x; }; }`) == :in_environments
 }
 

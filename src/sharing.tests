@@ -17,11 +17,11 @@ fn environments_in(body: Str) -> List<Text> {
   })
 }
 
-test "a function that captures nothing has no environment" {
+test "a function that needs nothing has no environment" {
   expect environments_in(`reads a; fn f escapes {; }`).is_empty()
 }
 
-test "siblings share only if they capture the same variables" {
+test "siblings share only if they need the same variables" {
   expect environments_in(`fn f {; reads a b; }; fn g {; reads a; }; fn h escapes {; reads b a; }`)
     == ["top heap: f h", "top stack: g"]
 }
