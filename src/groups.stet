@@ -7,7 +7,7 @@ import ./calls { find_sibling_calls, step_to }
 import ./captures { Captures }
 import ./needs { Needs }
 import ./program { FunctionId, Program }
-import ./variable_set { Word }
+import ./variable_set { Block }
 
 pub type GroupId = index of Groups.all
 
@@ -72,9 +72,9 @@ pub fn find_groups(program: Program, needs: Needs) -> Groups {
 // Returns the functions in each group, and the group of each function.
 fn group_siblings(program: Program, needs: Needs) -> (List<List<FunctionId>>, GroupTable) {
   var siblings = List<List<FunctionId>>(), by_function = GroupTable.filled(program.functions, none)
-  var ids = Map<(FunctionId, List<Word>), GroupId>()
+  var ids = Map<(FunctionId, List<Block>), GroupId>()
   for id: FunctionId, function in program.functions {
-    needed = needs.of(id).words
+    needed = needs.of(id).blocks
     if needed.is_empty() { continue }
     maker = function.parent else panic("a function at the top needs nothing")
     group = ids.get_or_insert((maker, needed), GroupId(siblings.size))

@@ -3,7 +3,7 @@ import ./guarantees { environment_of, keeps_only_what_it_needs, needs_all_of, re
 import ./needs { Needs, are_all_needed }
 import ./plan { Content, Plan, Record, RecordId }
 import ./program { FunctionId, Program, VariableId, is_needed }
-import ./variable_set { VariableSet, Word }
+import ./variable_set { VariableSet, Block }
 
 pub fn check_kept_alive(program: Program, plan: Plan, needs: Needs) -> Bool {
   proved require are_all_needed(program, needs)
@@ -55,7 +55,7 @@ fn kept_alive_by(record: Record, earlier: [VariableSet]) -> VariableSet {
   var kept = VariableSet()
   for slot in record.layout.slots {
     match slot.content {
-      :storage(variable) | :copy_of(variable) => kept.add(Word.of(variable))
+      :storage(variable) | :copy_of(variable) => kept.add(Block.of(variable))
       :pointer(target) => kept.add_all(earlier[Int(target)])
     }
   }

@@ -5,7 +5,7 @@ import ./program {
   FunctionId, Program, VariableId, calls_directly, is_captured, is_inside, is_needed, is_between,
   outside_callee_passes_it, parent_of,
 }
-import ./variable_set { VariableSet, Word, block_size }
+import ./variable_set { VariableSet, Block, block_size }
 
 // Only a cycle's leader has a set, which serves for all of it.
 pub type Needs { cycles: Cycles, sets: SideTable<FunctionId, VariableSet> }
@@ -83,14 +83,14 @@ fn add_block(program: Program, callers: Callers, start: Size, edit needs: Needs)
     (id, variable) = (VariableId(at), program.variables[at])
     for user in variable.users {
       proof users_pass_it_outward(program, id, user, variable.owner)
-      add_outward(program, callers, Word.of(id), user, variable.owner, edit needs, edit pending)
+      add_outward(program, callers, Block.of(id), user, variable.owner, edit needs, edit pending)
     }
   }
 
   while pending.pop(goes_before) is some(turn) {
-    word = needs.sets[turn.leader].last_word() else panic("it has a turn for what it needs")
+    block = needs.sets[turn.leader].last_block() else panic("it has a turn for what it needs")
     for caller in callers[turn.leader] {
-      add_outward(program, callers, word, caller.function, caller.scope, edit needs, edit pending)
+      add_outward(program, callers, block, caller.function, caller.scope, edit needs, edit pending)
     }
   }
 }
@@ -101,14 +101,14 @@ fn add_block(program: Program, callers: Callers, start: Size, edit needs: Needs)
 fn add_outward(
   program: Program,
   callers: Callers,
-  word: Word,
+  block: Block,
   inner: FunctionId,
   outer: FunctionId,
   edit needs: Needs,
   edit pending: Heap<Turn>,
 ) {
   proved require every id: VariableId {
-    if word.has(id) { is_needed_outward(program, id, inner, outer) }
+    if block.has(id) { is_needed_outward(program, id, inner, outer) }
   }
 
   proved require are_all_needed(program, needs)
@@ -117,8 +117,8 @@ fn add_outward(
   var at = inner
   while at > outer {
     leader = needs.cycles.leaders[at]
-    had = needs.sets[leader].add(word)
-    if word.bits & ~had == 0 { return }
+    had = needs.sets[leader].add(block)
+    if block.bits & ~had == 0 { return }
     at = at.parent else panic("a name is only used inside the function that declares it")
     if had == 0 and not callers[leader].is_empty() {
       pending.push(Turn { scope: at, rank: needs.cycles.ranks[leader], leader }, goes_before)

@@ -4,10 +4,10 @@ import ./samples { parse_lines, random_description, random_helpers, with_spare_v
 
 fn list_needs(program: Program) -> List<List<VariableId>> {
   found = find_needs(program)
-  List.filled_by(program.functions.size, at => found.of(FunctionId(at)).words.flat_map(word => {
+  List.filled_by(program.functions.size, at => found.of(FunctionId(at)).blocks.flat_map(block => {
     List
-      .filled_by(64, bit => VariableId(64 * Int(word.block) + bit))
-      .filter(id => word.bits & Word.of(id).bits != 0)
+      .filled_by(64, bit => VariableId(64 * Int(block.number) + bit))
+      .filter(id => block.bits & Block.of(id).bits != 0)
   }))
 }
 
