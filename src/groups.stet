@@ -72,7 +72,7 @@ pub fn find_groups(program: Program, needs: Needs) -> Groups {
 // Returns the functions in each group, and the group of each function.
 fn group_siblings(program: Program, needs: Needs) -> (List<List<FunctionId>>, GroupTable) {
   var siblings = List<List<FunctionId>>(), by_function = GroupTable.filled(program.functions, none)
-  var ids = Map<(FunctionId, List<Block>), GroupId>()
+  var ids = Map<(FunctionId, [Block]), GroupId>()
   for id: FunctionId, function in program.functions {
     needed = needs.of(id).blocks
     if needed.is_empty() { continue }

@@ -3,7 +3,7 @@ import ./guarantees { environment_of, keeps_only_what_it_needs, needs_all_of, re
 import ./needs { Needs, are_all_needed }
 import ./plan { Content, Plan, Record, RecordId }
 import ./program { FunctionId, Program, VariableId, is_needed }
-import ./variable_set { VariableSet, Block }
+import ./variable_set { Block, VariableSet }
 
 pub fn check_kept_alive(program: Program, plan: Plan, needs: Needs) -> Bool {
   proved require are_all_needed(program, needs)

@@ -5,7 +5,7 @@ import ./program {
   FunctionId, Program, VariableId, calls_directly, is_captured, is_inside, is_needed, is_between,
   outside_callee_passes_it, parent_of,
 }
-import ./variable_set { VariableSet, Block, block_size }
+import ./variable_set { Block, VariableSet, block_size }
 
 // Only a cycle's leader has a set, which serves for all of it.
 pub type Needs { cycles: Cycles, sets: SideTable<FunctionId, VariableSet> }

@@ -28,18 +28,18 @@ pub fn make_closures(
   records: Records,
   homes: Homes,
 ) -> SideTable<FunctionId, Closure> {
-  var closures = SideTable<FunctionId, Closure>.filled_by(
-    records.by_function.items,
-    environment => { Closure { environment, accesses: [] } },
-  )
+  var closures = SideTable<FunctionId, Closure>.filled_by(sharing.by_function.items, used => {
+    environment = if used is some(id) { records.by_environment[id] } else { none }
+    Closure { environment, accesses: [] }
+  })
 
   // This goes an environment at a time, so that each is only read once, however many users it has.
   for environment in sharing.environments {
-    record = records.by_function[environment.users[0]] else panic("a user has a record")
+    record = records.used_by(sharing, environment.users[0]) else panic("a user has a record")
     slots = index_slots(records.all[Int(record)])
     for user in environment.users {
       closures[user].accesses = captures[user].map(id => find_access(homes, slots, id))
-      closures[user].calls = find_calls(program, records, slots, user)
+      closures[user].calls = find_calls(program, sharing, records, slots, user)
     }
   }
 
@@ -47,8 +47,8 @@ pub fn make_closures(
   // that it makes itself.
   no_slots = Slots()
   for id: FunctionId, _ in program.functions {
-    if records.by_function[id] is none {
-      closures[id].calls = find_calls(program, records, no_slots, id)
+    if records.used_by(sharing, id) is none {
+      closures[id].calls = find_calls(program, sharing, records, no_slots, id)
     }
   }
 
@@ -68,21 +68,28 @@ fn find_access(homes: Homes, slots: Slots, variable: VariableId) -> Access {
   Access { variable, via: slots.get(:pointer(home.record)), slot: home.slot }
 }
 
-fn find_calls(program: Program, records: Records, slots: Slots, caller: FunctionId) -> List<Call> {
+fn find_calls(
+  program: Program,
+  sharing: Sharing,
+  records: Records,
+  slots: Slots,
+  caller: FunctionId,
+) -> List<Call> {
   caller.callees.map(callee => Call {
     callee,
-    handover: find_handover(records, slots, caller, callee),
+    handover: find_handover(sharing, records, slots, caller, callee),
   })
 }
 
 fn find_handover(
+  sharing: Sharing,
   records: Records,
   slots: Slots,
   caller: FunctionId,
   callee: FunctionId,
 ) -> Handover {
-  record = records.by_function[callee] else return :nothing
-  if records.by_function[caller] == record { return :own }
+  record = records.used_by(sharing, callee) else return :nothing
+  if records.used_by(sharing, caller) == record { return :own }
   if records.all[Int(record)].maker == caller { return :made(record) }
   :loaded(slots[:pointer(record)])
 }

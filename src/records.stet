@@ -5,11 +5,16 @@ import ./layout { Layout, pack, word_size }
 import ./order { order_environments }
 import ./plan { Content, Record, RecordId, Region }
 import ./program { FunctionId, Program }
-import ./sharing { Environment, EnvironmentId }
+import ./sharing { Environment, EnvironmentId, Sharing }
 
 pub data Records {
-  all: List<Record>,                              // The cells come first.
-  by_function: SideTable<FunctionId, RecordId?>,  // The one that each uses as its environment.
+  all: List<Record>,  // The cells come first.
+  by_environment: EnvironmentRecords,
+}
+
+// The record that a function uses as its environment.
+pub fn Records.used_by(self, sharing: Sharing, function: FunctionId) -> RecordId? {
+  @by_environment[try sharing.by_function[function]]
 }
 
 pub fn build_records(program: Program, choices: Choices) -> Records {
@@ -17,9 +22,8 @@ pub fn build_records(program: Program, choices: Choices) -> Records {
 
   var all = List<Record>()
   cells = add_cells(program, choices, edit all)
-  environments = add_environments(program, choices, cells, edit all)
-  used = choices.sharing.by_function.items.map(environment => environments[try environment])
-  Records { all, by_function: SideTable { items: used } }
+  by_environment = add_environments(program, choices, cells, edit all)
+  Records { all, by_environment }
 }
 
 // Each bundle's cell. It's none for one that goes into its environments.
@@ -47,7 +51,7 @@ fn cell_record(program: Program, bundle: Bundle) -> Record {
 
 // Each environment's record. It has one from the start if a cell replaces it, and else once it's
 // built.
-type EnvironmentRecords = SideTable<EnvironmentId, RecordId?>
+pub type EnvironmentRecords = SideTable<EnvironmentId, RecordId?>
 
 fn add_environments(
   program: Program,
