@@ -55,7 +55,7 @@ fn counter_plan(maker: Str, variable: Str, closure: Str) -> Text {
 
 // Options, streams and exit codes
 
-test "the example is planned from a file or from standard input" with scenarios {
+test "a description is planned from a file or from standard input" with scenarios {
   (server, server_plan) = (example("server.txt"), example("server.plan"))
   with_tool(() => {
     expect run_command("server.txt") == CommandResult { stdout: server_plan }
@@ -176,6 +176,8 @@ test "a CR doesn't separate the words of a statement" with scenarios {
 }
 
 // Copying, boxing and sharing
+
+test "README.md's example gets the plan that it shows" with scenarios { expect_example("counter") }
 
 test "a counter takes one allocation, and leaves the other variables behind" with scenarios {
   input = `fn make {; var count 1; var start 8; reads start; fn next escapes {; assigns count; }; }`
